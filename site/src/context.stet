@@ -1,0 +1,81 @@
+// What a block inherits from the blocks around it, and the effort that this makes of an exercise.
+import ./outline { Block, Exercise, Hold, Id, Pace, Rest }
+
+pub const usual_pace = 30
+
+// The proofs need these two to be bounded. No outline that the page accepts comes near the limit.
+const far = 1_000_000
+pub type Climb = Int where -far <= it <= far
+pub type Turn = Int where 0 <= it <= far
+
+pub type Side = both | left | right
+
+pub data Context {
+  pace: Pace = usual_pace,
+  rest: Rest = 0,
+  side: Side = :both,
+  extra_reps: Climb = 0,
+  extra_seconds: Climb = 0,
+  is_protected: Bool = false,
+
+  // How many times this point in the outline has been reached before. It lets a rotation carry on
+  // from where it stopped in the previous round of the block around it.
+  turn: Turn = 0,
+}
+
+// One exercise done once, with the ladders and the pace worked in. A timed one has no reps.
+pub data Work { id: Id, name: Text, exercise: Exercise, reps: Int?, seconds: Int }
+
+pub data Effort { work: Work, side: Side, is_protected: Bool }
+
+// The context inside one round of a block. Rounds are counted from 0.
+pub fn Context.inside(self, block: Block, round: Int) -> Context {
+  require 0 <= round < block.rounds
+  claim result.pace == (block.pace else @pace) and result.rest == (block.rest else @rest)
+  claim result.side == @side
+  claim result.is_protected == (@is_protected or block.priority == :protected)
+
+  rung = if block.ladder.is_pyramid { min(round, block.rounds - 1 - round) } else { round }
+  Context {
+    pace: block.pace else @pace,
+    rest: block.rest else @rest,
+    side: @side,
+    extra_reps: (@extra_reps + rung * block.ladder.reps).clamp(-far, far),
+    extra_seconds: (@extra_seconds + rung * block.ladder.seconds).clamp(-far, far),
+    is_protected: @is_protected or block.priority == :protected,
+    turn: min(@turn * block.rounds + round, far),
+  }
+}
+
+pub fn Context.on(self, side: Side) -> Context { Context { ..self, side } }
+
+// Each child of a rotation is reached only once in every `count` turns.
+pub fn Context.shared_among(self, count: Size) -> Context {
+  require count > 0
+
+  Context { ..self, turn: @turn / count }
+}
+
+// A pair inside another pair stays on the side that the outer one is on.
+pub fn Context.splits(self, block: Block) -> Bool { block.is_paired and @side == :both }
+
+pub fn Context.effort(self, id: Id, name: Str, exercise: Exercise) -> Effort {
+  claim result.work.seconds > 0
+
+  work = match exercise.amount {
+    :reps(written) => {
+      reps = climbed(written, @extra_reps, exercise)
+      Work { id, name, exercise, reps, seconds: (reps * @pace).ceil_div(10) }
+    }
+    :seconds(written) => {
+      Work { id, name, exercise, reps: none, seconds: climbed(written, @extra_seconds, exercise) }
+    }
+  }
+
+  Effort { work, side: @side, is_protected: @is_protected }
+}
+
+// A ladder that goes down stops at one.
+fn climbed(written: Hold, extra: Climb, exercise: Exercise) -> Int {
+  if exercise.follows_ladders { max(1, written + extra) } else { written }
+}

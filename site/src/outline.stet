@@ -1,0 +1,84 @@
+// A workout as the coach writes it: blocks within blocks, with an exercise at the end of each
+// branch.
+
+pub const max_rounds = 30
+
+pub type Id = Int
+pub type Rounds = Int where 0 <= it <= max_rounds, "Use 0 to 30 rounds."
+pub type Reps = Int where 1 <= it <= 200, "Use 1 to 200 reps."
+pub type Hold = Int where 1 <= it <= 3600, "Use 1 to 3,600 seconds."
+pub type Rest = Int where 0 <= it <= 900, "Use 0 to 900 seconds."
+pub type Rung = Int where -60 <= it <= 60, "Use a whole number from -60 to 60."
+
+// The time that one repetition takes, in tenths of a second.
+pub type Pace = Int where 1 <= it <= 300
+
+pub table Muscle | label: Str {
+  chest          | "Chest"
+  back           | "Back"
+  shoulders      | "Shoulders"
+  arms           | "Arms"
+  core           | "Core"
+  glutes         | "Glutes"
+  quads          | "Quads"
+  hamstrings     | "Hamstrings"
+  calves         | "Calves"
+}
+
+pub table Equipment | label: Str {
+  bodyweight        | "Bodyweight"
+  kettlebell        | "Kettlebell"
+  dumbbells         | "Dumbbells"
+  barbell           | "Barbell"
+  band              | "Band"
+  bar               | "Pull-up bar"
+  bench             | "Bench or box"
+  ball              | "Medicine ball"
+  rope              | "Jump rope"
+  rower             | "Rower"
+}
+
+// The cases are in the order in which shortening reaches them, and it never reaches the last.
+pub table Priority | label: Str {
+  low              | "Trim first"
+  normal           | "Trim next"
+  high             | "Trim last"
+  protected        | "Protected"
+}
+
+pub type Amount = reps(Reps) | seconds(Hold)
+
+pub data Exercise {
+  amount: Amount,
+  muscles: List<Muscle> = [],
+  equipment: Equipment = :bodyweight,
+  follows_ladders: Bool = true,
+}
+
+// What each round adds to the exercises inside a block. A pyramid turns back at its middle round.
+pub data Ladder { reps: Rung = 0, seconds: Rung = 0, is_pyramid: Bool = false }
+
+// A round of a circuit has all of its children, and a round of a rotation has only the next one.
+pub type Kind = exercise(Exercise) | circuit | rotation
+
+pub data Block {
+  id: Id,
+  name: Text,
+  kind: Kind,
+  children: List<Block> = [],
+  rounds: Rounds = 1,
+  ladder: Ladder = Ladder {},
+
+  // Each round of a pair is done on the left and then on the right.
+  is_paired: Bool = false,
+
+  // These two pass down the outline until another block sets its own.
+  pace: Pace? = none,
+  rest: Rest? = none,
+
+  // This one belongs to the block alone, and follows each of its rounds.
+  round_rest: Rest = 0,
+
+  priority: Priority = :normal,
+  fewest_rounds: Rounds = 1,
+}

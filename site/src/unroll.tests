@@ -1,0 +1,98 @@
+import ./helpers { circuit, hold, reps, rotation, workout }
+import ./outline { Exercise, Ladder }
+
+// Each set as text, such as "Squat 8 L".
+fn sets(children: [Block]) -> List<Text> {
+  unroll(workout(children)).map(bout => {
+    work = bout.effort.work
+    amount = if work.reps is some(count) { "{count}" } else { "{work.seconds}s" }
+    side = match bout.effort.side {
+      :both => ""
+      :left => " L"
+      :right => " R"
+    }
+
+    "{work.name} {amount}{side}"
+  })
+}
+
+fn seconds(children: [Block]) -> List<Int> {
+  unroll(workout(children)).map(bout => bout.effort.work.seconds)
+}
+
+test "rounds within rounds multiply" {
+  inner = circuit("Inner", 2, [reps("B", 2)])
+  expect sets([circuit("Outer", 2, [reps("A", 1), inner])])
+    == ["A 1", "B 2", "B 2", "A 1", "B 2", "B 2"]
+}
+
+test "empty blocks and blocks of no rounds give nothing" {
+  expect sets([circuit("A", 3, []), rotation("B", 3, []), circuit("C", 0, [reps("D", 1)])]) == []
+}
+
+test "a ladder climbs each round, and nested ladders add up" {
+  inner = Block { ..reps("A", 5), rounds: 2, ladder: Ladder { reps: 1 } }
+  outer = Block {
+    ..circuit("Outer", 2, [inner, hold("B", 20)]),
+    ladder: Ladder { reps: 10, seconds: 5 },
+  }
+
+  expect sets([outer]) == ["A 5", "A 6", "B 20s", "A 15", "A 16", "B 25s"]
+}
+
+test "a pyramid comes back down, with an odd or an even number of rounds" {
+  pyramid = Block { ..reps("A", 2), ladder: Ladder { reps: 2, is_pyramid: true } }
+  expect sets([Block { ..pyramid, rounds: 5 }]) == ["A 2", "A 4", "A 6", "A 4", "A 2"]
+  expect sets([Block { ..pyramid, rounds: 4 }]) == ["A 2", "A 4", "A 4", "A 2"]
+}
+
+test "a ladder that goes down stops at one" {
+  expect sets([Block { ..reps("A", 5), rounds: 4, ladder: Ladder { reps: -3 } }])
+    == ["A 5", "A 2", "A 1", "A 1"]
+}
+
+test "an exercise can stay off the ladder" {
+  steady = Block {
+    ..reps("A", 5),
+    kind: :exercise(Exercise { amount: :reps(5), follows_ladders: false }),
+  }
+
+  climbing = Block { ..circuit("Outer", 2, [steady, reps("B", 5)]), ladder: Ladder { reps: 2 } }
+  expect sets([climbing]) == ["A 5", "B 5", "A 5", "B 7"]
+}
+
+test "both sides of a pair do each rung" {
+  pair = Block {
+    ..circuit("Pair", 2, [reps("A", 4), hold("B", 9)]),
+    is_paired: true,
+    ladder: Ladder { reps: 2 },
+  }
+
+  expect sets([pair])
+    == ["A 4 L", "B 9s L", "A 4 R", "B 9s R", "A 6 L", "B 9s L", "A 6 R", "B 9s R"]
+}
+
+test "a pair inside a pair stays on the outer one's side" {
+  inner = Block { ..reps("A", 4), rounds: 2, is_paired: true }
+  expect sets([Block { ..circuit("Pair", 1, [inner]), is_paired: true }])
+    == ["A 4 L", "A 4 L", "A 4 R", "A 4 R"]
+}
+
+test "a rotation carries on from one outer round to the next" {
+  turns = rotation("Turns", 2, [reps("A", 1), reps("B", 1), reps("C", 1)])
+  expect sets([circuit("Outer", 2, [turns])]) == ["A 1", "B 1", "C 1", "A 1"]
+}
+
+test "a rotation inside a rotation moves on only when it's reached" {
+  inner = rotation("Inner", 1, [reps("B", 1), reps("C", 1)])
+  expect sets([rotation("Outer", 4, [reps("A", 1), inner])]) == ["A 1", "B 1", "A 1", "C 1"]
+}
+
+test "pace passes down until a block sets its own, and a set's time rounds up" {
+  quick = Block {
+    ..circuit("Quick", 1, [reps("B", 5), Block { ..reps("C", 5), pace: 40 }]),
+    pace: 15,
+  }
+
+  expect seconds([reps("A", 5), quick, reps("D", 5)]) == [15, 8, 20, 15]
+}
