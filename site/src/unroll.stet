@@ -1,10 +1,11 @@
 // Unrolls an outline into the sets that an athlete does, in order.
-import ./context { Context, Effort, Side }
+import ./context { Context, Effort, Side, Turn }
 import ./efforts
 import ./outline { Block, Id, Rest }
 
-// One round of one block, counted from 0, and the rest that follows it.
-pub data Lap { id: Id, name: Text, round: Int, rounds: Int, side: Side, rest: Rest }
+// One round of one block, counted from 0, and the rest that follows it. Its turn and its side tell
+// it from the same round of a later visit, so no two laps of a workout are equal.
+pub data Lap { id: Id, turn: Turn, side: Side, name: Text, round: Int, rounds: Int, rest: Rest }
 
 // An effort in its place. `laps` are the rounds that it's inside, from the outermost to the
 // exercise's own, and `rest` is what the exercise inherited.
@@ -23,16 +24,18 @@ fn unroll_block(block: Block, context: Context, laps: [Lap]) -> List<Bout> {
   for round in 0..block.rounds {
     invariant identical(bouts.map(bout => bout.effort), efforts.of_rounds(block, context, round))
 
+    inner = context.inside(block, round)
     lap = Lap {
       id: block.id,
+      turn: inner.turn,
+      side: context.side,
       name: block.name,
       round,
       rounds: block.rounds,
-      side: context.side,
       rest: block.round_rest,
     }
 
-    bouts.append(unroll_round(block, context.inside(block, round), laps + [lap]))
+    bouts.append(unroll_round(block, inner, laps + [lap]))
   }
 
   bouts

@@ -1,0 +1,67 @@
+// A second way to time a workout, which shares no code with the first. It walks the outline as a
+// coach with a stopwatch would, remembering whose turn it is and the longest rest that's owed.
+import ./context { Side }
+import ./outline { Block, Exercise }
+
+// A rest has no name.
+pub data Entry { name: Text = "", reps: Int? = none, side: Side = :both, seconds: Int }
+
+data Stopwatch { entries: List<Entry> = [], owed: Int = 0, turns: Map<(Int, Side), Int> = Map() }
+
+pub fn entries(root: Block) -> List<Entry> {
+  var watch = Stopwatch {}
+  watch.walk(root, [], :both)
+  watch.entries
+}
+
+// `path` has each block from the root down, with the round that it's in, counted from 1.
+fn Stopwatch.walk(edit self, block: Block, path: [(Block, Int)], side: Side) {
+  for round in 1..=block.rounds {
+    before = @entries.size
+    sides: List<Side> = if block.is_paired and side == :both { [:left, :right] } else { [side] }
+    for each_side in sides { @pass(block, path + [(block, round)], each_side) }
+    if @entries.size > before { @owed = max(@owed, block.round_rest) }
+  }
+}
+
+fn Stopwatch.pass(edit self, block: Block, path: [(Block, Int)], side: Side) {
+  match block.kind {
+    :exercise(exercise) => @perform(block.name, exercise, path, side)
+    :circuit => for child in block.children { @walk(child, path, side) }
+    :rotation => {
+      turn = @turns.get((block.id, side)) else 0
+      child = block.children.get(turn) else return
+      @turns[(block.id, side)] = if turn + 1 == block.children.size { 0 } else { turn + 1 }
+      @walk(child, path, side)
+    }
+  }
+}
+
+fn Stopwatch.perform(edit self, name: Str, exercise: Exercise, path: [(Block, Int)], side: Side) {
+  var pace = 30, rest = 0, reps = 0, seconds = 0
+  for (block, round) in path {
+    pace = block.pace else pace
+    rest = block.rest else rest
+    is_descending = block.ladder.is_pyramid and round * 2 > block.rounds
+    rungs = if not exercise.follows_ladders {
+      0
+    } else if is_descending {
+      block.rounds - round
+    } else {
+      round - 1
+    }
+
+    reps += rungs * block.ladder.reps
+    seconds += rungs * block.ladder.seconds
+  }
+
+  if @owed > 0 { @entries.push(Entry { seconds: @owed }) }
+  @owed = rest
+  @entries.push(match exercise.amount {
+    :reps(written) => {
+      count = max(written + reps, 1)
+      Entry { name, reps: count, side, seconds: (count * pace + 9) / 10 }
+    }
+    :seconds(written) => Entry { name, side, seconds: max(written + seconds, 1) }
+  })
+}

@@ -1,0 +1,68 @@
+// The timed sequence: every set and every rest, with the second at which it starts.
+import ./outline { Block }
+import ./rests
+import ./unroll { Bout, unroll }
+
+pub type Activity = work(Bout) | rest
+
+pub data Step { start: Int, seconds: Int, activity: Activity }
+
+pub fn Step.end(self) -> Int { @start + @seconds }
+
+pub fn Step.bout(self) -> Bout? {
+  if @activity is :work(bout) { bout } else { none }
+}
+
+pub type Timeline { pub readonly steps: List<Step> = [], pub readonly seconds: Int = 0 }
+  // The stated duration is the sum of the steps, and each step starts as the one before it ends.
+  claim @seconds == @steps.sum(step => step.seconds)
+  claim every at in 0..@steps.size { @steps[at].start == @steps[..at].sum(step => step.seconds) }
+
+fn Timeline.add(edit self, seconds: Int, take activity: Activity) {
+  claim identical(@steps, (old @steps) + [Step { start: old @seconds, seconds, activity }])
+
+  @steps.push(Step { start: @seconds, seconds, activity })
+  @seconds += seconds
+}
+
+pub fn Timeline.of(root: Block) -> Timeline { schedule(unroll(root)) }
+
+// A workout ends with its last set, since a rest after that would only keep people waiting.
+fn schedule(bouts: [Bout]) -> Timeline {
+  claim identical(result.steps.filter_map(step => step.bout()), bouts)
+  claim every at in 0..result.steps.size { is_timed_right(result.steps, at) }
+
+  var timeline = Timeline {}
+  for at, bout in bouts {
+    rest = if at > 0 { rests.between(bouts[at - 1], bout) } else { 0 }
+    if rest > 0 { timeline.add(rest, :rest) }
+    timeline.add(bout.effort.work.seconds, :work(bout))
+  }
+
+  timeline
+}
+
+// A set lasts as long as its work. Between two sets there's one rest, of the length that's due,
+// unless that's zero, and there are no other rests.
+spec fn is_timed_right(steps: [Step], at: Int) -> Bool {
+  require 0 <= at < steps.size
+
+  match steps[at].activity {
+    :work(bout) => steps[at].seconds == bout.effort.work.seconds
+      and if at > 0 and steps[at - 1].activity is :work(previous) {
+        rests.between(previous, bout) == 0
+      }
+    :rest => 0 < at < steps.size - 1
+      and steps[at - 1].activity is :work(previous)
+      and steps[at + 1].activity is :work(next)
+      and steps[at].seconds == rests.between(previous, next)
+  }
+}
+
+// The rests that fell due at a step. It's empty unless the step is a rest.
+pub fn Timeline.endings_at(self, at: Size) -> List<rests.Ending> {
+  if @steps[at].activity is :work(_) { return [] }
+  (:work(previous), :work(next)) = (@steps[at - 1].activity, @steps[at + 1].activity)
+    else panic("a rest is always between two sets")
+  rests.endings(previous, next)
+}
