@@ -1,4 +1,7 @@
 // The timed sequence: every set and every rest, with the second at which it starts.
+import ./balance
+import ./context { Context, Effort }
+import ./efforts
 import ./outline { Block }
 import ./rests
 import ./unroll { Bout, unroll }
@@ -25,7 +28,17 @@ fn Timeline.add(edit self, seconds: Int, take activity: Activity) {
   @seconds += seconds
 }
 
-pub fn Timeline.of(root: Block) -> Timeline { schedule(unroll(root)) }
+pub fn Timeline.of(root: Block) -> Timeline {
+  claim identical(result.efforts(), efforts.of_block(root, Context {}))
+  claim balance.is_balanced(result.efforts())
+
+  proof balance.block_is_balanced(root, Context {})
+  schedule(unroll(root))
+}
+
+pub spec fn Timeline.efforts(self) -> [Effort] {
+  @steps.filter_map(step => step.bout()).map(bout => bout.effort)
+}
 
 // A workout ends with its last set, since a rest after that would only keep people waiting.
 fn schedule(bouts: [Bout]) -> Timeline {
