@@ -51,7 +51,7 @@ pub data Line {
   pace: Small?,
   rest: Small?,
   round_rest: Small,
-  priority: Priority,
+  priority: Priority?,
   muscle: Muscle,
   equipment: Equipment,
 }

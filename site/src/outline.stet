@@ -79,6 +79,7 @@ pub data Block {
   // This one belongs to the block alone, and follows each of its rounds.
   round_rest: Rest = 0,
 
-  priority: Priority = :normal,
+  // A block with no priority has that of the block around it.
+  priority: Priority? = none,
   fewest_rounds: Rounds = 1,
 }

@@ -1,0 +1,20 @@
+import ./helpers { circuit, reps, workout }
+
+// A plan that asks for every block to be left out.
+fn ruthless() -> Plan { Map.of([0, 1, 2, 3, 4], id => (id, 0)) }
+
+test "a plan can't go below a block's minimum, or above what was written" {
+  root = workout([Block { ..reps("A", 5), rounds: 5, fewest_rounds: 2 }])
+  expect apply(root, ruthless()).children[0].rounds == 2
+  expect apply(root, Map.of([1], id => (id, 9))).children[0].rounds == 5
+}
+
+test "a plan can't touch a protected block, what's in it or the rounds around it" {
+  optional = Block { ..reps("A", 5), rounds: 3, fewest_rounds: 0, priority: :low }
+  warm_up = Block { ..circuit("Warm-up", 2, [optional]), priority: :protected }
+  root = workout([circuit("Outer", 4, [warm_up, optional])])
+  outer = apply(root, ruthless()).children[0]
+  expect outer.rounds == 4
+  expect outer.children[0] == root.children[0].children[0]
+  expect outer.children[1].rounds == 0
+}
