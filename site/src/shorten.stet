@@ -1,0 +1,106 @@
+// Shortens a workout to fit a session, by taking out rounds in the order of the coach's priorities.
+import ./balance
+import ./context { Context }
+import ./efforts { of_block }
+import ./outline { Block, Id, Priority }
+import ./protection
+import ./timeline { Timeline }
+import ./trim
+
+pub data Shortened { root: Block, timeline: Timeline }
+
+// No allowed trimming that the search tried brings the workout under `shortest` seconds.
+pub data OutOfReach { shortest: Int }
+
+pub fn to_fit(root: Block, limit: Int) -> Shortened {
+  claim if succeeds { result.timeline.seconds <= limit }
+  claim if succeeds { trim.is_trim_of(result.root, root) }
+  claim if succeeds {
+    identical(result.timeline.efforts(), of_block(result.root, Context {}))
+  }
+
+  claim if succeeds { balance.is_balanced(result.timeline.efforts()) }
+  claim if succeeds {
+    protection.is_kept(result.timeline.efforts(), of_block(root, Context {}))
+  }
+
+  var knobs = knobs_of(root)
+  cut_until_it_fits(root, edit knobs, limit)
+  give_back(root, edit knobs, limit)
+
+  short = trim.apply(root, plan_of(knobs))
+  proof protection.block_is_kept(short, root, Context {})
+  timeline = Timeline.of(short)
+  if timeline.seconds > limit { panic("the search ended with a plan that doesn't fit") }
+  Shortened { root: short, timeline }
+}
+
+// A block that may lose rounds, and how many it has kept so far.
+pub data Knob { key id: Id, name: Text, priority: Priority, written: Int, fewest: Int, kept: Int }
+
+// The blocks that may lose rounds, in reading order.
+pub fn knobs_of(block: Block, inherited: Priority = :normal) -> List<Knob> {
+  priority = block.priority else inherited
+  if priority == :protected { return [] }
+  inside = block.children.flat_map(child => knobs_of(child, inherited: priority))
+  fewest = trim.fewest_allowed(block)
+  if fewest == block.rounds { return inside }
+  [
+    Knob {
+      id: block.id,
+      name: block.name,
+      priority,
+      written: block.rounds,
+      fewest,
+      kept: block.rounds,
+    },
+  ] + inside
+}
+
+// Rounds are taken from the lowest priority first. Among equals, the cut falls on the block that
+// will keep the largest share of its rounds, and then on the later one.
+fn Knob.rank(self, rounds_after_cut: Int, position: Int) -> (Int, Int, Int) {
+  (Int(@priority), -1000 * rounds_after_cut / @written, -position)
+}
+
+fn cut_until_it_fits(root: Block, edit knobs: List<Knob>, limit: Int) {
+  var seconds = duration(root, knobs), shortest = seconds
+  while seconds > limit {
+    order = positions(knobs, knob => knob.kept > knob.fewest)
+      .sorted_by(at => knobs[at].rank(knobs[at].kept - 1, at))
+
+    // A workout is never trimmed away to nothing.
+    next = order.first_where(at => duration_with(root, knobs, at, -1) > 0)
+      else fail OutOfReach { shortest }
+    knobs[next].kept -= 1
+    seconds = duration(root, knobs)
+    shortest = min(shortest, seconds)
+  }
+}
+
+// The last cut may have freed more time than was needed, so rounds go back in while they fit,
+// starting with those that matter most.
+fn give_back(root: Block, edit knobs: List<Knob>, limit: Int) {
+  loop {
+    order = positions(knobs, knob => knob.kept < knob.written)
+      .sorted_by(at => knobs[at].rank(knobs[at].kept, at))
+    next = order.last_where(at => 0 < duration_with(root, knobs, at, 1) <= limit) else return
+    knobs[next].kept += 1
+  }
+}
+
+fn positions(knobs: [Knob], is_wanted: fn(Knob) -> Bool) -> List<Int> {
+  List.filled_by(knobs.size, at => Int(at)).filter(at => is_wanted(knobs[at]))
+}
+
+fn plan_of(knobs: [Knob]) -> trim.Plan { Map.of(knobs, knob => (knob.id, knob.kept)) }
+
+fn duration(root: Block, knobs: [Knob]) -> Int {
+  Timeline.of(trim.apply(root, plan_of(knobs))).seconds
+}
+
+fn duration_with(root: Block, knobs: [Knob], at: Int, extra_rounds: Int) -> Int {
+  var plan = plan_of(knobs)
+  plan[knobs[at].id] = knobs[at].kept + extra_rounds
+  Timeline.of(trim.apply(root, plan)).seconds
+}
