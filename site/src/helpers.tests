@@ -1,4 +1,5 @@
 // Short ways to write an outline in a test, and to generate one.
+import ./edits
 import ./outline {
   Amount, Block, Equipment, Exercise, Kind, Ladder, Muscle, Priority, Reps, Hold, Rounds,
 }
@@ -21,15 +22,9 @@ pub fn rotation(name: Str, rounds: Rounds, children: [Block]) -> Block {
 
 // A whole workout, whose blocks are numbered from 0 in reading order.
 pub fn workout(children: [Block]) -> Block {
-  var root = circuit("Workout", 1, children), next_id = 0
-  number(edit root, edit next_id)
+  var root = circuit("Workout", 1, children)
+  _ = edits.renumber(edit root, 0)
   root
-}
-
-fn number(edit block: Block, edit next_id: Int) {
-  block.id = next_id
-  next_id += 1
-  for edit child in block.children { number(edit child, edit next_id) }
 }
 
 type Few = Int where 0 <= it <= 3
@@ -67,7 +62,7 @@ fn read_blocks(lines: [Line], edit at: Int, depth: Int) -> List<Block> {
   while lines.get(at) is some(line) {
     at += 1
     var block = block_of(line, "Block {at}", can_nest: depth < 3)
-    if block.kind is not :exercise(_) { block.children = read_blocks(lines, edit at, depth + 1) }
+    if not block.is_exercise() { block.children = read_blocks(lines, edit at, depth + 1) }
     blocks.push(block)
     if line.closes and depth > 0 { break }
   }

@@ -83,3 +83,5 @@ pub data Block {
   priority: Priority? = none,
   fewest_rounds: Rounds = 1,
 }
+
+pub fn Block.is_exercise(self) -> Bool { @kind is :exercise(_) }

@@ -1,0 +1,24 @@
+import ./helpers { Line, circuit, outline_of, reps, workout }
+import ./unroll { unroll }
+
+fn nested(levels: Int) -> Block {
+  if levels == 1 { reps("A", 1) } else { circuit("Group", 1, [nested(levels - 1)]) }
+}
+
+expect problem(workout([nested(6)])) is none
+expect problem(workout([nested(7)])) == :too_deep
+expect problem(workout(List.filled(120, reps("A", 1)))) is none
+expect problem(workout(List.filled(121, reps("A", 1)))) == :too_many_blocks
+expect problem(circuit("Same ids", 1, [reps("A", 1)])) == :malformed
+expect problem(workout([Block { ..reps("A", 1), children: [reps("B", 1)] }])) == :malformed
+
+test "a thousand sets are allowed, and no more" {
+  thousand = circuit("Outer", 25, [Block { ..reps("A", 1), rounds: 20, is_paired: true }])
+  expect problem(workout([thousand])) is none
+  expect problem(workout([thousand, reps("B", 1)])) == :too_many_sets
+}
+
+test "the estimate is never under the real number of sets" (lines: List<Line>) {
+  root = outline_of(lines)
+  expect most_sets(root) >= unroll(root).size
+}
