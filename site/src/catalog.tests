@@ -1,0 +1,34 @@
+import ./helpers { Line, circuit, outline_of, reps, workout }
+
+test "a card goes after the one that it came from, and an id is never used twice" {
+  var catalog = Catalog.of_samples()
+  expect catalog.add(samples.starter(), after: 2) == 5
+  _ = catalog.remove(5)
+  expect catalog.add(samples.starter(), after: 1) == 6
+  expect catalog.cards.map(card => card.id) == [1, 6, 2, 3, 4]
+}
+
+test "a removed card comes back where it was, and only once" {
+  var catalog = Catalog.of_samples()
+  (at, card) = catalog.remove(2) else panic("the samples have a second card")
+  catalog.restore(at, card)
+  catalog.restore(at, card)
+  expect catalog == Catalog.of_samples()
+}
+
+test "a card reads back as it was saved" (lines: List<Line>) {
+  root = outline_of(lines)
+  if limits.problem(root) is not none { return }
+  card = Card { id: 1, root, source: Source { title: "Long", seconds: 90 } }
+  expect json.try_decode<Card>(to_text(card)) == card
+}
+
+test "a saved card that's over the limits isn't read" {
+  saved = to_text(Card {
+    id: 1,
+    root: workout([circuit("A", 7, [circuit("B", 7, [circuit("C", 7, [reps("D", 1)])])])]),
+  })
+
+  expect json.try_decode<Card>(saved) is not none
+  expect json.try_decode<Card>(saved.replace(`"rounds":7`, `"rounds":30`)) is none
+}
