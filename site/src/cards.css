@@ -1,0 +1,56 @@
+.intro {
+  display: flex;
+  flex-wrap: wrap;
+  gap: 1.25rem 2rem;
+  align-items: end;
+  justify-content: space-between;
+  padding-block: 1.25rem 0.75rem;
+}
+
+h1 { font-size: clamp(2rem, 5vw, 3.25rem); line-height: 1.02; }
+h1 span { color: var(--primary-text); white-space: nowrap; }
+.intro p { max-width: 40rem; margin-top: 0.75rem; color: var(--muted-foreground); font-size: 1.05rem; }
+
+.cards {
+  display: grid;
+  grid-template-columns: repeat(auto-fill, minmax(16.5rem, 1fr));
+  gap: 1.25rem;
+  padding: 0;
+  list-style: none;
+}
+
+.workout-card {
+  position: relative;
+  display: flex;
+  flex-direction: column;
+  gap: 0.6rem;
+  margin: 0;
+  padding: 1.25rem;
+  border: 1px solid var(--border);
+  border-radius: 1.1rem;
+  background: var(--card);
+  break-inside: avoid;
+}
+
+.art { width: min(100%, 15rem); margin: 0 auto 0.4rem; }
+h2 { font-size: 1.35rem; line-height: 1.15; overflow-wrap: anywhere; }
+
+.sections { display: grid; gap: 0.2rem; padding: 0; list-style: none; }
+.sections li { display: flex; gap: 0.5rem; align-items: center; min-width: 0; margin: 0; }
+.sections li::before { content: ""; flex: none; width: 0.6rem; height: 0.6rem; border-radius: 50%; background: var(--tint); }
+.sections [role="img"] { display: flex; color: var(--muted-foreground); font-size: 0.8em; }
+.name { overflow: hidden; text-overflow: ellipsis; white-space: nowrap; }
+.count { flex: none; margin-left: auto; color: var(--muted-foreground); }
+.left-out .name { color: var(--muted-foreground); text-decoration: line-through; }
+
+.kit {
+  display: flex;
+  gap: 0.5rem;
+  margin-top: auto;
+  padding-top: 0.7rem;
+  border-top: 1px solid var(--border);
+  color: var(--muted-foreground);
+  font-size: 0.85rem;
+}
+
+.kit :global(svg) { flex: none; margin-top: 0.15em; }

@@ -1,0 +1,67 @@
+// The catalog screen, with a card for each workout.
+import icons { Icon }
+import ./catalog { Card }
+import ./dial { Dial }
+import ./outline { Block }
+import ./rings
+import ./shelf
+import ./timeline { Timeline }
+import ./totals
+import ./words
+
+pub view CatalogScreen() {
+  <title>"Rounds Within Rounds"</title>
+  <header class="intro">
+    <div>
+      <h1>"Write it once. " <span>"Fit any session."</span></h1>
+      <p>
+        "Outline a workout as rounds, ladders and left-right pairs. It unrolls into a sequence "
+        "that's timed to the second, and trims itself when you only have twenty minutes."
+      </p>
+    </div>
+  </header>
+  if shelf.is_unreadable {
+    <p class="alert warning" role="alert">
+      "The catalog that this browser had saved couldn't be read, so these are the samples."
+    </p>
+  }
+  <ul class="cards" aria-label="Catalog">
+    for card in shelf.cards { <WorkoutCard card={card}/> }
+  </ul>
+}
+
+view WorkoutCard(card: Card) {
+  live timeline = Timeline.of(card.root)
+  live kit = totals.kit(@timeline).map(equipment => equipment.label)
+
+  <li class="workout-card">
+    <div class="art">
+      <Dial root={card.root} timeline={@timeline}>
+        <strong>{words.clock(@timeline.seconds)}</strong>
+        <small>{totals.work(@timeline).sets.with_noun("set", "sets")}</small>
+      </Dial>
+    </div>
+    <h2>{card.root.name}</h2>
+    <ul class="sections">
+      for section in card.root.children key section.id {
+        <Section root={card.root} section={section}/>
+      }
+    </ul>
+    <p class="kit">
+      <Icon name={icons.dumbbell}/>
+      if @kit.is_empty() { "No equipment" } else { {@kit.join(", ")} }
+    </p>
+  </li>
+}
+
+view Section(root: Block, section: Block) {
+  <li class="tint-{rings.hue(root, [section.id])}" class.left-out={section.rounds == 0}>
+    <span class="name">{section.name}</span>
+    if section.priority == :protected {
+      <span role="img" aria-label="Protected"><Icon name={icons.lock}/></span>
+    }
+    <span class="count">
+      if section.rounds == 0 { "left out" } else { "× {section.rounds}" }
+    </span>
+  </li>
+}
