@@ -8,8 +8,8 @@
   --paper: light-dark(#f7f3ee, #141110);
 }
 
-body { background: var(--paper); }
-h1, h2 { margin: 0; font-weight: 800; }
+html, body { background: var(--paper); }
+h1, h2 { margin: 0; font-family: var(--font-heading); font-weight: 800; letter-spacing: 0; }
 p, ul, ol, dl { margin: 0; }
 
 /* Each top-level block of a workout has one of these, in the dial and wherever else it's named. */
@@ -21,7 +21,7 @@ p, ul, ol, dl { margin: 0; }
 .tint-5 { --tint: light-dark(#d63c86, #f772b0); }
 
 .top-bar, main { max-width: 88rem; margin-inline: auto; padding-inline: clamp(0.75rem, 2.5vw, 2rem); }
-.top-bar { display: flex; align-items: center; height: 3.5rem; }
+.top-bar { display: flex; align-items: center; justify-content: space-between; height: 3.5rem; }
 main { display: grid; grid-template-columns: minmax(0, 1fr); gap: 1rem; padding-bottom: 3rem; }
 
 .logo {
@@ -36,3 +36,15 @@ main { display: grid; grid-template-columns: minmax(0, 1fr); gap: 1rem; padding-
 }
 
 .logo img { width: 1.75rem; height: 1.75rem; }
+
+.panel {
+  min-width: 0;
+  padding: 1rem 1.1rem;
+  border: 1px solid var(--border);
+  border-radius: 1.1rem;
+  background: var(--card);
+}
+
+.panel-title { display: flex; flex-wrap: wrap; gap: 0.25rem 0.75rem; align-items: center; margin-bottom: 0.6rem; }
+.panel-title h2 { margin-right: auto; font-size: 1.2rem; }
+.dot { display: inline-block; flex: none; width: 0.6rem; height: 0.6rem; border-radius: 50%; background: var(--tint); }

@@ -1,9 +1,30 @@
-// The frame of the page.
+// The frame of the page, which shows either the catalog or one workout.
+import icons { Icon }
 import ./cards { CatalogScreen }
+import ./shelf
+import ./workout { WorkoutScreen }
 
-view Page() {
-  <header class="top-bar">
+// The open card is in the query string, so that any static host can serve every address.
+view Page(card: Int? = none) at "/" {
+  task start_at_the_top {
+    restart on card
+
+    Window.scroll_to("top")
+  }
+
+  <header class="top-bar" id="top">
     <a class="logo" href="/"><img src="/icon.svg" alt=""/>"Rounds Within Rounds"</a>
+    if card is not none {
+      <a class="button ghost" href="/"><Icon name={icons.layout_grid}/>"Catalog"</a>
+    }
   </header>
-  <main><CatalogScreen/></main>
+  <main>
+    if card is none {
+      <CatalogScreen/>
+    } else if shelf.cards.first_where(it => it.id == card) is some(found) {
+      <WorkoutScreen key={found.id} card={found}/>
+    } else {
+      <p class="empty">"That workout isn't in this browser's catalog."</p>
+    }
+  </main>
 }

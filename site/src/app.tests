@@ -24,3 +24,13 @@ test "a damaged catalog is reported" {
   tab.reload()
   expect tab.has_text(css(".alert"), "couldn't be read")
 }
+
+test "a card opens its workout, and Back returns to the catalog" {
+  tab = open_tab("/")
+  tab.click("Heavy Supersets")
+  expect tab.texts(css("h1")) == ["Heavy Supersets"]
+  tab.back()
+  expect tab.count(css(".workout-card")) == 4
+  tab.visit("/?card=99")
+  expect tab.is_visible("That workout isn't in this browser's catalog.")
+}

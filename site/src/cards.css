@@ -33,11 +33,15 @@ h1 span { color: var(--primary-text); white-space: nowrap; }
 }
 
 .art { width: min(100%, 15rem); margin: 0 auto 0.4rem; }
-h2 { font-size: 1.35rem; line-height: 1.15; overflow-wrap: anywhere; }
+h2 { font-size: 1.5rem; line-height: 1.15; overflow-wrap: anywhere; }
+h2 a { color: inherit; text-decoration: none; }
+
+/* The title's link covers the whole card. */
+h2 a::after { content: ""; position: absolute; inset: 0; border-radius: 1.1rem; }
+.workout-card:hover { border-color: var(--primary); box-shadow: 0 0.5rem 1.5rem -0.75rem rgb(60 25 0 / 0.35); }
 
 .sections { display: grid; gap: 0.2rem; padding: 0; list-style: none; }
 .sections li { display: flex; gap: 0.5rem; align-items: center; min-width: 0; margin: 0; }
-.sections li::before { content: ""; flex: none; width: 0.6rem; height: 0.6rem; border-radius: 50%; background: var(--tint); }
 .sections [role="img"] { display: flex; color: var(--muted-foreground); font-size: 0.8em; }
 .name { overflow: hidden; text-overflow: ellipsis; white-space: nowrap; }
 .count { flex: none; margin-left: auto; color: var(--muted-foreground); }

@@ -38,10 +38,10 @@ view WorkoutCard(card: Card) {
     <div class="art">
       <Dial root={card.root} timeline={@timeline}>
         <strong>{words.clock(@timeline.seconds)}</strong>
-        <small>{totals.work(@timeline).sets.with_noun("set", "sets")}</small>
+        <small>{words.sets(totals.work(@timeline).sets)}</small>
       </Dial>
     </div>
-    <h2>{card.root.name}</h2>
+    <h2><a href="/?card={card.id}">{card.root.name}</a></h2>
     <ul class="sections">
       for section in card.root.children key section.id {
         <Section root={card.root} section={section}/>
@@ -56,6 +56,7 @@ view WorkoutCard(card: Card) {
 
 view Section(root: Block, section: Block) {
   <li class="tint-{rings.hue(root, [section.id])}" class.left-out={section.rounds == 0}>
+    <span class="dot"></span>
     <span class="name">{section.name}</span>
     if section.priority == :protected {
       <span role="img" aria-label="Protected"><Icon name={icons.lock}/></span>

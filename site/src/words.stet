@@ -1,4 +1,7 @@
 // How times and amounts are written on the page.
+import ./context { Side, Work }
+import ./rests { Ending }
+import ./unroll { Bout }
 
 // A time as a stopwatch shows it, such as 4:05 or 1:02:30.
 pub fn clock(seconds: Int) -> Text {
@@ -18,3 +21,39 @@ expect clock(3600) == "1:00:00"
 expect clock(3750) == "1:02:30"
 
 pub fn rounds(count: Int) -> Text { count.with_noun("round", "rounds") }
+
+pub fn reps(count: Int) -> Text { count.with_noun("rep", "reps") }
+
+pub fn sets(count: Int) -> Text { count.with_noun("set", "sets") }
+
+pub table side(side: Side) -> Str {
+  :both  => ""
+  :left  => "Left"
+  :right => "Right"
+}
+
+pub fn amount(work: Work) -> Text {
+  if work.reps is some(count) { reps(count) } else { "{work.seconds} s" }
+}
+
+// Where a set is in the outline, such as "The climb 2/4 › One arm".
+pub fn place(bout: Bout) -> Text {
+  var parts = List<Text>()
+  for level, lap in bout.laps {
+    count = "{lap.round + 1}/{lap.rounds}"
+    if level == bout.laps.size - 1 {
+      if lap.rounds > 1 { parts.push("set {count}") }
+    } else if level > 0 {
+      parts.push(if lap.rounds > 1 { "{lap.name} {count}" } else { lap.name })
+    }
+  }
+
+  parts.join(" › ")
+}
+
+// Why a rest is as long as it is. Of equal rests, the outermost block's is named first.
+pub fn reason(endings: [Ending]) -> Text {
+  due = endings.filter(ending => ending.seconds > 0).sorted_by(ending => -ending.seconds)
+  if due is [only] { return "After {only.name}" }
+  "Longest of {due.map(ending => "{ending.name} {clock(ending.seconds)}").join(", ")}"
+}

@@ -1,0 +1,93 @@
+// The unrolled workout as a table, with a row for every set and every rest.
+import fields
+import extra/data_table
+import ./outline { Block }
+import ./rings
+import ./timeline { Timeline }
+import ./words
+
+data Row {
+  position: Int,
+  start: Text,
+  step: Text,
+  time: Text,
+  note: Text,
+  side: Text = "",
+  amount: Text = "",
+
+  // A rest has no color.
+  hue: Int? = none,
+}
+
+Row is fields.Fields
+
+fn row_at(root: Block, timeline: Timeline, position: Size) -> Row {
+  step = timeline.steps[position]
+  (start, time) = (words.clock(step.start), words.clock(step.seconds))
+  :work(bout) = step.activity else return Row {
+    position,
+    start,
+    step: "Rest",
+    time,
+    note: words.reason(timeline.endings_at(position)),
+  }
+
+  Row {
+    position,
+    start,
+    step: bout.effort.work.name,
+    time,
+    note: words.place(bout),
+    side: words.side(bout.effort.side),
+    amount: words.amount(bout.effort.work),
+    hue: rings.hue(root, bout.laps.map(lap => lap.id)),
+  }
+}
+
+pub view Sequence(root: Block, timeline: Timeline) {
+  live rows = List.filled_by(timeline.steps.size, position => row_at(root, timeline, position))
+  live columns = [
+    data_table.column("start", "Start", sortable: false, numeric: true),
+    data_table.column("step", "Step", sortable: false),
+    data_table.column("amount", "Amount", sortable: false, numeric: true),
+    data_table.column("time", "Time", sortable: false, numeric: true),
+    data_table.column("note", "Where and why", sortable: false),
+  ]
+  live table = data_table.table(@rows, row => "{row.position}", @columns, is_paged: false)
+
+  <section class="panel sequence">
+    <div class="panel-title">
+      <h2>"Sequence"</h2>
+      <p class="muted">
+        "{timeline.steps.size.with_noun("step", "steps")}, {words.clock(timeline.seconds)} in all"
+      </p>
+    </div>
+    <data_table.Table
+      table={@table}
+      label="Sequence"
+      empty="Add an exercise, and the sequence appears here."
+      cards={false}
+      class="steps"
+    >
+      view cell(row, field) {
+        match field {
+          "step" => <StepName row={row}/>
+          "note" => <span class="note">{row.note}</span>
+          else => <span data-field={field}>{@table.cell_text(row, field)}</span>
+        }
+      }
+    </data_table.Table>
+  </section>
+}
+
+view StepName(row: Row) {
+  if row.hue is some(hue) {
+    <span class="step tint-{hue}">
+      <span class="dot"></span>
+      {row.step}
+      if not row.side.is_empty() { " " <span class="badge">{row.side}</span> }
+    </span>
+  } else {
+    <span class="step rest">{row.step}</span>
+  }
+}

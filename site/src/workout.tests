@@ -1,0 +1,37 @@
+import test_tabs { css }
+import ./helpers { workout }
+import ./pages { open_workout, small_workout }
+
+with test_tabs
+
+test "the sequence lists every step, and adds up to the stated duration" {
+  tab = open_workout(small_workout())
+  expect tab.texts(css(".sequence .step")) == [
+    "Jumping jacks", "Rest", "Goblet squat", "Rest", "Split squat Left", "Rest",
+    "Split squat Right", "Rest", "Goblet squat", "Rest", "Split squat Left", "Rest",
+    "Split squat Right", "Rest", "Plank", "Rest", "Plank", "Rest", "Plank",
+  ]
+  expect tab.texts(css("[data-field=time]")).join(" ")
+    == "0:40 0:10 0:24 0:10 0:24 0:10 0:24 1:00 0:30 0:10 0:30 0:10 0:30 1:00 0:30 0:10 0:30 0:10 0:30"
+  expect tab.texts(css("[data-field=start]")).join(" ")
+    == "0:00 0:40 0:50 1:14 1:24 1:48 1:58 2:22 3:22 3:52 4:02 4:32 4:42 5:12 6:12 6:42 6:52 7:22 7:32"
+  expect tab.texts(css("[data-field=amount]")).filter(text => not text.is_empty()) == [
+    "40 s", "8 reps", "8 reps", "8 reps", "10 reps", "10 reps", "10 reps", "30 s", "30 s", "30 s",
+  ]
+  expect tab.is_visible("19 steps, 8:02 in all")
+  expect tab.texts(css(".overview .hub strong")) == ["8:02"]
+  expect tab.texts(css(".figures dd")) == ["4:52", "3:10", "54"]
+}
+
+test "each step says where it is, and each rest says why it's that long" {
+  notes = open_workout(small_workout()).texts(css(".sequence .note"))
+  expect notes[..3] == ["Warm-up", "After Jumping jacks", "Main 1/2"]
+  expect notes[7..9] == ["Longest of Main 1:00, Split squat 0:10", "Main 2/2"]
+  expect notes[16] == "set 2/3"
+}
+
+test "an empty workout says what to do" {
+  tab = open_workout(workout([]))
+  expect tab.texts(css(".overview .hub strong")) == ["0:00"]
+  expect tab.is_visible("Add an exercise, and the sequence appears here.")
+}
