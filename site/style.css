@@ -6,6 +6,7 @@
   --radius: 0.6rem;
   --font-heading: "Avenir Next Condensed", "Roboto Condensed", "Arial Narrow", "Liberation Sans Narrow", sans-serif-condensed, system-ui, sans-serif;
   --paper: light-dark(#f7f3ee, #141110);
+  --heat-color: light-dark(#dc3d0c, #ff7445);
 }
 
 html, body { background: var(--paper); }

@@ -1,5 +1,5 @@
-.steps { border: 0; font-variant-numeric: tabular-nums; }
-.steps :global(td) { padding-block: 0.3rem; }
+.steps { --background: var(--card); border: 0; font-variant-numeric: tabular-nums; }
+.steps :global(td) { height: 2rem; padding-block: 0.2rem; }
 .steps :global(tr:has(.rest)) { color: var(--muted-foreground); }
 .step { display: inline-flex; gap: 0.5rem; align-items: center; font-weight: 600; white-space: nowrap; }
 .step.rest { padding-left: 1.1rem; font-weight: 400; }

@@ -47,10 +47,10 @@ fn row_at(root: Block, timeline: Timeline, position: Size) -> Row {
 pub view Sequence(root: Block, timeline: Timeline) {
   live rows = List.filled_by(timeline.steps.size, position => row_at(root, timeline, position))
   live columns = [
-    data_table.column("start", "Start", sortable: false, numeric: true),
-    data_table.column("step", "Step", sortable: false),
-    data_table.column("amount", "Amount", sortable: false, numeric: true),
-    data_table.column("time", "Time", sortable: false, numeric: true),
+    data_table.column("start", "Start", sortable: false, width: 64, numeric: true),
+    data_table.column("step", "Step", sortable: false, width: 250),
+    data_table.column("amount", "Amount", sortable: false, width: 88, numeric: true),
+    data_table.column("time", "Time", sortable: false, width: 76, numeric: true),
     data_table.column("note", "Where and why", sortable: false),
   ]
   live table = data_table.table(@rows, row => "{row.position}", @columns, is_paged: false)

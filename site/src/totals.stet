@@ -41,6 +41,12 @@ pub fn by_muscle(timeline: Timeline) -> List<(Muscle, Load)> {
   loads.filter(((_, load)) => load.sets > 0).sorted_by(((_, load)) => -load.seconds)
 }
 
+// A muscle group's time, as a share of the time of the one that works the longest.
+pub fn percent_of_most(loads: [(Muscle, Load)], muscle: Muscle) -> Int {
+  (_, load) = loads.first_where(((it, _)) => it == muscle) else return 0
+  100 * load.seconds / (loads.map(((_, it)) => it.seconds).max() else load.seconds)
+}
+
 // The equipment to lay out, in the order in which it's first needed.
 pub fn kit(timeline: Timeline) -> List<Equipment> {
   var needed = List<Equipment>()

@@ -3,6 +3,7 @@ import ./catalog { Card }
 import ./dial { Dial }
 import ./outline { Block }
 import ./sequence { Sequence }
+import ./summaries { EquipmentPanel, MusclePanel }
 import ./timeline { Timeline }
 import ./totals
 import ./words
@@ -19,6 +20,9 @@ pub view WorkoutScreen(card: Card) {
   </div>
   <div class="results">
     <Sequence root={card.root} timeline={@timeline}/>
+    <div class="stack">
+      <MusclePanel timeline={@timeline}/><EquipmentPanel timeline={@timeline}/>
+    </div>
   </div>
 }
 

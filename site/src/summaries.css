@@ -1,0 +1,20 @@
+ul, ol { display: grid; gap: 0.4rem; padding: 0; list-style: none; font-variant-numeric: tabular-nums; }
+li { display: flex; gap: 0.5rem; align-items: baseline; margin: 0; }
+
+.muscles li {
+  padding-bottom: 0.35rem;
+  background: linear-gradient(var(--heat-color) 0 0) left bottom / var(--share) 3px no-repeat;
+}
+
+.muscles b { font-weight: 600; }
+.muscles small { color: var(--muted-foreground); }
+.muscles span { margin-left: auto; }
+
+.sides { display: flex; gap: 0.5rem; align-items: center; margin-top: 0.75rem; }
+.kit { display: flex; flex-wrap: wrap; gap: 0.35rem; }
+.changes { gap: 0.2rem; margin-top: 0.75rem; font-size: 0.9rem; }
+.changes .muted { flex: none; min-width: 2.6rem; text-align: right; }
+
+@media screen {
+  .changes { max-height: 11rem; overflow-y: auto; }
+}
