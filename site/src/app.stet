@@ -1,5 +1,7 @@
 // The frame of the page, which shows either the catalog or one workout.
 import icons { Icon }
+import widgets/toasts
+import widgets/tooltips
 import ./cards { CatalogScreen }
 import ./shelf
 import ./workout { WorkoutScreen }
@@ -27,4 +29,6 @@ view Page(card: Int? = none) at "/" {
       <p class="empty">"That workout isn't in this browser's catalog."</p>
     }
   </main>
+  <toasts.ToastList/>
+  <tooltips.Tooltips/>
 }

@@ -1,5 +1,5 @@
 // A small workout for the page tests, whose figures are easy to work out by hand.
-import test_tabs { BrowserTab, open_tab }
+import test_tabs { BrowserTab, css, open_tab }
 import ./catalog { Catalog }
 import ./helpers { circuit, workout }
 import ./movements { named }
@@ -29,3 +29,9 @@ pub fn open_workout(root: Block) -> BrowserTab {
   tab.visit("/?card=1")
   tab
 }
+
+pub fn duration(tab: BrowserTab) -> Text { tab.texts(css(".overview .hub strong")).join(" ") }
+
+pub fn block_names(tab: BrowserTab) -> List<Text> { tab.texts(css(".block .name")) }
+
+pub fn row(name: Str) -> Text { css(".block .name", text: name) }

@@ -1,27 +1,73 @@
 // The screen for one workout.
+import icons { Icon }
+import widgets/shortcuts
 import ./catalog { Card }
 import ./dial { Dial }
+import ./editing
 import ./outline { Block }
+import ./outline_panel { OutlinePanel }
 import ./sequence { Sequence }
 import ./summaries { EquipmentPanel, MusclePanel }
 import ./timeline { Timeline }
 import ./totals
 import ./words
 
-pub view WorkoutScreen(card: Card) {
-  live timeline = Timeline.of(card.root)
+type Command = undo | redo
 
-  <title>"{card.root.name} · Rounds Within Rounds"</title>
-  <header class="heading">
-    <div class="titles"><h1>{card.root.name}</h1></div>
-  </header>
-  <div class="bench">
-    <Overview root={card.root} timeline={@timeline}/>
-  </div>
-  <div class="results">
-    <Sequence root={card.root} timeline={@timeline}/>
-    <div class="stack">
-      <MusclePanel timeline={@timeline}/><EquipmentPanel timeline={@timeline}/>
+const commands: List<shortcuts.Command<Command>> = [
+  shortcuts.Command { id: Command.undo, label: "Undo", keys: "mod+z" },
+  shortcuts.Command { id: Command.redo, label: "Redo", keys: "mod+shift+z" },
+]
+
+pub view WorkoutScreen(card: Card) {
+  live editor = editing.editor(card)
+  var listener = shortcuts.Listener()
+
+  fn run(command: Command) {
+    match command {
+      :undo => @editor.go_back()
+      :redo => @editor.go_forward()
+    }
+  }
+
+  <div
+    class="workout"
+    on.keydown={if @listener.press(event, commands) is some(command) { run(command) }}
+  >
+    <title>"{card.root.name} · Rounds Within Rounds"</title>
+    <header class="heading">
+      <div class="titles"><h1>{card.root.name}</h1></div>
+      <div class="tools">
+        <button
+          class="ghost icon"
+          aria-label="Undo"
+          data-tip="Undo"
+          disabled={not @editor.can_undo}
+          on.click={run(:undo)}
+        >
+          <Icon name={icons.undo_2}/>
+        </button>
+        <button
+          class="ghost icon"
+          aria-label="Redo"
+          data-tip="Redo"
+          disabled={not @editor.can_redo}
+          on.click={run(:redo)}
+        >
+          <Icon name={icons.redo_2}/>
+        </button>
+      </div>
+    </header>
+    <div class="bench">
+      <OutlinePanel editor={@editor}/>
+      <Overview root={card.root} timeline={@editor.timeline}/>
+    </div>
+    <div class="results">
+      <Sequence root={card.root} timeline={@editor.timeline}/>
+      <div class="stack">
+        <MusclePanel timeline={@editor.timeline}/>
+        <EquipmentPanel timeline={@editor.timeline}/>
+      </div>
     </div>
   </div>
 }

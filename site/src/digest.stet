@@ -1,0 +1,69 @@
+// What the outline says about each block, as it comes out once the workout is unrolled.
+import ./context { Work }
+import ./outline { Block, Id, Ladder }
+import ./timeline { Timeline }
+import ./words
+
+// The time for each block, with the rest that follows each of its sets. So the times of a block's
+// children add up to its own.
+pub fn seconds_by_block(timeline: Timeline) -> Map<Id, Int> {
+  var seconds = Map<Id, Int>(), owners = List<Id>()
+  for step in timeline.steps {
+    if step.activity is :work(bout) { owners = bout.laps.map(lap => lap.id) }
+    for id in owners { seconds.get_or_insert(id, 0) += step.seconds }
+  }
+
+  seconds
+}
+
+// Every set of one exercise. Only the left of a pair is given, since the right is the same.
+pub fn sets_of(timeline: Timeline, id: Id) -> List<Work> {
+  var found = List<Work>()
+  for step in timeline.steps {
+    if step.activity is :work(bout) and bout.effort.work.id == id and bout.effort.side != :right {
+      found.push(bout.effort.work)
+    }
+  }
+
+  found
+}
+
+// A few words on a block, such as "4 rounds", "+2 reps" and "each side".
+pub fn tags(block: Block, timeline: Timeline) -> List<Text> {
+  if block.rounds == 0 { return ["left out"] }
+  var found = List<Text>()
+  if block.is_exercise() {
+    amount = amount_range(sets_of(timeline, block.id)) else return ["not reached"]
+    found.push(if block.rounds > 1 { "{block.rounds} × {amount}" } else { amount })
+  } else {
+    if block.children.is_empty() { return ["empty"] }
+    if block.rounds > 1 { found.push(words.rounds(block.rounds)) }
+    if block.rounds > 1 { found.append(ladder_tags(block.ladder)) }
+    if block.kind == :rotation { found.push("alternating") }
+  }
+
+  if block.is_paired { found.push("each side") }
+  found
+}
+
+fn amount_range(sets: [Work]) -> Text? {
+  least = try sets.min_by(work => work.reps else work.seconds)
+  most = try sets.max_by(work => work.reps else work.seconds)
+  if least == most { return words.amount(most) }
+  "{least.reps else least.seconds}–{words.amount(most)}"
+}
+
+fn ladder_tags(ladder: Ladder) -> List<Text> {
+  var found = List<Text>()
+  if ladder.reps != 0 {
+    found.push("{sign(ladder.reps)}{words.reps(ladder.reps.abs())}")
+  }
+
+  if ladder.seconds != 0 { found.push("{sign(ladder.seconds)}{ladder.seconds.abs()} s") }
+  if ladder.is_pyramid and not found.is_empty() { found.push("pyramid") }
+  found
+}
+
+fn sign(number: Int) -> Str {
+  if number < 0 { "−" } else { "+" }
+}

@@ -1,0 +1,76 @@
+// The state of the open workout: which block is selected, and what can be undone.
+import extra/undo
+import widgets/toasts
+import ./catalog { Card }
+import ./edits { Place }
+import ./limits
+import ./outline { Block, Id }
+import ./shelf
+import ./timeline { Timeline }
+
+pub helper editor(card: Card) {
+  var chosen = card.root.id
+  var history = undo.History<Block>.new(max_steps: 200)
+  var last_saved = card.root
+
+  pub live root = card.root
+  pub live timeline = Timeline.of(@root)
+
+  // The selection falls back to the whole workout when its block has gone.
+  pub live selected = edits.find(@root, @chosen) else @root
+  pub live is_root_selected = @selected.id == @root.id
+
+  // Once another tab has changed this card, going back would erase that tab's work.
+  live is_history_current = @last_saved == @root
+  pub live can_undo = @is_history_current and @history.can_undo()
+  pub live can_redo = @is_history_current and @history.can_redo()
+
+  pub fn select(id: Id) { @chosen = id }
+
+  fn save(root: Block) {
+    @last_saved = root
+    shelf.set_root(card.id, root)
+  }
+
+  // Keeps a new version of the outline as one step, unless it's over a limit.
+  fn keep(root: Block) -> ignorable Bool {
+    if root == @root { return true }
+    if limits.problem(root) is some(problem) {
+      toasts.show(problem.message, kind: :warning)
+      return false
+    }
+
+    if not @is_history_current { @history.clear() }
+    @history.record(@root)
+    save(root)
+    true
+  }
+
+  pub fn change(id: Id, make_change: fn(edit Block)) {
+    var next = copy @root
+    edits.change(edit next, id, make_change)
+    keep(next)
+  }
+
+  pub fn add(block: Block) {
+    var next = copy @root
+    id = edits.add(edit next, edits.place_for(@root, @selected.id), block)
+    if keep(next) { select(id) }
+  }
+
+  pub fn move(id: Id, place: Place) {
+    var next = copy @root
+    edits.move(edit next, id, place)
+    keep(next)
+  }
+
+  pub fn go_back() {
+    var next = copy @root
+    if @can_undo and @history.undo(edit next) { save(next) }
+  }
+
+  pub fn go_forward() {
+    var next = copy @root
+    if @can_redo and @history.redo(edit next) { save(next) }
+  }
+}

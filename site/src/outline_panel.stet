@@ -1,0 +1,171 @@
+// The outline as a tree, in which blocks are selected, dragged and added.
+import icons { Icon }
+import extra/tree_view
+import extra/tree_view/movable
+import extra/viewers/trees
+import widgets/combobox
+import widgets/menus
+import ./digest
+import ./editing { editor }
+import ./edits { Place }
+import ./movements
+import ./outline { Block, Id, Ladder }
+import ./rings
+import ./words
+
+pub fn tree_of(root: Block) -> trees.Tree { trees.from_items(root.children.map(item_of)) }
+
+fn item_of(block: Block) -> trees.Item {
+  trees.Item {
+    id: "{block.id}",
+    label: block.name,
+    children: block.children.map(child => item_of(child)),
+    is_branch: not block.is_exercise(),
+    starts_open: true,
+  }
+}
+
+fn id_of(text: Str) -> Id { text.to_int() else panic("a row's id is its block's") }
+
+pub fn place_of(move: movable.Move, root: Block) -> Place {
+  Place {
+    parent: move.parent.map(id => id_of(id)) else root.id,
+    before: move.before.map(id => id_of(id)),
+  }
+}
+
+pub view OutlinePanel(editor: editor) {
+  live content = tree_of(editor.root)
+  live seconds = digest.seconds_by_block(editor.timeline)
+  live selected: Text? = if editor.is_root_selected { none } else { "{editor.selected.id}" }
+  live tree = tree_view.tree(
+    @content,
+    selected: @selected,
+    selects_branches: true,
+    on.select: editor.select(id_of(value)),
+  )
+
+  <section class="panel outline">
+    <div class="panel-title">
+      <h2>"Outline"</h2>
+      <button
+        class="ghost small"
+        aria-pressed={editor.is_root_selected}
+        on.click={editor.select(editor.root.id)}
+      >
+        <Icon name={icons.settings_2}/>"Whole workout"
+      </button>
+    </div>
+    if editor.root.children.is_empty() {
+      <p class="empty">"Start with an exercise, or with a block of rounds to put some in."</p>
+    } else {
+      <movable.Movable
+        tree={@tree}
+        label="Outline"
+        class="blocks"
+        on.move={editor.move(id_of(value.id), place_of(value, editor.root))}
+      >
+        view text(row) {
+          <BlockRow
+            editor={editor}
+            id={id_of(row.id)}
+            seconds={@seconds.get(id_of(row.id)) else 0}
+          />
+        }
+      </movable.Movable>
+    }
+    <AddBar editor={editor}/>
+  </section>
+}
+
+view BlockRow(editor: editor, id: Id, seconds: Int) {
+  path = edits.path_to(editor.root, id)
+  block = path.last() else return
+
+  <span
+    class="block tint-{rings.hue(editor.root, path.map(it => it.id))}"
+    class.group={not block.is_exercise()}
+    class.left-out={block.rounds == 0}
+  >
+    <span class="dot"></span>
+    <span class="name">{block.name}</span>
+    if block.priority == :protected {
+      <span class="lock" role="img" aria-label="Protected"><Icon name={icons.lock}/></span>
+    }
+    " "
+    <span class="tags">{digest.tags(block, editor.timeline).join(" · ")}</span>
+    " "
+    <span class="time">{words.clock(seconds)}</span>
+  </span>
+}
+
+const templates: List<(Block, Text)> = [
+  (
+    Block { id: 0, name: "Circuit", kind: :circuit, rounds: 3, round_rest: 60 },
+    "Everything inside, round after round",
+  ),
+  (
+    Block {
+      id: 0,
+      name: "Ladder",
+      kind: :circuit,
+      rounds: 4,
+      round_rest: 45,
+      ladder: Ladder { reps: 2 },
+    },
+    "The reps climb each round",
+  ),
+  (
+    Block { id: 0, name: "Left-right pair", kind: :circuit, is_paired: true },
+    "All on the left, then all on the right",
+  ),
+  (
+    Block { id: 0, name: "Alternation", kind: :rotation, rounds: 4 },
+    "One thing inside each round, in turn",
+  ),
+]
+
+view AddBar(editor: editor) {
+  var typed = ""
+  live name = @typed.trim()
+  live known = movements.search(@name)
+  live options = if @name.is_empty() or @known.any(it => it.equals_no_case_ascii(@name)) {
+    @known
+  } else {
+    @known + [@name]
+  }
+
+  live destination = edits.find(
+    editor.root,
+    edits.place_for(editor.root, editor.selected.id).parent,
+  ) else editor.root
+
+  fn add_exercise(picked: Str) {
+    editor.add(movements.named(picked))
+    @typed = ""
+  }
+
+  <div class="add-bar">
+    <combobox.Combobox
+      aria-label="Add an exercise"
+      placeholder="Add an exercise to {@destination.name}…"
+      text={@typed}
+      options={@options}
+      mode={:auto_highlight}
+      on.input={@typed = value}
+      on.pick={add_exercise(value)}
+    >
+      view row(option) {
+        if @known.has(option) { {option} } else { "New exercise “{option}”" }
+      }
+    </combobox.Combobox>
+    <menus.Menu>
+      view label() { <Icon name={icons.plus}/>"Add block" }
+      for (template, hint) in templates key template.name {
+        <menus.MenuItem aria-label={template.name} on.click={editor.add(template)}>
+          <span class="template">{template.name}<small>{hint}</small></span>
+        </menus.MenuItem>
+      }
+    </menus.Menu>
+  </div>
+}
