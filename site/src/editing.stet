@@ -4,7 +4,7 @@ import widgets/toasts
 import ./catalog { Card }
 import ./edits { Place }
 import ./limits
-import ./outline { Block, Id }
+import ./outline { Block, Exercise, Id }
 import ./shelf
 import ./timeline { Timeline }
 
@@ -50,6 +50,14 @@ pub helper editor(card: Card) {
     var next = copy @root
     edits.change(edit next, id, make_change)
     keep(next)
+  }
+
+  pub fn change_selected(make_change: fn(edit Block)) { change(@selected.id, make_change) }
+
+  pub fn change_exercise(make_change: fn(edit Exercise)) {
+    change_selected(block => if edit block.kind is :exercise(exercise) {
+      make_change(edit exercise)
+    })
   }
 
   pub fn add(block: Block) {

@@ -35,3 +35,8 @@ pub fn duration(tab: BrowserTab) -> Text { tab.texts(css(".overview .hub strong"
 pub fn block_names(tab: BrowserTab) -> List<Text> { tab.texts(css(".block .name")) }
 
 pub fn row(name: Str) -> Text { css(".block .name", text: name) }
+
+pub fn enter(tab: BrowserTab, field: Str, text: Str) {
+  tab.type(field, text)
+  tab.press("enter")
+}

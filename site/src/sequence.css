@@ -1,4 +1,5 @@
-.steps { --background: var(--card); border: 0; font-variant-numeric: tabular-nums; }
+.steps { border: 0; font-variant-numeric: tabular-nums; }
+.steps :global(tr) { --row-background: var(--card); }
 .steps :global(td) { height: 2rem; padding-block: 0.2rem; }
 .steps :global(tr:has(.rest)) { color: var(--muted-foreground); }
 .step { display: inline-flex; gap: 0.5rem; align-items: center; font-weight: 600; white-space: nowrap; }

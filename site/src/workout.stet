@@ -4,6 +4,7 @@ import widgets/shortcuts
 import ./catalog { Card }
 import ./dial { Dial }
 import ./editing
+import ./inspector { Inspector }
 import ./outline { Block }
 import ./outline_panel { OutlinePanel }
 import ./sequence { Sequence }
@@ -60,6 +61,7 @@ pub view WorkoutScreen(card: Card) {
     </header>
     <div class="bench">
       <OutlinePanel editor={@editor}/>
+      <Inspector key={@editor.selected.id} editor={@editor}/>
       <Overview root={card.root} timeline={@editor.timeline}/>
     </div>
     <div class="results">

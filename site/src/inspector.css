@@ -1,0 +1,44 @@
+.inspector { display: flex; flex-direction: column; gap: 0.7rem; }
+
+.name {
+  width: 100%;
+  border-color: var(--border);
+  font: 800 1.35rem var(--font-heading);
+}
+
+.fields {
+  display: grid;
+  grid-template-columns: repeat(2, minmax(0, 1fr));
+  gap: 0.45rem 0.75rem;
+  align-items: start;
+  margin: 0;
+  padding: 0;
+  border: 0;
+}
+
+legend {
+  width: 100%;
+  margin-bottom: 0.35rem;
+  padding: 0.6rem 0 0;
+  border-top: 1px solid var(--border);
+  color: var(--primary-text);
+  font-size: 0.72rem;
+  font-weight: 700;
+  letter-spacing: 0.06em;
+  text-transform: uppercase;
+}
+
+label { gap: 0.2rem; font-size: 0.85rem; font-weight: 500; }
+label small { overflow: hidden; text-overflow: ellipsis; white-space: nowrap; }
+.input input, select { width: 100%; min-width: 0; }
+.switch, .muscles, .whole { grid-column: 1 / -1; }
+.switch { gap: 0.55rem; }
+.aside { align-self: end; color: var(--muted-foreground); font-size: 0.8rem; }
+
+.muscles { display: flex; flex-wrap: wrap; gap: 0.3rem; }
+.muscles button { padding-inline: 0.6rem; border-radius: 1rem; }
+.muscles [aria-pressed="true"] { border-color: var(--primary); background: var(--primary); color: var(--primary-foreground); }
+
+.guide { display: grid; gap: 0.7rem; margin-top: auto; padding: 0.9rem 1rem; border-radius: 0.75rem; background: var(--paper); color: var(--muted-foreground); list-style: none; }
+.guide li { margin: 0; }
+.guide b { color: var(--foreground); }

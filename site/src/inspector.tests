@@ -1,0 +1,104 @@
+import test_tabs { css }
+import ./pages { block_names, duration, enter, open_workout, row, small_workout }
+
+with test_tabs
+
+test "rounds, ladders and round rests change the duration" {
+  tab = open_workout(small_workout())
+  tab.click(row("Main"))
+
+  // A third round has three sets of 12 reps, two rests of 10 s and one of 60 s.
+  enter(tab, "Rounds", "3")
+  expect duration(tab) == "11:10"
+  tab.click("Turn back halfway, as a pyramid")
+  expect duration(tab) == "10:34"
+  enter(tab, "Reps to add each time", "-2")
+  expect duration(tab) == "9:58"
+  enter(tab, "Rest after a round", "5")
+  expect duration(tab) == "7:28"
+}
+
+test "a block alternates its exercises, or does them on each side" {
+  tab = open_workout(small_workout())
+  tab.click(row("Main"))
+  tab.click("Alternate what's inside, one each round")
+  expect tab.texts(css(".block .tags"))[3..5] == ["8 reps", "10 reps · each side"]
+  tab.click("Left, then right")
+  expect tab.texts(css(".sides")) == ["Left 0:54, right 0:54"]
+  expect duration(tab) == "6:48"
+}
+
+test "pace and rest show where they come from, and a blank field inherits again" {
+  tab = open_workout(small_workout())
+  tab.click(row("Main"))
+  enter(tab, "Time for a rep", "1.5")
+  expect duration(tab) == "6:41"
+
+  tab.click(row("Goblet squat"))
+  expect tab.attribute("Time for a rep", "placeholder") == "1.5" and tab.is_visible("From Main")
+  expect tab.attribute("Rest after a set", "placeholder") == "10" and tab.is_visible("From Leg day")
+  enter(tab, "Rest after a set", "0")
+  expect duration(tab) == "6:21" and not tab.is_visible("From Leg day")
+  enter(tab, "Rest after a set", "")
+  expect duration(tab) == "6:41"
+}
+
+test "an exercise's amount, muscles and equipment can be changed" {
+  tab = open_workout(small_workout())
+  tab.click(row("Goblet squat"))
+  tab.click("Climbs with ladders")
+  enter(tab, "Reps", "5")
+  expect duration(tab) == "7:38"
+  tab.click("Timed, not counted")
+  enter(tab, "Seconds", "45")
+  expect duration(tab) == "8:38"
+
+  tab.click(css(".inspector button", text: "Quads"))
+  tab.click(css(".inspector button", text: "Back"))
+  expect tab.texts(css(".muscles li"))[..3]
+    == ["Glutes 6 sets, 36 reps 3:18", "Quads 4 sets, 36 reps 1:48", "Back 2 sets 1:30"]
+  tab.type(css(".inspector select[aria-label=Equipment]"), "Dumbbells")
+  expect tab.is_visible("0 changes")
+}
+
+test "entries that make no sense change nothing" {
+  tab = open_workout(small_workout())
+  tab.click(row("Main"))
+  for (field, text) in [
+    ("Rounds", "31"), ("Rounds", "-1"), ("Rounds", ""), ("Rounds", "2.5"), ("Time for a rep", "0"),
+    ("Time for a rep", "fast"), ("Rest after a set", "-5"), ("Name", "  "),
+  ] {
+    enter(tab, field, text)
+    expect duration(tab) == "8:02" and tab.is_disabled("Undo")
+  }
+
+  expect tab.value("Name") == "Main"
+}
+
+test "an edit that would unroll too far is refused, with the reason" {
+  tab = open_workout(small_workout())
+  tab.click(row("Split squat"))
+  enter(tab, "Sets", "30")
+  tab.click(row("Main"))
+  enter(tab, "Rounds", "30")
+  expect tab.is_visible("That could unroll into more than 1,000 sets.")
+  expect tab.value("Rounds") == "2"
+}
+
+test "an entry that's left for another block goes to the block that it was typed for" {
+  tab = open_workout(small_workout())
+  tab.click(row("Main"))
+  tab.type("Name", "Legs")
+  tab.click(row("Plank"))
+  expect block_names(tab)[2] == "Legs" and tab.value("Name") == "Plank"
+}
+
+test "what's inside a protected block has no priority to set" {
+  tab = open_workout(small_workout())
+  tab.click(row("Jumping jacks"))
+  expect tab.is_visible("It stays whole, because Warm-up is protected.")
+  tab.click(row("Goblet squat"))
+  tab.type("Priority", "Protected")
+  tab.click(row("Main"))
+  expect tab.is_visible("It holds a protected block, so it keeps its rounds.")
+}
