@@ -3,6 +3,8 @@ svg { display: block; width: 100%; }
 .face { fill: none; stroke: color-mix(in oklab, var(--foreground) 5%, transparent); }
 path { fill: var(--tint); transition: opacity 0.15s; }
 path.set { fill: color-mix(in oklab, var(--tint) 62%, var(--card)); }
+path.faded { opacity: 0.22; }
+.pickable path:hover { fill: var(--tint); opacity: 1; cursor: pointer; }
 
 .hub {
   position: absolute;

@@ -1,13 +1,14 @@
 // A workout drawn as rounds within rounds.
-import ./outline { Block }
+import ./outline { Block, Id }
 import ./rings { Rings }
 import ./timeline { Timeline }
 
-// `children` is drawn in the hub.
-pub view Dial(root: Block, timeline: Timeline, children: view()) {
+// `children` is drawn in the hub. With `lit`, all that isn't part of that block fades.
+pub view Dial(root: Block, timeline: Timeline, lit: Id? = none, on.pick: Id, children: view()) {
   live drawing = Rings.of(timeline)
+  live paths = @drawing.arcs.map(arc => @drawing.path(arc))
 
-  <div class="dial">
+  <div class="dial" class.pickable={lit is not none}>
     <svg
       viewBox="-100 -100 200 200"
       role="img"
@@ -16,9 +17,11 @@ pub view Dial(root: Block, timeline: Timeline, children: view()) {
       <circle class="face" r="71" stroke-width="56"/>
       for at, arc in @drawing.arcs key at {
         <path
-          d={@drawing.path(arc)}
+          d={@paths[at]}
           class="tint-{rings.hue(root, arc.blocks)}"
           class.set={arc.is_set}
+          class.faded={lit is some(id) and not arc.blocks.has(id)}
+          on.click={if arc.blocks.last() is some(id) { on.pick(id) }}
         />
       }
     </svg>

@@ -4,6 +4,8 @@ import ./outline { Block, Id, Ladder }
 import ./timeline { Timeline }
 import ./words
 
+const most_listed = 15
+
 // The time for each block, with the rest that follows each of its sets. So the times of a block's
 // children add up to its own.
 pub fn seconds_by_block(timeline: Timeline) -> Map<Id, Int> {
@@ -17,7 +19,7 @@ pub fn seconds_by_block(timeline: Timeline) -> Map<Id, Int> {
 }
 
 // Every set of one exercise. Only the left of a pair is given, since the right is the same.
-pub fn sets_of(timeline: Timeline, id: Id) -> List<Work> {
+fn sets_of(timeline: Timeline, id: Id) -> List<Work> {
   var found = List<Work>()
   for step in timeline.steps {
     if step.activity is :work(bout) and bout.effort.work.id == id and bout.effort.side != :right {
@@ -26,6 +28,15 @@ pub fn sets_of(timeline: Timeline, id: Id) -> List<Work> {
   }
 
   found
+}
+
+// What an exercise unrolls to, such as "6, 8, 10 reps". A long list is cut short.
+pub fn amounts(timeline: Timeline, id: Id) -> Text? {
+  sets = sets_of(timeline, id)
+  last = try sets.last()
+  var shown = sets[..min(sets.size - 1, most_listed)].map(work => "{work.reps else work.seconds}")
+  if sets.size - 1 > most_listed { shown.push("…") }
+  (shown + [words.amount(last)]).join(", ")
 }
 
 // A few words on a block, such as "4 rounds", "+2 reps" and "each side".

@@ -72,6 +72,24 @@ pub helper editor(card: Card) {
     keep(next)
   }
 
+  pub fn duplicate_selected() {
+    var next = copy @root
+    id = edits.duplicate(edit next, @selected.id)
+    if keep(next) { select(id) }
+  }
+
+  pub fn wrap_selected() {
+    var next = copy @root
+    id = edits.wrap(edit next, @selected.id)
+    if keep(next) { select(id) }
+  }
+
+  pub fn remove_selected() {
+    var next = copy @root
+    edits.remove(edit next, @selected.id)
+    keep(next)
+  }
+
   pub fn go_back() {
     var next = copy @root
     if @can_undo and @history.undo(edit next) { save(next) }

@@ -1,4 +1,5 @@
 // The settings of the selected block. Each is saved as its field is left or Enter is pressed.
+import ./block_tools { BlockTools }
 import ./editing { editor }
 import ./edits
 import ./inheritance
@@ -32,6 +33,7 @@ pub view Inspector(editor: editor) {
       <Timing editor={editor} around={@around}/>
       <Guide/>
     } else {
+      <BlockTools editor={editor}/>
       if @block.kind is :exercise(exercise) {
         <ExerciseAmount editor={editor} exercise={exercise}/>
       } else {

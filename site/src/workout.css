@@ -7,9 +7,3 @@ h1 { font-size: clamp(1.7rem, 4vw, 2.4rem); line-height: 1.1; overflow-wrap: any
 .bench, .results { display: grid; gap: 1rem; }
 .bench { grid-template-columns: minmax(0, 1.3fr) minmax(20rem, 0.95fr) minmax(0, 1fr); }
 .results { grid-template-columns: minmax(0, 2.29fr) minmax(0, 1fr); align-items: start; }
-
-.overview { display: grid; gap: 0.9rem; align-content: start; }
-.figures { display: grid; grid-auto-columns: 1fr; grid-auto-flow: column; text-align: center; }
-dt { color: var(--muted-foreground); font-size: 0.8rem; }
-dd { margin: 0; font: 800 1.6rem var(--font-heading); }
-.legend { color: var(--muted-foreground); font-size: 0.8rem; text-align: center; }

@@ -1,0 +1,1 @@
+.block-tools { display: flex; justify-content: space-between; margin-block: -0.35rem; }

@@ -1,0 +1,36 @@
+// The open workout's dial and its main figures. The dial picks out the selected block.
+import ./dial { Dial }
+import ./digest
+import ./editing { editor }
+import ./totals
+import ./words
+
+pub view Overview(editor: editor) {
+  live timeline = editor.timeline
+  live work = totals.work(@timeline)
+
+  <section class="panel overview" aria-label="Overview">
+    <Dial
+      root={editor.root}
+      timeline={@timeline}
+      lit={editor.selected.id}
+      on.pick={editor.select(value)}
+    >
+      <strong>{words.clock(@timeline.seconds)}</strong>
+      <small>{words.sets(@work.sets)}</small>
+    </Dial>
+    <dl class="figures">
+      <div><dt>"Work"</dt><dd>{words.clock(@work.seconds)}</dd></div>
+      <div><dt>"Rest"</dt><dd>{words.clock(@timeline.seconds - @work.seconds)}</dd></div>
+      <div><dt>"Reps"</dt><dd>{@work.reps.with_commas()}</dd></div>
+    </dl>
+    <p class="legend">
+      if digest.amounts(@timeline, editor.selected.id) is some(amounts) {
+        <b>{editor.selected.name}</b> " unrolls to {amounts}."
+      } else {
+        "Time runs clockwise. Rings are rounds, rays are sets and gaps are rest. "
+        "A ray in two halves is left, then right."
+      }
+    </p>
+  </section>
+}
