@@ -40,6 +40,10 @@ h2 a { color: inherit; text-decoration: none; }
 h2 a::after { content: ""; position: absolute; inset: 0; border-radius: 1.1rem; }
 .workout-card:hover { border-color: var(--primary); box-shadow: 0 0.5rem 1.5rem -0.75rem rgb(60 25 0 / 0.35); }
 
+.source { display: flex; gap: 0.4rem; color: var(--primary-text); font-size: 0.85rem; }
+.source :global(svg) { flex: none; margin-top: 0.15em; }
+.workout-card .source { margin-top: -0.4rem; }
+
 .sections { display: grid; gap: 0.2rem; padding: 0; list-style: none; }
 .sections li { display: flex; gap: 0.5rem; align-items: center; min-width: 0; margin: 0; }
 .sections [role="img"] { display: flex; color: var(--muted-foreground); font-size: 0.8em; }

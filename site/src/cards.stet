@@ -42,6 +42,7 @@ view WorkoutCard(card: Card) {
       </Dial>
     </div>
     <h2><a href="/?card={card.id}">{card.root.name}</a></h2>
+    <SourceLine card={card}/>
     <ul class="sections">
       for section in card.root.children key section.id {
         <Section root={card.root} section={section}/>
@@ -52,6 +53,11 @@ view WorkoutCard(card: Card) {
       if @kit.is_empty() { "No equipment" } else { {@kit.join(", ")} }
     </p>
   </li>
+}
+
+pub view SourceLine(card: Card) {
+  source = card.source else return
+  <p class="source"><Icon name={icons.scissors}/>"Shortened from {source.title}, {words.clock(source.seconds)}"</p>
 }
 
 view Section(root: Block, section: Block) {

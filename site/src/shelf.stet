@@ -1,11 +1,15 @@
 // The catalog as this browser keeps it. Every change is saved at once.
 import storage
-import ./catalog { Catalog }
+import ./catalog { Catalog, Source }
 import ./outline { Block }
 
 live store = storage.slot("catalog", Catalog.of_samples(), to_text: catalog.to_text<Catalog>)
 
 pub live cards = @store.value.cards
 pub live is_unreadable = @store.is_unreadable
+
+pub fn add(root: Block, source: Source? = none, after: Int? = none) -> Int {
+  @store.change(saved => saved.add(root, source: source, after: after))
+}
 
 pub fn set_root(id: Int, root: Block) { @store.change(saved => saved.set_root(id, root)) }

@@ -1,6 +1,7 @@
 // The screen for one workout.
 import icons { Icon }
 import widgets/shortcuts
+import ./cards { SourceLine }
 import ./catalog { Card }
 import ./editing
 import ./icon_button { IconButton }
@@ -8,6 +9,7 @@ import ./inspector { Inspector }
 import ./outline_panel { OutlinePanel }
 import ./overview { Overview }
 import ./sequence { Sequence }
+import ./shorten_dialog { ShortenDialog }
 import ./summaries { EquipmentPanel, MusclePanel }
 
 type Command = undo | redo
@@ -19,6 +21,7 @@ const commands: List<shortcuts.Command<Command>> = [
 
 pub view WorkoutScreen(card: Card) {
   live editor = editing.editor(card)
+  var is_shortening = false
   var listener = shortcuts.Listener()
 
   fn run(command: Command) {
@@ -34,7 +37,7 @@ pub view WorkoutScreen(card: Card) {
   >
     <title>"{card.root.name} · Rounds Within Rounds"</title>
     <header class="heading">
-      <div class="titles"><h1>{card.root.name}</h1></div>
+      <div class="titles"><h1>{card.root.name}</h1><SourceLine card={card}/></div>
       <div class="tools">
         <IconButton label="Undo" disabled={not @editor.can_undo} on.click={run(:undo)}>
           <Icon name={icons.undo_2}/>
@@ -42,6 +45,7 @@ pub view WorkoutScreen(card: Card) {
         <IconButton label="Redo" disabled={not @editor.can_redo} on.click={run(:redo)}>
           <Icon name={icons.redo_2}/>
         </IconButton>
+        <button class="primary" disabled={@editor.timeline.steps.is_empty()} on.click={@is_shortening = true}><Icon name={icons.scissors}/>"Shorten"</button>
       </div>
     </header>
     <div class="bench">
@@ -56,5 +60,6 @@ pub view WorkoutScreen(card: Card) {
         <EquipmentPanel timeline={@editor.timeline}/>
       </div>
     </div>
+    if @is_shortening { <ShortenDialog editor={@editor} card_id={card.id} on.close={@is_shortening = false}/> }
   </div>
 }

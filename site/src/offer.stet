@@ -1,0 +1,32 @@
+// What the page can offer when the coach asks for a session of so many minutes.
+import ./edits
+import ./outline { Block }
+import ./shorten { Knob, Shortened }
+import ./timeline { Timeline }
+
+pub type Minutes = Int where 1 <= it <= 1_000_000, "Use a whole number of minutes."
+
+pub type Offer = fits_already | shorter(Shortened) | out_of_reach(shortest: Int)
+
+pub fn Offer.of(root: Block, minutes: Minutes) -> Offer {
+  if Timeline.of(root).seconds <= minutes * 60 { return :fits_already }
+  short = shorten.to_fit(root, minutes * 60) catch refusal { return :out_of_reach(refusal.shortest) }
+  :shorter(short)
+}
+
+// The shortest session that a workout of this many seconds fits in.
+pub fn minutes_for(seconds: Int) -> Minutes { seconds.ceil_div(60).clamp(1, 1_000_000) }
+
+// The session to suggest first is about two thirds as long, if the workout can be made to fit that.
+pub fn first_minutes(root: Block) -> Minutes {
+  two_thirds = minutes_for(Timeline.of(root).seconds * 2 / 3)
+  rounded = if two_thirds < 10 { two_thirds } else { two_thirds / 5 * 5 }
+  if Offer.of(root, rounded) is :out_of_reach(shortest) { minutes_for(shortest) } else { rounded }
+}
+
+// Each block that may lose rounds, with those that it keeps in this offer.
+pub fn Offer.knobs(self, root: Block) -> List<Knob> {
+  knobs = shorten.knobs_of(root)
+  :shorter(short) = self else return knobs
+  knobs.map(knob => Knob { ..knob, kept: edits.find(short.root, knob.id)?.rounds else panic("trimming keeps every block") })
+}

@@ -1,0 +1,84 @@
+import test_tabs { BrowserTab, css }
+import ./helpers { hold, workout }
+import ./pages { duration, open_workout, small_workout }
+
+with test_tabs
+
+fn ask_for(minutes: Str) -> BrowserTab {
+  tab = open_workout(small_workout())
+  tab.click("Shorten")
+  tab.type("Minutes", minutes)
+  tab
+}
+
+fn preview(tab: BrowserTab) -> List<Text> {
+  tab.texts(css(".shorten .hub strong")) + tab.texts(css(".verdict"))
+}
+
+test "the preview follows the length, and trims the lowest priority first" {
+  tab = ask_for("8")
+  expect preview(tab) == ["7:22", "keeps 2 of 2", "keeps 2 of 3"]
+  tab.type("Session length", "6")
+  expect tab.value("Minutes") == "6"
+  expect preview(tab) == ["5:12", "keeps 2 of 2", "left out"]
+  expect tab.count(css(".pips .gone")) == 3
+
+  // Losing a round of Main frees enough time for a plank to come back.
+  tab.type("Minutes", "4")
+  expect preview(tab) == ["3:52", "keeps 1 of 2", "keeps 1 of 3"]
+  expect tab.is_visible("Protected work stays: 0:40")
+  expect tab.texts(css(".shorten .sides")) == ["Left 0:24, right 0:24"]
+}
+
+test "a priority can be changed from the dialog" {
+  tab = ask_for("6")
+  tab.type("Priority of Plank", "Trim last")
+  expect preview(tab) == ["5:12", "keeps 1 of 2", "keeps 3 of 3"]
+}
+
+test "the short version becomes a second card, and the first is unchanged" {
+  tab = ask_for("6")
+  tab.click("Add to catalog")
+  tab.reload()
+  expect tab.texts(css(".workout-card h2")) == ["Leg day", "Leg day in 6"]
+  expect tab.texts(css(".workout-card .hub strong")) == ["8:02", "5:12"]
+  expect tab.texts(css(".source")) == ["Shortened from Leg day, 8:02"]
+  expect tab.texts(css(".workout-card:nth-child(2) .count")) == ["× 1", "× 2", "left out"]
+  tab.click("Leg day in 6")
+  expect duration(tab) == "5:12" and tab.texts(css(".sequence .step"))[0] == "Jumping jacks"
+}
+
+test "the new card can be given a title" {
+  tab = ask_for("6")
+  tab.type("Title of the new card", " Lunch break ")
+  tab.press("enter")
+  expect tab.texts(css(".workout-card h2")) == ["Leg day", "Lunch break"]
+}
+
+test "a session that's too short is refused, with the shortest that works" {
+  tab = ask_for("2")
+  expect tab.is_visible("Trimmed as far as you allow, it still takes 2:22.")
+  expect tab.is_disabled("Add to catalog")
+  tab.click("Try 3 minutes")
+  expect preview(tab) == ["2:22", "keeps 1 of 2", "left out"]
+}
+
+test "no card is made for a length that already fits or isn't a number" {
+  tab = ask_for("9")
+  expect tab.is_visible("It takes 8:02, so it fits as it is.") and tab.is_disabled("Add to catalog")
+  for text in ["", "0", "soon", "99999999999999999999"] {
+    tab.type("Minutes", text)
+    expect tab.is_visible("Enter a whole number of minutes.") and tab.is_disabled("Add to catalog")
+  }
+
+  tab.click("Cancel")
+  tab.click("Catalog")
+  expect tab.count(css(".workout-card")) == 1
+}
+
+test "a workout with no rounds to spare says how to allow some" {
+  tab = open_workout(workout([hold("Run", 600)]))
+  tab.click("Shorten")
+  expect tab.has_text(css(".hint"), "No block has rounds to spare.")
+  expect tab.is_disabled("Add to catalog")
+}
