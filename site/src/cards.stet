@@ -1,7 +1,9 @@
 // The catalog screen, with a card for each workout.
 import icons { Icon }
+import uploads
 import ./catalog { Card }
 import ./dial { Dial }
+import ./filing
 import ./outline { Block }
 import ./rings
 import ./shelf
@@ -19,11 +21,22 @@ pub view CatalogScreen() {
         "that's timed to the second, and trims itself when you only have twenty minutes."
       </p>
     </div>
+    <div class="row">
+      <uploads.FileButton accept=".json" on.files={for file in value { filing.open_file(file) }}>
+        <Icon name={icons.upload}/>"Open a file"
+      </uploads.FileButton>
+      <button class="primary" on.click={filing.start_new()}>
+        <Icon name={icons.plus}/>"New workout"
+      </button>
+    </div>
   </header>
   if shelf.is_unreadable {
     <p class="alert warning" role="alert">
       "The catalog that this browser had saved couldn't be read, so these are the samples."
     </p>
+  }
+  if shelf.cards.is_empty() {
+    <p class="empty">"The catalog is empty. Start a new workout, or open a file."</p>
   }
   <ul class="cards" aria-label="Catalog">
     for card in shelf.cards { <WorkoutCard card={card}/> }
@@ -57,7 +70,10 @@ view WorkoutCard(card: Card) {
 
 pub view SourceLine(card: Card) {
   source = card.source else return
-  <p class="source"><Icon name={icons.scissors}/>"Shortened from {source.title}, {words.clock(source.seconds)}"</p>
+
+  <p class="source">
+    <Icon name={icons.scissors}/>"Shortened from {source.title}, {words.clock(source.seconds)}"
+  </p>
 }
 
 view Section(root: Block, section: Block) {

@@ -4,6 +4,7 @@ import ./rings { Rings }
 import ./timeline { Timeline }
 
 // `children` is drawn in the hub. With `lit`, all that isn't part of that block fades.
+// A click on an arc is a shortcut for the pointer, and the outline offers the same by keyboard.
 pub view Dial(root: Block, timeline: Timeline, lit: Id? = none, on.pick: Id, children: view()) {
   live drawing = Rings.of(timeline)
   live paths = @drawing.arcs.map(arc => @drawing.path(arc))
@@ -17,6 +18,7 @@ pub view Dial(root: Block, timeline: Timeline, lit: Id? = none, on.pick: Id, chi
       <circle class="face" r="71" stroke-width="56"/>
       for at, arc in @drawing.arcs key at {
         <path
+          role="presentation"
           d={@paths[at]}
           class="tint-{rings.hue(root, arc.blocks)}"
           class.set={arc.is_set}

@@ -6,18 +6,18 @@ pub data Inherited<T> { value: T, from: Text? = none }
 
 // In each of these, `around` has the blocks from the root down to the parent.
 pub fn pace(around: [Block]) -> Inherited<Pace> {
-  giver = around.last_where(block => block.pace is not none)
+  giver: read Block? = around.last_where(block => block.pace is not none)
   Inherited { value: giver?.pace else usual_pace, from: giver?.name }
 }
 
 pub fn rest(around: [Block]) -> Inherited<Rest> {
-  giver = around.last_where(block => block.rest is not none)
+  giver: read Block? = around.last_where(block => block.rest is not none)
   Inherited { value: giver?.rest else 0, from: giver?.name }
 }
 
 // Nothing inside a protected block can opt out of its protection.
 pub fn priority(around: [Block]) -> Inherited<Priority> {
-  protector = around.first_where(block => block.priority == :protected)
-  giver = protector else around.last_where(block => block.priority is not none)
+  protector: read Block? = around.first_where(block => block.priority == :protected)
+  giver: read Block? = protector else around.last_where(block => block.priority is not none)
   Inherited { value: giver?.priority else :normal, from: giver?.name }
 }

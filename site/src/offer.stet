@@ -10,7 +10,10 @@ pub type Offer = fits_already | shorter(Shortened) | out_of_reach(shortest: Int)
 
 pub fn Offer.of(root: Block, minutes: Minutes) -> Offer {
   if Timeline.of(root).seconds <= minutes * 60 { return :fits_already }
-  short = shorten.to_fit(root, minutes * 60) catch refusal { return :out_of_reach(refusal.shortest) }
+  short = shorten.to_fit(root, minutes * 60) catch refusal {
+    return :out_of_reach(refusal.shortest)
+  }
+
   :shorter(short)
 }
 
@@ -28,5 +31,8 @@ pub fn first_minutes(root: Block) -> Minutes {
 pub fn Offer.knobs(self, root: Block) -> List<Knob> {
   knobs = shorten.knobs_of(root)
   :shorter(short) = self else return knobs
-  knobs.map(knob => Knob { ..knob, kept: edits.find(short.root, knob.id)?.rounds else panic("trimming keeps every block") })
+  knobs.map(knob => Knob {
+    ..knob,
+    kept: edits.find(short.root, knob.id)?.rounds else panic("trimming keeps every block"),
+  })
 }

@@ -1,6 +1,6 @@
 // The catalog as this browser keeps it. Every change is saved at once.
 import storage
-import ./catalog { Catalog, Source }
+import ./catalog { Card, Catalog, Source }
 import ./outline { Block }
 
 live store = storage.slot("catalog", Catalog.of_samples(), to_text: catalog.to_text<Catalog>)
@@ -13,3 +13,7 @@ pub fn add(root: Block, source: Source? = none, after: Int? = none) -> Int {
 }
 
 pub fn set_root(id: Int, root: Block) { @store.change(saved => saved.set_root(id, root)) }
+
+pub fn remove(id: Int) -> (Size, Card)? { @store.change(saved => saved.remove(id)) }
+
+pub fn restore(at: Size, card: Card) { @store.change(saved => saved.restore(at, card)) }

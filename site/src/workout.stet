@@ -1,9 +1,11 @@
 // The screen for one workout.
 import icons { Icon }
+import widgets/menus
 import widgets/shortcuts
 import ./cards { SourceLine }
 import ./catalog { Card }
 import ./editing
+import ./filing
 import ./icon_button { IconButton }
 import ./inspector { Inspector }
 import ./outline_panel { OutlinePanel }
@@ -45,7 +47,14 @@ pub view WorkoutScreen(card: Card) {
         <IconButton label="Redo" disabled={not @editor.can_redo} on.click={run(:redo)}>
           <Icon name={icons.redo_2}/>
         </IconButton>
-        <button class="primary" disabled={@editor.timeline.steps.is_empty()} on.click={@is_shortening = true}><Icon name={icons.scissors}/>"Shorten"</button>
+        <CardMenu card={card}/>
+        <button
+          class="primary"
+          disabled={@editor.timeline.steps.is_empty()}
+          on.click={@is_shortening = true}
+        >
+          <Icon name={icons.scissors}/>"Shorten"
+        </button>
       </div>
     </header>
     <div class="bench">
@@ -60,6 +69,24 @@ pub view WorkoutScreen(card: Card) {
         <EquipmentPanel timeline={@editor.timeline}/>
       </div>
     </div>
-    if @is_shortening { <ShortenDialog editor={@editor} card_id={card.id} on.close={@is_shortening = false}/> }
+    if @is_shortening {
+      <ShortenDialog editor={@editor} card_id={card.id} on.close={@is_shortening = false}/>
+    }
   </div>
+}
+
+view CardMenu(card: Card) {
+  <menus.Menu class="ghost icon" aria-label="More">
+    view label() { <Icon name={icons.ellipsis}/> }
+    <menus.MenuItem on.click={filing.duplicate(card)}>
+      <Icon name={icons.copy_plus}/>"Duplicate workout"
+    </menus.MenuItem>
+    <menus.MenuItem on.click={filing.download(card)}>
+      <Icon name={icons.download}/>"Download"
+    </menus.MenuItem>
+    <menus.MenuItem on.click={Window.print()}><Icon name={icons.printer}/>"Print"</menus.MenuItem>
+    <menus.MenuItem on.click={filing.delete(card.id)}>
+      <Icon name={icons.trash}/>"Delete workout"
+    </menus.MenuItem>
+  </menus.Menu>
 }
