@@ -5,6 +5,7 @@ path { fill: var(--tint); transition: opacity 0.15s; }
 path.set { fill: color-mix(in oklab, var(--tint) 62%, var(--card)); }
 path.faded { opacity: 0.22; }
 .pickable path:hover { fill: var(--tint); opacity: 1; cursor: pointer; }
+.hand { stroke: var(--foreground); stroke-width: 1; stroke-linecap: round; }
 
 .hub {
   position: absolute;

@@ -79,3 +79,17 @@ pub fn Timeline.endings_at(self, at: Size) -> List<rests.Ending> {
     else panic("a rest is always between two sets")
   rests.endings(previous, next)
 }
+
+// The position of the step that's under way at this second, or none if the workout is over.
+pub fn Timeline.position_at(self, second: Int) -> Size? {
+  @steps.find_where(step => second < step.end())
+}
+
+// The first set after the step at this position.
+pub fn Timeline.set_after(self, at: Size) -> Bout? {
+  for step in @steps[at + 1..] {
+    if step.activity is :work(bout) { return bout }
+  }
+
+  none
+}

@@ -10,10 +10,12 @@ import ./icon_button { IconButton }
 import ./inspector { Inspector }
 import ./outline_panel { OutlinePanel }
 import ./overview { Overview }
+import ./player { Player }
 import ./sequence { Sequence }
 import ./shorten_dialog { ShortenDialog }
 import ./summaries { EquipmentPanel, MusclePanel }
 
+type Overlay = shortener | timer
 type Command = undo | redo
 
 const commands: List<shortcuts.Command<Command>> = [
@@ -23,7 +25,7 @@ const commands: List<shortcuts.Command<Command>> = [
 
 pub view WorkoutScreen(card: Card) {
   live editor = editing.editor(card)
-  var is_shortening = false
+  var overlay: Overlay? = none
   var listener = shortcuts.Listener()
 
   fn run(command: Command) {
@@ -48,10 +50,13 @@ pub view WorkoutScreen(card: Card) {
           <Icon name={icons.redo_2}/>
         </IconButton>
         <CardMenu card={card}/>
+        <button disabled={@editor.timeline.steps.is_empty()} on.click={@overlay = :timer}>
+          <Icon name={icons.timer}/>"Start timer"
+        </button>
         <button
           class="primary"
           disabled={@editor.timeline.steps.is_empty()}
-          on.click={@is_shortening = true}
+          on.click={@overlay = :shortener}
         >
           <Icon name={icons.scissors}/>"Shorten"
         </button>
@@ -69,9 +74,10 @@ pub view WorkoutScreen(card: Card) {
         <EquipmentPanel timeline={@editor.timeline}/>
       </div>
     </div>
-    if @is_shortening {
-      <ShortenDialog editor={@editor} card_id={card.id} on.close={@is_shortening = false}/>
+    if @overlay == :shortener {
+      <ShortenDialog editor={@editor} card_id={card.id} on.close={@overlay = none}/>
     }
+    if @overlay == :timer { <Player workout={card.root} on.close={@overlay = none}/> }
   </div>
 }
 
