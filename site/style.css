@@ -49,3 +49,8 @@ main { display: grid; grid-template-columns: minmax(0, 1fr); gap: 1rem; padding-
 .panel-title { display: flex; flex-wrap: wrap; gap: 0.25rem 0.75rem; align-items: center; margin-bottom: 0.6rem; }
 .panel-title h2 { margin-right: auto; font-size: 1.2rem; }
 .dot { display: inline-block; flex: none; width: 0.6rem; height: 0.6rem; border-radius: 50%; background: var(--tint); }
+
+@media print {
+  html, body { background: none; print-color-adjust: exact; }
+  .top-bar .button { display: none; }
+}

@@ -62,3 +62,7 @@ h2 a::after { content: ""; position: absolute; inset: 0; border-radius: 1.1rem; 
 }
 
 .kit :global(svg) { flex: none; margin-top: 0.15em; }
+
+@media print {
+  .intro { display: none; }
+}

@@ -42,3 +42,22 @@ label small { overflow: hidden; text-overflow: ellipsis; white-space: nowrap; }
 .guide { display: grid; gap: 0.7rem; margin-top: auto; padding: 0.9rem 1rem; border-radius: 0.75rem; background: var(--paper); color: var(--muted-foreground); list-style: none; }
 .guide li { margin: 0; }
 .guide b { color: var(--foreground); }
+
+.top { display: flex; gap: 0.5rem; align-items: center; }
+.done { display: none; }
+
+/* On a phone, a block's settings slide over the bottom of the window, and the outline stays usable. */
+@media screen and (width < 46rem) {
+  .for-block {
+    position: fixed;
+    inset: auto 0 0;
+    z-index: 5;
+    max-height: 48dvh;
+    overflow-y: auto;
+    overscroll-behavior: contain;
+    border-radius: 1.1rem 1.1rem 0 0;
+    box-shadow: 0 -0.5rem 2rem rgb(0 0 0 / 0.25);
+  }
+
+  .for-block .done { display: inline-flex; }
+}

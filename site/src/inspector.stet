@@ -22,13 +22,16 @@ pub view Inspector(editor: editor) {
     class.for-block={not editor.is_root_selected}
     aria-label="Settings"
   >
-    <input
-      class="name"
-      aria-label="Name"
-      maxlength="60"
-      value={@block.name}
-      on.change={rename(value)}
-    />
+    <div class="top">
+      <input
+        class="name"
+        aria-label="Name"
+        maxlength="60"
+        value={@block.name}
+        on.change={rename(value)}
+      />
+      <button class="done" on.click={editor.select(editor.root.id)}>"Done"</button>
+    </div>
     if editor.is_root_selected {
       <Timing editor={editor} around={@around}/>
       <Guide/>

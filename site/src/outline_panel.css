@@ -1,5 +1,5 @@
 .outline { display: flex; flex-direction: column; }
-.blocks { flex: 1; max-height: 34rem; margin-inline: -0.4rem; border: 0; background: none; }
+.blocks { flex: 1; margin-inline: -0.4rem; border: 0; background: none; }
 
 .block { display: flex; flex: 1; gap: 0.45rem; align-items: center; min-width: 0; padding-block: 0.2rem; }
 .name, .tags { overflow: hidden; text-overflow: ellipsis; white-space: nowrap; }
@@ -17,3 +17,11 @@
 .add-bar :global(input) { flex: 1; min-width: 0; text-overflow: ellipsis; }
 .template { display: grid; text-align: start; }
 .template small { color: var(--muted-foreground); }
+
+@media screen {
+  .blocks { max-height: 36rem; }
+}
+
+@media print {
+  .add-bar, .panel-title button { display: none; }
+}

@@ -50,7 +50,11 @@ pub view WorkoutScreen(card: Card) {
           <Icon name={icons.redo_2}/>
         </IconButton>
         <CardMenu card={card}/>
-        <button disabled={@editor.timeline.steps.is_empty()} on.click={@overlay = :timer}>
+        <button
+          class="start"
+          disabled={@editor.timeline.steps.is_empty()}
+          on.click={@overlay = :timer}
+        >
           <Icon name={icons.timer}/>"Start timer"
         </button>
         <button
