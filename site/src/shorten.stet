@@ -26,7 +26,9 @@ pub fn to_fit(root: Block, limit: Int) -> Shortened {
 
   var knobs = knobs_of(root)
   cut_until_it_fits(root, edit knobs, limit)
-  give_back(root, edit knobs, limit)
+
+  // A round that goes back can change whose turn it is in a rotation, and so make room for another.
+  while give_back(root, edit knobs, limit) {}
 
   short = trim.apply(root, plan_of(knobs))
   proof protection.block_is_kept(short, root, Context {})
@@ -64,43 +66,49 @@ fn Knob.rank(self, rounds_after_cut: Int, position: Int) -> (Int, Int, Int) {
 }
 
 fn cut_until_it_fits(root: Block, edit knobs: List<Knob>, limit: Int) {
-  var seconds = duration(root, knobs), shortest = seconds
-  while seconds > limit {
-    order = positions(knobs, knob => knob.kept > knob.fewest)
-      .sorted_by(at => knobs[at].rank(knobs[at].kept - 1, at))
-
-    // A workout is never trimmed away to nothing.
-    next = order.first_where(at => duration_with(root, knobs, at, -1) > 0)
-      else fail OutOfReach { shortest }
-    knobs[next].kept -= 1
-    seconds = duration(root, knobs)
+  var shortest = duration(root, knobs)
+  while shortest > limit {
+    seconds = cut_one(root, edit knobs) else fail OutOfReach { shortest }
     shortest = min(shortest, seconds)
   }
 }
 
+// Returns the new duration, or none if no more can be cut. A workout is never cut to nothing.
+fn cut_one(root: Block, edit knobs: List<Knob>) -> Int? {
+  order = positions(knobs)
+    .filter(at => knobs[at].kept > knobs[at].fewest)
+    .sorted_by(at => knobs[at].rank(knobs[at].kept - 1, at))
+  for at in order {
+    knobs[at].kept -= 1
+    seconds = duration(root, knobs)
+    if seconds > 0 { return seconds }
+    knobs[at].kept += 1
+  }
+
+  none
+}
+
 // The last cut may have freed more time than was needed, so rounds go back in while they fit,
-// starting with those that matter most.
-fn give_back(root: Block, edit knobs: List<Knob>, limit: Int) {
+// starting with those that matter most. Returns whether any did.
+fn give_back(root: Block, edit knobs: List<Knob>, limit: Int) -> Bool {
+  var waiting = positions(knobs), has_given = false
   loop {
-    order = positions(knobs, knob => knob.kept < knob.written)
-      .sorted_by(at => knobs[at].rank(knobs[at].kept, at))
-    next = order.last_where(at => 0 < duration_with(root, knobs, at, 1) <= limit) else return
+    waiting.retain(at => knobs[at].kept < knobs[at].written)
+    next = copy (waiting.max_by(at => knobs[at].rank(knobs[at].kept, at)) else return has_given)
     knobs[next].kept += 1
+    if 0 < duration(root, knobs) <= limit {
+      has_given = true
+    } else {
+      knobs[next].kept -= 1
+      waiting.retain(at => at != next)
+    }
   }
 }
 
-fn positions(knobs: [Knob], is_wanted: fn(Knob) -> Bool) -> List<Int> {
-  List.filled_by(knobs.size, at => Int(at)).filter(at => is_wanted(knobs[at]))
-}
+fn positions(knobs: [Knob]) -> List<Int> { List.filled_by(knobs.size, at => Int(at)) }
 
 fn plan_of(knobs: [Knob]) -> trim.Plan { Map.of(knobs, knob => (knob.id, knob.kept)) }
 
 fn duration(root: Block, knobs: [Knob]) -> Int {
   Timeline.of(trim.apply(root, plan_of(knobs))).seconds
-}
-
-fn duration_with(root: Block, knobs: [Knob], at: Int, extra_rounds: Int) -> Int {
-  var plan = plan_of(knobs)
-  plan[knobs[at].id] = knobs[at].kept + extra_rounds
-  Timeline.of(trim.apply(root, plan)).seconds
 }

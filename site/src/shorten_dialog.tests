@@ -1,5 +1,6 @@
 import test_tabs { BrowserTab, css }
-import ./helpers { hold, workout }
+import ./helpers { circuit, hold, workout }
+import ./outline { Block }
 import ./pages { duration, open_workout, small_workout }
 
 with test_tabs
@@ -81,4 +82,18 @@ test "a workout with no rounds to spare says how to allow some" {
   tab.click("Shorten")
   expect tab.has_text(css(".hint"), "No block has rounds to spare.")
   expect tab.is_disabled("Add to catalog")
+}
+
+test "the largest workout is shortened" {
+  set_time_limit(2m)
+
+  // It has 120 blocks, is 6 deep, and unrolls into 920 sets of 10 s.
+  var nest =
+    circuit("Inner", 1, List.filled(115, Block { ..hold("Hold", 10), rounds: 8, fewest_rounds: 0 }))
+  for _ in 0..4 { nest = circuit("Outer", 1, [nest]) }
+  tab = open_workout(workout([nest]))
+  expect duration(tab) == "2:33:20"
+  tab.click("Shorten")
+  tab.type("Minutes", "20")
+  expect tab.texts(css(".shorten .hub strong")) == ["20:00"]
 }
