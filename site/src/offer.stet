@@ -1,6 +1,6 @@
 // What the page can offer when the coach asks for a session of so many minutes.
 import ./edits
-import ./outline { Block }
+import ./outline { Block, Id }
 import ./shorten { Knob, Shortened }
 import ./timeline { Timeline }
 
@@ -31,8 +31,12 @@ pub fn first_minutes(root: Block) -> Minutes {
 pub fn Offer.knobs(self, root: Block) -> List<Knob> {
   knobs = shorten.knobs_of(root)
   :shorter(short) = self else return knobs
-  knobs.map(knob => Knob {
-    ..knob,
-    kept: edits.find(short.root, knob.id)?.rounds else panic("trimming keeps every block"),
-  })
+  knobs.map(knob => Knob { ..knob, kept: rounds_done(short.root, knob.id) })
+}
+
+// A block does none of its rounds if one around it is left out.
+fn rounds_done(root: Block, id: Id) -> Int {
+  path = edits.path_to(root, id)
+  [.., block] = path else panic("trimming keeps every block")
+  if path.any(outer => outer.rounds == 0) { 0 } else { block.rounds }
 }

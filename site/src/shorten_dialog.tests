@@ -97,3 +97,12 @@ test "the largest workout is shortened" {
   tab.type("Minutes", "20")
   expect tab.texts(css(".shorten .hub strong")) == ["20:00"]
 }
+
+test "what's inside a block that's left out is shown as left out" {
+  burpees = Block { ..hold("Burpees", 60), rounds: 3 }
+  finisher = Block { ..circuit("Finisher", 1, [burpees]), fewest_rounds: 0 }
+  tab = open_workout(workout([hold("Run", 600), finisher]))
+  tab.click("Shorten")
+  tab.type("Minutes", "10")
+  expect preview(tab) == ["10:00", "left out", "left out"]
+}
