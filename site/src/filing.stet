@@ -3,6 +3,7 @@ import json
 import router
 import widgets/toasts
 import ./catalog { Card }
+import ./edits
 import ./outline { Block }
 import ./samples
 import ./shelf
@@ -42,7 +43,10 @@ pub action open_file(file: File) {
 
   text = if Files.size(file) <= max_file_bytes { await Files.read_text(file) } else { none }
   if text is some(saved) and json.try_decode<Card>(saved) is some(card) {
-    _ = shelf.add(card.root, source: card.source)
+    // A file's ids may be any numbers, and new blocks count up from the largest.
+    var root = copy card.root
+    _ = edits.renumber(edit root, 0)
+    _ = shelf.add(root, source: card.source)
     toasts.show("Added “{card.root.name}” to the catalog.", kind: :success)
   } else {
     toasts.show("{Files.name(file)} isn't a workout that this page can read.", kind: :error)

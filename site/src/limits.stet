@@ -18,12 +18,18 @@ pub fn problem(root: Block) -> Problem? {
   if depth(root) > max_depth { return :too_deep }
   ids = edits.ids(root)
   if ids.size > max_blocks + 1 { return :too_many_blocks }
-  if root.is_exercise() or Set.of(ids).size < ids.size or has_stray_children(root) {
+  if not is_plain(root) or Set.of(ids).size < ids.size or has_stray_children(root) {
     return :malformed
   }
 
   if most_sets(root, is_in_pair: false) > max_sets { return :too_many_sets }
   none
+}
+
+// The page offers only a title, a pace and a rest for the workout as a whole.
+fn is_plain(root: Block) -> Bool {
+  Block { ..root, children: [], pace: none, rest: none }
+    == Block { id: root.id, name: root.name, kind: :circuit }
 }
 
 fn depth(block: Block) -> Int { block.children.map(child => depth(child) + 1).max() else 0 }
