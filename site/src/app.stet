@@ -21,6 +21,11 @@ view Page(card: Int? = none) at "/" {
     }
   </header>
   <main>
+    if shelf.has_save_failed {
+      <p class="alert danger" role="alert">
+        "This browser couldn't save your changes. Download the workout to keep it."
+      </p>
+    }
     if card is none {
       <CatalogScreen/>
     } else if shelf.cards.first_where(it => it.id == card) is some(found) {

@@ -1,4 +1,4 @@
-import test_tabs { css, open_blank_tab, open_tab, role }
+import test_tabs { css, open_tab }
 
 with test_tabs
 
@@ -33,4 +33,13 @@ test "a card opens its workout, and Back returns to the catalog" {
   expect tab.count(css(".workout-card")) == 4
   tab.visit("/?card=99")
   expect tab.is_visible("That workout isn't in this browser's catalog.")
+}
+
+test "clicking and typing at random breaks nothing" {
+  set_time_limit(3m)
+  for address in ["/", "/?card=1", "/?card=4"] {
+    tab = open_tab(address)
+    tab.run_random_steps(60)
+    tab.close()
+  }
 }

@@ -3,9 +3,15 @@ import storage
 import ./catalog { Card, Catalog, Source }
 import ./outline { Block }
 
-live store = storage.slot("catalog", Catalog.of_samples(), to_text: catalog.to_text<Catalog>)
+live store = storage.slot(
+  "catalog",
+  Catalog.of_samples(),
+  to_text: catalog.to_text<Catalog>,
+  shows_notice: false,
+)
 
 pub live cards = @store.value.cards
+pub live has_save_failed = @store.has_failed
 pub live is_unreadable = @store.is_unreadable
 
 pub fn add(root: Block, source: Source? = none, after: Int? = none) -> Int {

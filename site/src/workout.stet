@@ -35,37 +35,14 @@ pub view WorkoutScreen(card: Card) {
     }
   }
 
+  // A click on the dial or a blank spot leaves the focus here, so the shortcuts are still heard.
   <div
     class="workout"
+    tabindex="-1"
     on.keydown={if @listener.press(event, commands) is some(command) { run(command) }}
   >
     <title>"{card.root.name} · Rounds Within Rounds"</title>
-    <header class="heading">
-      <div class="titles"><h1>{card.root.name}</h1><SourceLine card={card}/></div>
-      <div class="tools">
-        <IconButton label="Undo" disabled={not @editor.can_undo} on.click={run(:undo)}>
-          <Icon name={icons.undo_2}/>
-        </IconButton>
-        <IconButton label="Redo" disabled={not @editor.can_redo} on.click={run(:redo)}>
-          <Icon name={icons.redo_2}/>
-        </IconButton>
-        <CardMenu card={card}/>
-        <button
-          class="start"
-          disabled={@editor.timeline.steps.is_empty()}
-          on.click={@overlay = :timer}
-        >
-          <Icon name={icons.timer}/>"Start timer"
-        </button>
-        <button
-          class="primary"
-          disabled={@editor.timeline.steps.is_empty()}
-          on.click={@overlay = :shortener}
-        >
-          <Icon name={icons.scissors}/>"Shorten"
-        </button>
-      </div>
-    </header>
+    <Heading card={card} editor={@editor} on.open={@overlay = value}/>
     <div class="bench">
       <OutlinePanel editor={@editor}/>
       <Inspector key={@editor.selected.id} editor={@editor}/>
@@ -83,6 +60,29 @@ pub view WorkoutScreen(card: Card) {
     }
     if @overlay == :timer { <Player workout={card.root} on.close={@overlay = none}/> }
   </div>
+}
+
+view Heading(card: Card, editor: editing.editor, on.open: Overlay) {
+  live is_empty = editor.timeline.steps.is_empty()
+
+  <header class="heading">
+    <div class="titles"><h1>{card.root.name}</h1><SourceLine card={card}/></div>
+    <div class="tools">
+      <IconButton label="Undo" disabled={not editor.can_undo} on.click={editor.go_back()}>
+        <Icon name={icons.undo_2}/>
+      </IconButton>
+      <IconButton label="Redo" disabled={not editor.can_redo} on.click={editor.go_forward()}>
+        <Icon name={icons.redo_2}/>
+      </IconButton>
+      <CardMenu card={card}/>
+      <button class="start" disabled={@is_empty} on.click={on.open(:timer)}>
+        <Icon name={icons.timer}/>"Start timer"
+      </button>
+      <button class="primary" disabled={@is_empty} on.click={on.open(:shortener)}>
+        <Icon name={icons.scissors}/>"Shorten"
+      </button>
+    </div>
+  </header>
 }
 
 view CardMenu(card: Card) {

@@ -1,6 +1,6 @@
 import test_tabs { css, open_tab }
 import ./helpers { workout }
-import ./pages { open_workout, row, small_workout }
+import ./pages { duration, enter, open_workout, row, small_workout }
 
 with test_tabs
 
@@ -61,4 +61,27 @@ test "a printout has every step, and none of the controls" {
   expect tab.is_visible("Shorten")
   tab.set_printing(true)
   expect tab.count(css(".sequence .step")) == 87 and not tab.is_visible("Shorten")
+}
+
+test "Undo's keys work after a click on something that isn't a control" {
+  tab = open_workout(small_workout())
+  enter(tab, "Rest after a set", "0")
+  expect duration(tab) == "6:52"
+  tab.click(css("h1"))
+  tab.press("ctrl+z")
+  expect duration(tab) == "8:02" and tab.value("Rest after a set") == "10"
+}
+
+test "a save that fails is reported" {
+  tab = open_workout(small_workout())
+  tab.set_storage_full(true)
+  enter(tab, "Rest after a set", "0")
+  expect tab.has_text(css(".alert"), "couldn't save your changes")
+
+  // The change is still on the page, and goes in with the next save that works.
+  tab.set_storage_full(false)
+  enter(tab, "Name", "No rest")
+  expect tab.count(css(".alert")) == 0
+  tab.reload()
+  expect duration(tab) == "6:52"
 }
