@@ -1,0 +1,25 @@
+import ./helpers { circuit, hold, reps, rotation, workout }
+
+fn tags_of_each(children: [Block]) -> List<Text> {
+  root = workout(children)
+  timeline = Timeline.of(root)
+  first = root.children[0]
+  ([first] + first.children).map(block => tags(block, timeline).join(", "))
+}
+
+test "a ladder's tags give its direction, and its exercises give their range" {
+  ladder = Ladder { reps: -1, seconds: 5, is_pyramid: true }
+  pyramid = Block { ..circuit("Pyramid", 5, [reps("A", 3), hold("B", 20)]), ladder }
+  expect tags_of_each([pyramid]) == ["5 rounds, −1 rep, +5 s, pyramid", "1–3 reps", "20–30 s"]
+}
+
+test "an exercise whose turn never comes says so" {
+  expect tags_of_each([rotation("Turns", 1, [reps("A", 3), reps("B", 3)])])
+    == ["alternating", "3 reps", "not reached"]
+}
+
+test "a long ladder is listed by its start and its end" {
+  timeline =
+    Timeline.of(workout([Block { ..reps("A", 1), rounds: 17, ladder: Ladder { reps: 1 } }]))
+  expect amounts(timeline, 1) == "1, 2, 3, 4, 5, 6, 7, 8, 9, 10, 11, 12, 13, 14, 15, …, 17 reps"
+}

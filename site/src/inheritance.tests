@@ -1,0 +1,12 @@
+import ./helpers { circuit }
+
+test "the nearest setting is inherited, but the outermost protection overrides a nearer priority" {
+  outer = Block { ..circuit("Outer", 1, []), pace: 10, rest: 20, priority: :high }
+  inner = Block { ..circuit("Inner", 1, []), pace: 15, rest: 0, priority: :low }
+  plain = circuit("Plain", 1, [])
+  expect pace([outer, inner, plain]) == Inherited<Pace> { value: 15, from: "Inner" }
+  expect rest([outer, inner, plain]) == Inherited<Rest> { value: 0, from: "Inner" }
+  expect priority([outer, inner, plain]).value == :low
+  expect priority([Block { ..outer, priority: :protected }, inner]).from == "Outer"
+  expect priority([plain]).value == :normal
+}
