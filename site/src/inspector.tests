@@ -102,3 +102,17 @@ test "what's inside a protected block has no priority to set" {
   tab.click(row("Main"))
   expect tab.is_visible("It holds a protected block, so it keeps its rounds.")
 }
+
+test "a timed exercise climbs by seconds, and shortening keeps as many sets as it's told to" {
+  tab = open_workout(small_workout())
+  tab.click(row("Plank"))
+  enter(tab, "Seconds to add", "10")
+  expect tab.texts(css(".legend")) == ["Plank unrolls to 30, 40, 50 s."]
+  enter(tab, "Keep at least", "2")
+  expect duration(tab) == "8:32"
+  tab.click("Shorten")
+  tab.type("Minutes", "1")
+
+  // That's the warm-up, a round of Main with its rest, and two planks: 50 + 152 + 80 s.
+  expect tab.is_visible("Trimmed as far as you allow, it still takes 4:42.")
+}

@@ -29,7 +29,7 @@ pub view Overview(editor: editor) {
         <b>{editor.selected.name}</b> " unrolls to {amounts}."
       } else {
         "Time runs clockwise. Rings are rounds, rays are sets and gaps are rest. "
-        "A ray in two halves is left, then right."
+        "An inner half-ray is the left side, and an outer one the right."
       }
     </p>
   </section>

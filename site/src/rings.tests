@@ -18,3 +18,10 @@ test "time runs clockwise from the top" {
   expect rings.path(rings.arcs[1])
     == "M97.00 0.61 A97.00 97.00 0 1 1 -0.61 -97.00 L-0.28 -45.00 A45.00 45.00 0 1 0 45.00 0.28Z"
 }
+
+test "the left side is drawn inside the right" {
+  rings = Rings.of(Timeline.of(workout([Block { ..hold("A", 10), is_paired: true }])))
+  [left, right] = rings.arcs.map(arc => rings.path(arc)) else panic("a pair has two sets")
+  expect left.contains("A45.00") and left.contains("A71.00")
+  expect right.contains("A71.00") and right.contains("A97.00")
+}

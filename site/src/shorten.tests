@@ -47,6 +47,11 @@ test "time that a big cut frees is given back" {
   expect rounds_kept([long, minutes("Short", 4, :low)], 13 * 60) == [1, 3]
 }
 
+test "spare time goes to the higher priority first" {
+  long = Block { ..hold("Long", 600), rounds: 2, priority: :high }
+  expect rounds_kept([long, minutes("A", 4, :low), minutes("B", 4, :normal)], 14 * 60) == [1, 1, 3]
+}
+
 test "a protected warm-up stays, even if the workout then can't fit" {
   blocks = [minutes("Warm-up", 5, :protected), minutes("Main", 5, :high)]
   expect rounds_kept(blocks, 6 * 60) == [5, 1]

@@ -1,4 +1,4 @@
-import test_tabs { BrowserTab, css }
+import test_tabs { BrowserTab, css, open_tab }
 import ./helpers { circuit, hold, workout }
 import ./outline { Block }
 import ./pages { duration, open_workout, small_workout }
@@ -49,11 +49,13 @@ test "the short version becomes a second card, and the first is unchanged" {
   expect duration(tab) == "5:12" and tab.texts(css(".sequence .step"))[0] == "Jumping jacks"
 }
 
-test "the new card can be given a title" {
-  tab = ask_for("6")
+test "the new card can be given a title, and goes beside its original" {
+  tab = open_tab("/?card=1")
+  tab.click("Shorten")
   tab.type("Title of the new card", " Lunch break ")
   tab.press("enter")
-  expect tab.texts(css(".workout-card h2")) == ["Leg day", "Lunch break"]
+  expect tab.texts(css(".workout-card h2"))[..3]
+    == ["Kettlebell Ladders", "Lunch break", "Hotel Room Pyramid"]
 }
 
 test "a session that's too short is refused, with the shortest that works" {
