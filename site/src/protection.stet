@@ -22,6 +22,8 @@ pub proof fn block_is_kept(short: Block, full: Block, context: Context) {
   } else {
     trim_adds_no_protection(short, full)
     rounds_have_none(short, context, short.rounds)
+
+    // The full branch has no protected effort either, so there was none to lose.
     rounds_have_none(full, context, full.rounds)
   }
 }

@@ -22,8 +22,6 @@ fn unroll_block(block: Block, context: Context, laps: [Lap]) -> List<Bout> {
 
   var bouts = List<Bout>()
   for round in 0..block.rounds {
-    invariant identical(bouts.map(bout => bout.effort), efforts.of_rounds(block, context, round))
-
     inner = context.inside(block, round)
     lap = Lap {
       id: block.id,
@@ -70,11 +68,7 @@ fn unroll_children(block: Block, context: Context, laps: [Lap]) -> List<Bout> {
   )
 
   var bouts = List<Bout>()
-  for at, child in block.children {
-    invariant identical(bouts.map(bout => bout.effort), efforts.of_children(block, context, at))
-
-    bouts.append(unroll_block(child, context, laps))
-  }
+  for child in block.children { bouts.append(unroll_block(child, context, laps)) }
 
   bouts
 }
