@@ -47,11 +47,16 @@ pub fn Context.inside(self, block: Block, round: Int) -> Context {
   }
 }
 
-pub fn Context.on(self, side: Side) -> Context { Context { ..self, side } }
+pub fn Context.on(self, side: Side) -> Context {
+  claim result.side == side and result.is_protected == @is_protected
+
+  Context { ..self, side }
+}
 
 // Each child of a rotation is reached only once in every `count` turns.
 pub fn Context.shared_among(self, count: Size) -> Context {
   require count > 0
+  claim result.side == @side and result.is_protected == @is_protected
 
   Context { ..self, turn: @turn / count }
 }
@@ -61,6 +66,7 @@ pub fn Context.splits(self, block: Block) -> Bool { block.is_paired and @side ==
 
 pub fn Context.effort(self, id: Id, name: Str, exercise: Exercise) -> Effort {
   claim result.work.seconds > 0
+  claim result.side == @side and result.is_protected == @is_protected
 
   work = match exercise.amount {
     :reps(written) => {
