@@ -46,7 +46,7 @@ These hold for every outline.
 | Between two sets there's at most one rest, and it's the longest of the exercise's own and those of the rounds that end there. Recording which rounds a set is in, and with which rests, is only tested. | rests.stet, timeline.stet |
 | The left and the right do the same exercises, for the same reps and time, in the same order. That's true before and after shortening. | balance.stet |
 | A shorter version has every protected set of the original, unchanged and in order. | protection.stet, shorten.stet |
-| A shorter version differs only in its numbers of rounds, and none is raised or goes below "Keep at least". | trim.stet, shorten.stet |
+| Apart from its title, a shorter version differs only in its numbers of rounds, and none is raised or goes below "Keep at least". | trim.stet, shorten.stet |
 
 That a shorter version fits its session is checked on every call.
 

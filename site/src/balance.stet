@@ -1,7 +1,7 @@
 // The proof that no outline gives the two sides unequal work. A shortened outline is an outline
 // like any other, so this covers those too.
 import ./context { Context, Effort, Side, Work }
-import ./efforts { of_block, of_children, of_pass, of_round, of_rounds, weight }
+import ./efforts { of_block, of_children, of_pass, of_rounds, weight }
 import ./outline { Block }
 
 // The left does the same exercises as the right, for the same reps and time, in the same order.

@@ -6,7 +6,8 @@
   font: 800 1.35rem var(--font-heading);
 }
 
-.fields {
+/* The groups of settings come from other files, and are all styled here. */
+.inspector :global(.fields) {
   display: grid;
   grid-template-columns: repeat(2, minmax(0, 1fr));
   gap: 0.45rem 0.75rem;
@@ -16,7 +17,7 @@
   border: 0;
 }
 
-legend {
+.inspector :global(legend) {
   width: 100%;
   margin-bottom: 0.35rem;
   padding: 0.6rem 0 0;
@@ -28,16 +29,16 @@ legend {
   text-transform: uppercase;
 }
 
-label { gap: 0.2rem; font-size: 0.85rem; font-weight: 500; }
-label small { overflow: hidden; text-overflow: ellipsis; white-space: nowrap; }
-.input input, select { width: 100%; min-width: 0; }
-.switch, .muscles, .whole { grid-column: 1 / -1; }
-.switch { gap: 0.55rem; }
-.aside { align-self: end; color: var(--muted-foreground); font-size: 0.8rem; }
+.inspector :global(label) { gap: 0.2rem; font-size: 0.85rem; font-weight: 500; }
+.inspector :global(label small) { overflow: hidden; text-overflow: ellipsis; white-space: nowrap; }
+.inspector :global(.input input), .inspector :global(select) { width: 100%; min-width: 0; }
+.inspector :global(.switch), .inspector :global(.muscles), .inspector :global(.whole) { grid-column: 1 / -1; }
+.inspector :global(.switch) { gap: 0.55rem; }
+.inspector :global(.aside) { align-self: end; color: var(--muted-foreground); font-size: 0.8rem; }
 
-.muscles { display: flex; flex-wrap: wrap; gap: 0.3rem; }
-.muscles button { padding-inline: 0.6rem; border-radius: 1rem; }
-.muscles [aria-pressed="true"] { border-color: var(--primary); background: var(--primary); color: var(--primary-foreground); }
+.inspector :global(.muscles) { display: flex; flex-wrap: wrap; gap: 0.3rem; }
+.inspector :global(.muscles button) { padding-inline: 0.6rem; border-radius: 1rem; }
+.inspector :global(.muscles [aria-pressed="true"]) { border-color: var(--primary); background: var(--primary); color: var(--primary-foreground); }
 
 .guide { display: grid; gap: 0.7rem; margin-top: auto; padding: 0.9rem 1rem; border-radius: 0.75rem; background: var(--paper); color: var(--muted-foreground); list-style: none; }
 .guide li { margin: 0; }

@@ -13,15 +13,10 @@
 .group .dot { border: 0.17rem solid var(--tint); width: 0.75rem; height: 0.75rem; background: none; opacity: 1; }
 .left-out .name { color: var(--muted-foreground); text-decoration: line-through; }
 
-.add-bar { display: flex; gap: 0.5rem; margin-top: auto; padding-top: 0.75rem; }
-.add-bar :global(input) { flex: 1; min-width: 0; text-overflow: ellipsis; }
-.template { display: grid; text-align: start; }
-.template small { color: var(--muted-foreground); }
-
 @media screen {
   .blocks { max-height: 36rem; }
 }
 
 @media print {
-  .add-bar, .panel-title button { display: none; }
+  .panel-title button { display: none; }
 }

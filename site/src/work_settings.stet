@@ -1,0 +1,151 @@
+// The settings that say what work a block is: its rounds, amounts, ladder, muscles and equipment.
+import ./controls { Field, Switch }
+import ./editing { editor }
+import ./outline { Amount, Equipment, Exercise, Muscle }
+
+view RoundsField(editor: editor, label: Str) {
+  <Field label={label}>
+    <input
+      type="number"
+      min="0"
+      max="30"
+      value={editor.selected.rounds}
+      on.change={editor.change_selected(it => it.rounds = value)}
+    />
+  </Field>
+}
+
+view SidesSwitch(editor: editor) {
+  <Switch
+    label="Left, then right"
+    is_on={editor.selected.is_paired}
+    on.flip={editor.change_selected(it => it.is_paired = value)}
+  />
+}
+
+pub view GroupRounds(editor: editor) {
+  <div class="fields">
+    <RoundsField editor={editor} label="Rounds"/>
+    <RoundRest editor={editor} label="Rest after a round"/>
+    <SidesSwitch editor={editor}/>
+    <Switch
+      label="Alternate what's inside, one each round"
+      is_on={editor.selected.kind == :rotation}
+      on.flip={editor.change_selected(it => it.kind = if value { :rotation } else { :circuit })}
+    />
+  </div>
+}
+
+view RoundRest(editor: editor, label: Str) {
+  <Field label={label} unit="s">
+    <input
+      type="number"
+      min="0"
+      max="900"
+      aria-label={label}
+      value={editor.selected.round_rest}
+      on.change={editor.change_selected(it => it.round_rest = value)}
+    />
+  </Field>
+}
+
+pub view ExerciseAmount(editor: editor, exercise: Exercise) {
+  fn set_amount(amount: Amount) { editor.change_exercise(it => it.amount = amount) }
+
+  <div class="fields">
+    <RoundsField editor={editor} label="Sets"/>
+    match exercise.amount {
+      :reps(count) => <Field label="Reps">
+        <input type="number" min="1" max="200" value={count} on.change={set_amount(:reps(value))}/>
+      </Field>
+      :seconds(count) => <Field label="Seconds">
+        <input
+          type="number"
+          min="1"
+          max="3600"
+          value={count}
+          on.change={set_amount(:seconds(value))}
+        />
+      </Field>
+    }
+    <SidesSwitch editor={editor}/>
+    <Switch
+      label="Timed, not counted"
+      is_on={exercise.amount is :seconds(_)}
+      on.flip={set_amount(if value { :seconds(30) } else { :reps(10) })}
+    />
+    <Switch
+      label="Climbs with ladders"
+      is_on={exercise.follows_ladders}
+      on.flip={editor.change_exercise(it => it.follows_ladders = value)}
+    />
+    if editor.selected.is_paired or editor.selected.round_rest > 0 {
+      <RoundRest
+        editor={editor}
+        label={
+          if editor.selected.is_paired { "Rest after both sides" } else { "Rest after a round" }
+        }
+      />
+    }
+  </div>
+}
+
+pub view LadderFields(editor: editor) {
+  live ladder = editor.selected.ladder
+
+  <fieldset class="fields">
+    <legend>"Ladder"</legend>
+    <Field label="Reps to add each time">
+      <input
+        type="number"
+        min="-60"
+        max="60"
+        value={@ladder.reps}
+        on.change={editor.change_selected(it => it.ladder.reps = value)}
+      />
+    </Field>
+    <Field label="Seconds to add">
+      <input
+        type="number"
+        min="-60"
+        max="60"
+        value={@ladder.seconds}
+        on.change={editor.change_selected(it => it.ladder.seconds = value)}
+      />
+    </Field>
+    <Switch
+      label="Turn back halfway, as a pyramid"
+      is_on={@ladder.is_pyramid}
+      on.flip={editor.change_selected(it => it.ladder.is_pyramid = value)}
+    />
+  </fieldset>
+}
+
+pub view ExerciseNeeds(editor: editor, exercise: Exercise) {
+  fn toggle(muscle: Muscle) {
+    editor.change_exercise(
+      it => it.muscles = Muscle.all.filter(other => it.muscles.has(other) != (other == muscle))
+    )
+  }
+
+  <fieldset class="fields">
+    <legend>"Muscles and equipment"</legend>
+    <div class="muscles">
+      for muscle in Muscle.all {
+        <button class="small" aria-pressed={exercise.muscles.has(muscle)} on.click={toggle(muscle)}>
+          {muscle.label}
+        </button>
+      }
+    </div>
+    <select
+      class="whole"
+      aria-label="Equipment"
+      value={exercise.equipment}
+      on.change={editor.change_exercise(it => it.equipment = value)}
+    >
+      for equipment in Equipment.all {
+        <option value={equipment.name}>{equipment.label}</option>
+      }
+    </select>
+  </fieldset>
+}
