@@ -56,12 +56,15 @@ pub view Trimming(editor: editor, around: [Block]) {
 
     <label>
       "Priority"
-      <select value={@block.priority} on.change={editor.change_selected(it => it.priority = value)}>
-        <option value="">
-          "{@inherited.value.label} ({if @inherited.from is none { "usual" } else { "inherited" }})"
-        </option>
+      <select
+        aria-label="Priority"
+        value={@block.priority}
+        on.change={editor.change_selected(it => it.priority = value)}
+      >
+        <option value="">"Inherited"</option>
         for priority in Priority.all { <option value={priority.name}>{priority.label}</option> }
       </select>
+      if @block.priority is none { <small>{@inherited.value.label}</small> }
     </label>
     if @block.priority == :protected {
       <p class="aside">"Nothing in it is ever trimmed."</p>

@@ -1,4 +1,4 @@
-.overview { display: grid; gap: 0.9rem; align-content: center; }
+.overview { display: grid; gap: 0.9rem; align-content: start; }
 .overview > * { width: min(100%, 26rem); margin-inline: auto; }
 .figures { display: grid; grid-auto-columns: 1fr; grid-auto-flow: column; text-align: center; }
 dt { color: var(--muted-foreground); font-size: 0.8rem; }
