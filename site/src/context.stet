@@ -49,6 +49,7 @@ pub fn Context.inside(self, block: Block, round: Int) -> Context {
 
 pub fn Context.on(self, side: Side) -> Context {
   claim result.side == side and result.is_protected == @is_protected
+  claim result.rest == @rest
 
   Context { ..self, side }
 }
@@ -57,6 +58,7 @@ pub fn Context.on(self, side: Side) -> Context {
 pub fn Context.shared_among(self, count: Size) -> Context {
   require count > 0
   claim result.side == @side and result.is_protected == @is_protected
+  claim result.rest == @rest
 
   Context { ..self, turn: @turn / count }
 }

@@ -1,5 +1,6 @@
 // Shortens a workout to fit a session, by taking out rounds in the order of the coach's priorities.
 import ./balance
+import ./breaks
 import ./context { Context }
 import ./efforts { of_block }
 import ./outline { Block, Id, Priority }
@@ -17,6 +18,11 @@ pub fn to_fit(root: Block, limit: Int) -> Shortened {
   claim if succeeds { trim.is_trim_of(result.root, root) }
   claim if succeeds {
     identical(result.timeline.efforts(), of_block(result.root, Context {}))
+  }
+
+  claim if succeeds { result.timeline.seconds == breaks.duration(result.root) }
+  claim if succeeds {
+    result.timeline.rests_are(breaks.of_block(result.root, Context {}))
   }
 
   claim if succeeds { balance.is_balanced(result.timeline.efforts()) }

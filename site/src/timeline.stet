@@ -1,7 +1,9 @@
 // The timed sequence: every set and every rest, with the second at which it starts.
 import ./balance
+import ./breaks
 import ./context { Context, Effort }
 import ./efforts
+import ./laps
 import ./outline { Block }
 import ./rests
 import ./unroll { Bout, unroll }
@@ -31,9 +33,22 @@ fn Timeline.add(edit self, seconds: Int, take activity: Activity) {
 pub fn Timeline.of(root: Block) -> Timeline {
   claim identical(result.efforts(), efforts.of_block(root, Context {}))
   claim balance.is_balanced(result.efforts())
+  claim result.rests_are(breaks.of_block(root, Context {}))
+  claim every at in 0..result.steps.size { is_timed_right(result.steps, at) }
+  claim result.seconds == breaks.duration(root)
 
   proof balance.block_is_balanced(root, Context {})
-  schedule(unroll(root))
+  schedule(unroll(root), proof_only(breaks.of_block(root, Context {})))
+}
+
+pub spec fn Timeline.sets(self) -> [Step] { @steps.filter(step => step.activity is :work(_)) }
+
+// The time from the end of each set to the start of the next is the rest that's due after it.
+pub spec fn Timeline.rests_are(self, due: [Int]) -> Bool {
+  sets = @sets()
+  sets.size == due.size and every at in 1..sets.size {
+    sets[at].start == sets[at - 1].start + sets[at - 1].seconds + due[at - 1]
+  }
 }
 
 pub spec fn Timeline.efforts(self) -> [Effort] {
@@ -41,12 +56,34 @@ pub spec fn Timeline.efforts(self) -> [Effort] {
 }
 
 // A workout ends with its last set, since a rest after that would only keep people waiting.
-fn schedule(bouts: [Bout]) -> Timeline {
+fn schedule(bouts: [Bout], due: ProofOnly<[Int]>) -> Timeline {
+  proved require laps.take_rests(bouts, due)
+  claim result.rests_are(due)
+  claim result.seconds
+    == bouts.sum(bout => bout.effort.work.seconds) + due[..max(due.size - 1, 0)].sum()
   claim identical(result.steps.filter_map(step => step.bout()), bouts)
   claim every at in 0..result.steps.size { is_timed_right(result.steps, at) }
 
   var timeline = Timeline {}
   for at, bout in bouts {
+    spec steps = timeline.steps
+    spec sets = timeline.sets()
+
+    invariant identical(steps.filter_map(step => step.bout()), bouts[..at])
+    invariant if at == 0 {
+      steps.is_empty()
+    } else {
+      steps.size > 0
+        and sets.size > 0
+        and identical(steps[steps.size - 1].bout(), some(bouts[at - 1]))
+        and timeline.seconds == sets[sets.size - 1].start + sets[sets.size - 1].seconds
+    }
+
+    invariant every earlier in 0..steps.size { is_timed_right(steps, earlier) }
+    invariant timeline.rests_are(due[..at])
+    invariant timeline.seconds
+      == bouts[..at].sum(it => it.effort.work.seconds) + due[..max(at - 1, 0)].sum()
+
     rest = if at > 0 { rests.between(bouts[at - 1], bout) } else { 0 }
     if rest > 0 { timeline.add(rest, :rest) }
     timeline.add(bout.effort.work.seconds, :work(bout))

@@ -1,11 +1,14 @@
 // Unrolls an outline into the sets that an athlete does, in order.
-import ./context { Context, Effort, Side, Turn }
+import ./breaks
+import ./context { Context, Effort }
 import ./efforts
+import ./laps { are_nested, is_stretch, round_ends, stretches_join, take_rests }
 import ./outline { Block, Id, Rest }
 
-// One round of one block, counted from 0, and the rest that follows it. Its turn and its side tell
-// it from the same round of a later visit, so no two laps of a workout are equal.
-pub data Lap { id: Id, turn: Turn, side: Side, name: Text, round: Int, rounds: Int, rest: Rest }
+// One round of one block, counted from 0, and the rest that follows it. `level` is the number of
+// rounds around it, and `first_set` the number of sets before it, so no two laps that have a set in
+// them are equal.
+pub data Lap { id: Id, level: Int, first_set: Int, name: Text, round: Int, rounds: Int, rest: Rest }
 
 // An effort in its place. `laps` are the rounds that it's inside, from the outermost to the
 // exercise's own, and `rest` is what the exercise inherited.
@@ -13,62 +16,93 @@ pub data Bout { effort: Effort, rest: Rest, laps: List<Lap> }
 
 pub fn unroll(root: Block) -> List<Bout> {
   claim identical(result.map(bout => bout.effort), efforts.of_block(root, Context {}))
+  claim take_rests(result, breaks.of_block(root, Context {}))
 
-  unroll_block(root, Context {}, [])
+  unroll_block(root, Context {}, [], 0)
 }
 
-fn unroll_block(block: Block, context: Context, laps: [Lap]) -> List<Bout> {
+// In each of these, `first` is the number of sets that have already been unrolled.
+fn unroll_block(block: Block, context: Context, laps: [Lap], first: Int) -> List<Bout> {
+  proved require are_nested(laps)
   claim identical(result.map(bout => bout.effort), efforts.of_block(block, context))
+  claim is_stretch(result, breaks.of_block(block, context), laps, first)
 
   var bouts = List<Bout>()
   for round in 0..block.rounds {
+    spec due = breaks.of_rounds(block, context, round)
+
+    invariant is_stretch(bouts, due, laps, first)
+
     inner = context.inside(block, round)
     lap = Lap {
       id: block.id,
-      turn: inner.turn,
-      side: context.side,
+      level: laps.size,
+      first_set: first + bouts.size,
       name: block.name,
       round,
       rounds: block.rounds,
       rest: block.round_rest,
     }
 
-    bouts.append(unroll_round(block, inner, laps + [lap]))
+    more = unroll_round(block, inner, laps + [lap], lap.first_set)
+    spec more_due = breaks.of_round(block, inner)
+    proof round_ends(more, more_due, laps, lap)
+    proof stretches_join(bouts, due, more, breaks.ended(more_due, lap.rest), laps, first)
+    bouts.append(more)
   }
 
   bouts
 }
 
-fn unroll_round(block: Block, context: Context, laps: [Lap]) -> List<Bout> {
+fn unroll_round(block: Block, context: Context, laps: [Lap], first: Int) -> List<Bout> {
+  proved require are_nested(laps)
   claim identical(result.map(bout => bout.effort), efforts.of_round(block, context))
+  claim is_stretch(result, breaks.of_round(block, context), laps, first)
 
-  if not context.splits(block) { return unroll_pass(block, context, laps) }
-  unroll_pass(block, context.on(:left), laps) + unroll_pass(block, context.on(:right), laps)
+  if not context.splits(block) { return unroll_pass(block, context, laps, first) }
+  left = unroll_pass(block, context.on(:left), laps, first)
+  right = unroll_pass(block, context.on(:right), laps, first + left.size)
+  spec left_due = breaks.of_pass(block, context.on(:left))
+  spec right_due = breaks.of_pass(block, context.on(:right))
+  proof stretches_join(left, left_due, right, right_due, laps, first)
+  left + right
 }
 
-fn unroll_pass(block: Block, context: Context, laps: [Lap]) -> List<Bout> {
+fn unroll_pass(block: Block, context: Context, laps: [Lap], first: Int) -> List<Bout> {
+  proved require are_nested(laps)
   claim identical(result.map(bout => bout.effort), efforts.of_pass(block, context))
+  claim is_stretch(result, breaks.of_pass(block, context), laps, first)
 
   count = block.children.size
   match block.kind {
     :exercise(exercise) => [
       Bout { effort: context.effort(block.id, block.name, exercise), rest: context.rest, laps },
     ]
-    :circuit => unroll_children(block, context, laps)
+    :circuit => unroll_children(block, context, laps, first)
     :rotation if count > 0 =>
-      unroll_block(block.children[context.turn % count], context.shared_among(count), laps)
+      unroll_block(block.children[context.turn % count], context.shared_among(count), laps, first)
     :rotation => []
   }
 }
 
-fn unroll_children(block: Block, context: Context, laps: [Lap]) -> List<Bout> {
+fn unroll_children(block: Block, context: Context, laps: [Lap], first: Int) -> List<Bout> {
+  proved require are_nested(laps)
   claim identical(
     result.map(bout => bout.effort),
     efforts.of_children(block, context, block.children.size),
   )
+  claim is_stretch(result, breaks.of_children(block, context, block.children.size), laps, first)
 
   var bouts = List<Bout>()
-  for child in block.children { bouts.append(unroll_block(child, context, laps)) }
+  for at, child in block.children {
+    spec due = breaks.of_children(block, context, at)
+
+    invariant is_stretch(bouts, due, laps, first)
+
+    more = unroll_block(child, context, laps, first + bouts.size)
+    proof stretches_join(bouts, due, more, breaks.of_block(child, context), laps, first)
+    bouts.append(more)
+  }
 
   bouts
 }

@@ -1,0 +1,68 @@
+// The proof that comparing the laps of two sets finds the rest that the outline calls for.
+import ./breaks
+import ./rests
+import ./unroll { Bout, Lap }
+
+// There's a rest in `due` for each set, and it's the one that's taken before the next set.
+pub spec fn take_rests(bouts: [Bout], due: [Int]) -> Bool {
+  bouts.size == due.size
+    and every at in 1..bouts.size { rests.between(bouts[at - 1], bouts[at]) == due[at - 1] }
+}
+
+// What's known of a stretch of sets that's inside the rounds `around`, and starts with set number
+// `first`. The rest that's due after its last set leaves out those rounds, which may go on.
+pub spec fn is_stretch(bouts: [Bout], due: [Int], around: [Lap], first: Int) -> Bool {
+  opaque
+
+  take_rests(bouts, due)
+    and every bout in bouts { is_within(bout, around, first, first + bouts.size) }
+    and if bouts.size > 0 {
+      is_longest(due[due.size - 1], bouts[bouts.size - 1], around.size)
+    }
+}
+
+// The set is in every round that's around it, and its other rounds start from `first` up to `end`.
+spec fn is_within(bout: Bout, around: [Lap], first: Int, end: Int) -> Bool {
+  every lap in around { bout.laps.has(lap) } and every lap in bout.laps {
+    if lap.level < around.size { around.has(lap) } else { first <= lap.first_set < end }
+  }
+}
+
+// This is the longest of the set's own rest, and those of its rounds from this level inward.
+spec fn is_longest(rest: Int, bout: Bout, level: Int) -> Bool {
+  rest >= bout.rest
+    and every lap in bout.laps { lap.level < level or rest >= lap.rest }
+    and (rest == bout.rest or any lap in bout.laps { lap.level >= level and rest == lap.rest })
+}
+
+pub spec fn are_nested(around: [Lap]) -> Bool {
+  every lap in around { lap.level < around.size }
+}
+
+// Where two stretches meet, they share only the rounds around both, so all the others have ended.
+pub proof fn stretches_join(
+  early: [Bout],
+  early_due: [Int],
+  late: [Bout],
+  late_due: [Int],
+  around: [Lap],
+  first: Int,
+) {
+  require is_stretch(early, early_due, around, first)
+  require is_stretch(late, late_due, around, first + early.size)
+  claim is_stretch(early + late, early_due + late_due, around, first)
+
+  if early.size > 0 and late.size > 0 {
+    (last, next) = (early[early.size - 1], late[0])
+    prove every lap in last.laps { next.laps.has(lap) == (lap.level < around.size) }
+    prove rests.between(last, next) == early_due[early.size - 1]
+  }
+
+  prove take_rests(early + late, early_due + late_due)
+}
+
+pub proof fn round_ends(bouts: [Bout], due: [Int], around: [Lap], lap: Lap) {
+  require are_nested(around), lap.level == around.size
+  require is_stretch(bouts, due, around + [lap], lap.first_set)
+  claim is_stretch(bouts, breaks.ended(due, lap.rest), around, lap.first_set)
+}
