@@ -34,6 +34,12 @@ pub fn Context.inside(self, block: Block, round: Int) -> Context {
   claim result.pace == (block.pace else @pace) and result.rest == (block.rest else @rest)
   claim result.side == @side
   claim result.is_protected == (@is_protected or block.priority == :protected)
+  claim has_climbed(@extra_reps, result.extra_reps, block.ladder.reps * rung_of(block, round))
+  claim has_climbed(
+    @extra_seconds,
+    result.extra_seconds,
+    block.ladder.seconds * rung_of(block, round),
+  )
 
   rung = if block.ladder.is_pyramid { min(round, block.rounds - 1 - round) } else { round }
   Context {
@@ -47,9 +53,22 @@ pub fn Context.inside(self, block: Block, round: Int) -> Context {
   }
 }
 
+// A ladder goes up a rung each round, and in its second half a pyramid retraces the first.
+spec fn rung_of(block: Block, round: Int) -> Int {
+  if block.ladder.is_pyramid and 2 * round >= block.rounds {
+    block.rounds - 1 - round
+  } else {
+    round
+  }
+}
+
+// Nested ladders add up.
+spec fn has_climbed(before: Int, after: Int, by_this_much: Int) -> Bool {
+  after == before + by_this_much or (before + by_this_much).abs() > far
+}
+
 pub fn Context.on(self, side: Side) -> Context {
-  claim result.side == side and result.is_protected == @is_protected
-  claim result.rest == @rest
+  claim identical(result, Context { ..self, side })
 
   Context { ..self, side }
 }
@@ -57,8 +76,7 @@ pub fn Context.on(self, side: Side) -> Context {
 // Each child of a rotation is reached only once in every `count` turns.
 pub fn Context.shared_among(self, count: Size) -> Context {
   require count > 0
-  claim result.side == @side and result.is_protected == @is_protected
-  claim result.rest == @rest
+  claim identical(result, Context { ..self, turn: result.turn })
 
   Context { ..self, turn: @turn / count }
 }
@@ -69,6 +87,21 @@ pub fn Context.splits(self, block: Block) -> Bool { block.is_paired and @side ==
 pub fn Context.effort(self, id: Id, name: Str, exercise: Exercise) -> Effort {
   claim result.work.seconds > 0
   claim result.side == @side and result.is_protected == @is_protected
+  claim result.work.id == id and result.work.name == name
+  claim identical(result.work.exercise, exercise)
+
+  // Reps take their time at the pace, rounded up to a whole second.
+  claim if exercise.amount is :reps(written) {
+    result.work.reps is some(reps)
+      and reps == max(1, written + if exercise.follows_ladders { @extra_reps } else { 0 })
+      and 0 <= 10 * result.work.seconds - reps * @pace < 10
+  }
+
+  claim if exercise.amount is :seconds(written) {
+    result.work.reps is none
+      and result.work.seconds
+        == max(1, written + if exercise.follows_ladders { @extra_seconds } else { 0 })
+  }
 
   work = match exercise.amount {
     :reps(written) => {
