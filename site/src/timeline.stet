@@ -23,7 +23,13 @@ pub type Timeline { pub readonly steps: List<Step> = [], pub readonly seconds: I
   claim @seconds == @steps.sum(step => step.seconds)
   claim every at in 0..@steps.size { @steps[at].start == @steps[..at].sum(step => step.seconds) }
 
+  // A set lasts as long as its work.
+  claim every step in @steps {
+    if step.activity is :work(bout) { step.seconds == bout.effort.work.seconds }
+  }
+
 fn Timeline.add(edit self, seconds: Int, take activity: Activity) {
+  proved require if activity is :work(bout) { seconds == bout.effort.work.seconds }
   claim identical(@steps, (old @steps) + [Step { start: old @seconds, seconds, activity }])
 
   @steps.push(Step { start: @seconds, seconds, activity })
