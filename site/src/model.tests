@@ -65,3 +65,28 @@ fn Stopwatch.perform(edit self, name: Str, exercise: Exercise, path: [(Block, In
     :seconds(written) => Entry { name, side, seconds: max(written + seconds, 1) }
   })
 }
+
+pub fn seconds(root: Block) -> Int { entries(root).sum(entry => entry.seconds) }
+
+// Every version that the coach allows, from the most trimmed to the one that she wrote.
+pub fn versions(block: Block) -> List<Block> {
+  if block.priority == :protected { return [block] }
+  var found = List<Block>()
+  for rounds in 0..=block.rounds {
+    may_stop_here = rounds >= block.fewest_rounds and not guards_something(block)
+    if may_stop_here or rounds == block.rounds { found.push(Block { ..block, rounds, children: [] }) }
+  }
+
+  for child in block.children {
+    choices = versions(child)
+    found = found.flat_map(outer => {
+      choices.map(choice => Block { ..outer, children: outer.children + [choice] })
+    })
+  }
+
+  found
+}
+
+fn guards_something(block: Block) -> Bool {
+  block.children.any(child => child.priority == :protected or guards_something(child))
+}

@@ -2,6 +2,7 @@
 import ./balance
 import ./breaks
 import ./context { Context }
+import ./edits
 import ./efforts { of_block }
 import ./outline { Block, Id, Priority }
 import ./protection
@@ -31,7 +32,8 @@ pub fn to_fit(root: Block, limit: Int) -> Shortened {
   }
 
   var knobs = knobs_of(root)
-  cut_until_it_fits(root, edit knobs, limit)
+  shortest = cut_until_it_fits(root, edit knobs, limit)
+  if shortest > limit { knobs = start_over(root, knobs, limit, shortest) }
 
   // A round that goes back can change whose turn it is in a rotation, and so make room for another.
   while give_back(root, edit knobs, limit) {}
@@ -71,12 +73,37 @@ fn Knob.rank(self, rounds_after_cut: Int, position: Int) -> (Int, Int, Int) {
   (Int(@priority), -1000 * rounds_after_cut / @written, -position)
 }
 
-fn cut_until_it_fits(root: Block, edit knobs: List<Knob>, limit: Int) {
+// Returns the shortest duration on the way, which is over the limit if the cuts ran out.
+fn cut_until_it_fits(root: Block, edit knobs: List<Knob>, limit: Int) -> Int {
   var shortest = duration(root, knobs)
   while shortest > limit {
-    seconds = cut_one(root, edit knobs) else fail OutOfReach { shortest }
+    seconds = cut_one(root, edit knobs) else break
     shortest = min(shortest, seconds)
   }
+
+  shortest
+}
+
+// Cutting by priority can miss a version that fits. If every block may be left out, the last one
+// standing may be the longest, and a cut in a rotation can move an exercise to a higher rung. So
+// each block gets a try in which it stays in, and only it and those around it begin untrimmed.
+fn start_over(root: Block, knobs: [Knob], limit: Int, shortest_so_far: Int) -> List<Knob> {
+  var shortest = shortest_so_far
+  for favorite in knobs.sorted_by(knob => -Int(knob.priority)) {
+    path = edits.path_to(root, favorite.id).map(block => block.id)
+    var attempt = knobs.map(knob => if path.has(knob.id) {
+      Knob { ..knob, fewest: max(knob.fewest, 1), kept: knob.written }
+    } else {
+      Knob { ..knob, kept: knob.fewest }
+    })
+
+    seconds = cut_until_it_fits(root, edit attempt, limit)
+    if seconds == 0 { continue }
+    if seconds <= limit { return attempt }
+    shortest = min(shortest, seconds)
+  }
+
+  fail OutOfReach { shortest }
 }
 
 // Returns the new duration, or none if no more can be cut. A workout is never cut to nothing.

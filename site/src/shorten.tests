@@ -1,4 +1,4 @@
-import ./helpers { Line, circuit, hold, outline_of, reps, workout }
+import ./helpers { Line, circuit, hold, outline_of, reps, rotation, workout }
 import ./model
 import ./outline { Ladder, Rounds }
 import ./totals
@@ -69,6 +69,69 @@ test "a pair loses both sides of a rung together" {
 test "a workout is never trimmed away to nothing" {
   optional = Block { ..minutes("A", 2, :low), fewest_rounds: 0 }
   expect rounds_kept([optional], 30) fails OutOfReach { shortest: 60 }
+}
+
+test "when everything may be left out, what's left is the most important block that fits" {
+  blocks = [
+    Block { ..hold("Short", 30), priority: :low, fewest_rounds: 0 },
+    Block { ..hold("Middling", 90), priority: :normal, fewest_rounds: 0 },
+    Block { ..hold("Long", 600), priority: :high, fewest_rounds: 0 },
+  ]
+
+  expect rounds_kept(blocks, 600) == [0, 0, 1]
+  expect rounds_kept(blocks, 120) == [1, 1, 0]
+  expect rounds_kept(blocks, 90) == [0, 1, 0]
+  expect rounds_kept(blocks, 89) == [1, 0, 0]
+  expect rounds_kept(blocks, 29) fails OutOfReach { shortest: 30 }
+}
+
+test "a cut that makes a workout longer doesn't hide a version that fits" {
+  // With two turns a round, this is A 3, B 10, C 3 and A 3 s. With one, it's A 3 and B 70 s.
+  turns = rotation("Turns", 2, [reps("A", 1), hold("B", 10), reps("C", 1)])
+  climb = Block {
+    ..circuit("Climb", 2, [Block { ..turns, priority: :low }]),
+    ladder: Ladder { seconds: 60 },
+    fewest_rounds: 2,
+  }
+
+  blocks = [climb, Block { ..hold("D", 20), rounds: 2 }]
+  expect to_fit(workout(blocks), 39).timeline.seconds == 39
+  expect rounds_kept(blocks, 38) fails OutOfReach { shortest: 39 }
+}
+
+test "an optional exercise can be all that's left, if its turn comes first" {
+  optional = Block { ..hold("A", 3), priority: :low, fewest_rounds: 0 }
+  turns = Block { ..rotation("Turns", 2, [optional, hold("B", 5)]), fewest_rounds: 0 }
+  expect refusal_for(workout([turns]), 2) == 3
+}
+
+// The duration that the refusal names, or none if there's no refusal.
+fn refusal_for(root: Block, limit: Int) -> Int? {
+  _ = to_fit(root, limit) catch refusal { return refusal.shortest }
+  none
+}
+
+// These have few enough versions to try them all.
+type FewLines = List<Line> where it.size <= 7
+
+test "a refusal names a real version, and the shortest of all unless a block alternates" (
+  lines: FewLines,
+) {
+  root = outline_of(lines)
+  lengths = model.versions(root).map(model.seconds)
+  least = lengths.filter(seconds => seconds > 0).min() else return
+  shortest = refusal_for(root, least - 1) else panic("no version is that short")
+  expect lengths.has(shortest) and refusal_for(root, shortest) is none
+
+  // The first version has every block at its minimum.
+  expect least <= shortest and (shortest <= lengths[0] or lengths[0] == 0)
+
+  // Turns can fall in too many ways for the search to try them all.
+  if not alternates(root) { expect shortest == least }
+}
+
+fn alternates(block: Block) -> Bool {
+  (block.kind == :rotation and block.children.size > 1) or block.children.any(it => alternates(it))
 }
 
 type Percent = Int where 0 <= it <= 100

@@ -66,6 +66,16 @@ test "a session that's too short is refused, with the shortest that works" {
   expect preview(tab) == ["2:22", "keeps 1 of 2", "left out"]
 }
 
+test "a refusal doesn't overlook a short block that was trimmed first" {
+  finisher = Block { ..hold("Finisher", 90), priority: :low, fewest_rounds: 0 }
+  tab = open_workout(workout([Block { ..hold("Run", 600), fewest_rounds: 0 }, finisher]))
+  tab.click("Shorten")
+  tab.type("Minutes", "1")
+  expect tab.is_visible("Trimmed as far as you allow, it still takes 1:30.")
+  tab.click("Try 2 minutes")
+  expect preview(tab) == ["1:30", "left out", "keeps 1 of 1"]
+}
+
 test "no card is made for a length that already fits or isn't a number" {
   tab = ask_for("9")
   expect tab.is_visible("It takes 8:02, so it fits as it is.") and tab.is_disabled("Add to catalog")
