@@ -1,7 +1,7 @@
 // A second way to time a workout, which shares no code with the first. It walks the outline as a
 // coach with a stopwatch would, remembering whose turn it is and the longest rest that's owed.
 import ./context { Side }
-import ./outline { Block, Exercise }
+import ./outline { Block, Exercise, Priority }
 
 // A rest has no name.
 pub data Entry { name: Text = "", reps: Int? = none, side: Side = :both, seconds: Int }
@@ -89,4 +89,12 @@ pub fn versions(block: Block) -> List<Block> {
 
 fn guards_something(block: Block) -> Bool {
   block.children.any(child => child.priority == :protected or guards_something(child))
+}
+
+// Each block that's not protected, by id, with the nearest priority on the way down to it.
+pub fn priorities(block: Block, above: [Priority] = []) -> List<(Int, Priority)> {
+  given = above + if block.priority is some(own) { [own] } else { [] }
+  if given.has(:protected) { return [] }
+  [(block.id, given.last() else :normal)]
+    + block.children.flat_map(child => priorities(child, above: given))
 }

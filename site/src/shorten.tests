@@ -1,4 +1,5 @@
 import ./helpers { Line, circuit, hold, outline_of, reps, rotation, workout }
+import ./inheritance
 import ./model
 import ./outline { Ladder, Rounds }
 import ./totals
@@ -40,6 +41,13 @@ test "a priority passes down the outline" {
   finisher = Block { ..circuit("Finisher", 1, [minutes("A", 3, none)]), priority: :low }
   short = to_fit(workout([finisher, minutes("B", 3, none)]), 4 * 60).root
   expect short.children[0].children[0].rounds == 1 and short.children[1].rounds == 3
+}
+
+test "a priority passes down through blocks that set none, until one sets its own" {
+  inner = circuit("Inner", 1, [minutes("A", 3, none), minutes("B", 3, :normal)])
+  outer = Block { ..circuit("Outer", 1, [circuit("Middle", 1, [inner])]), priority: :low }
+  kept = rounds_by_id(to_fit(workout([outer, minutes("C", 3, none)]), 7 * 60).root)
+  expect (kept[4], kept[5], kept[6]) == (1, 3, 3)
 }
 
 test "time that a big cut frees is given back" {
@@ -161,6 +169,32 @@ test "a short version fits, wastes no round and keeps the rules" (
     plan[knob.id] += 1
     seconds = Timeline.of(trim.apply(root, plan)).seconds
     expect seconds > limit or seconds == 0
+  }
+}
+
+test "a block is trimmed at the priority that its settings show" (lines: List<Line>) {
+  root = outline_of(lines)
+  priorities = model.priorities(root)
+  for knob in knobs_of(root) {
+    expect priorities.has((knob.id, knob.priority))
+    expect inheritance.priority(edits.path_to(root, knob.id)).value == knob.priority
+  }
+}
+
+test "no block loses a round while trimming the lower priorities would do" (
+  lines: List<Line>,
+  spared: Priority,
+  slack: Percent,
+) {
+  root = outline_of(lines)
+  priorities = model.priorities(root)
+  lower = priorities.filter(((_, priority)) => Int(priority) < Int(spared))
+  enough = model.seconds(trim.apply(root, Map.of(lower, ((id, _)) => (id, 0))))
+  if enough == 0 { return }
+
+  (written, kept) = (rounds_by_id(root), rounds_by_id(to_fit(root, enough + slack).root))
+  for (id, priority) in priorities {
+    if Int(priority) >= Int(spared) { expect kept[id] == written[id] }
   }
 }
 
