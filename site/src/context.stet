@@ -24,7 +24,7 @@ pub data Context {
 }
 
 // One exercise done once, with the ladders and the pace worked in. A timed one has no reps.
-pub data Work { id: Id, name: Text, exercise: Exercise, reps: Int?, seconds: Int }
+pub data Work { id: Id, name: Text, exercise: Exercise, reps: Int?, seconds: Int } where seconds > 0
 
 pub data Effort { work: Work, side: Side, is_protected: Bool }
 
@@ -85,7 +85,6 @@ pub fn Context.shared_among(self, count: Size) -> Context {
 pub fn Context.splits(self, block: Block) -> Bool { block.is_paired and @side == :both }
 
 pub fn Context.effort(self, id: Id, name: Str, exercise: Exercise) -> Effort {
-  claim result.work.seconds > 0
   claim result.side == @side and result.is_protected == @is_protected
   claim result.work.id == id and result.work.name == name
   claim identical(result.work.exercise, exercise)

@@ -74,7 +74,9 @@ pub fn versions(block: Block) -> List<Block> {
   var found = List<Block>()
   for rounds in 0..=block.rounds {
     may_stop_here = rounds >= block.fewest_rounds and not guards_something(block)
-    if may_stop_here or rounds == block.rounds { found.push(Block { ..block, rounds, children: [] }) }
+    if may_stop_here or rounds == block.rounds {
+      found.push(Block { ..block, rounds, children: [] })
+    }
   }
 
   for child in block.children {

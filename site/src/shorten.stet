@@ -31,6 +31,11 @@ pub fn to_fit(root: Block, limit: Int) -> Shortened {
     protection.is_kept(result.timeline.efforts(), of_block(root, Context {}))
   }
 
+  // A refusal names the length of a version that the coach allows, which doesn't fit.
+  claim if fails refusal {
+    refusal.shortest > limit and trim.can_take(root, refusal.shortest)
+  }
+
   var knobs = knobs_of(root)
   shortest = cut_until_it_fits(root, edit knobs, limit)
   if shortest > limit { knobs = start_over(root, knobs, limit, shortest) }
@@ -40,9 +45,7 @@ pub fn to_fit(root: Block, limit: Int) -> Shortened {
 
   short = trim.apply(root, plan_of(knobs))
   proof protection.block_is_kept(short, root, Context {})
-  timeline = Timeline.of(short)
-  if timeline.seconds > limit { panic("the search ended with a plan that doesn't fit") }
-  Shortened { root: short, timeline }
+  Shortened { root: short, timeline: Timeline.of(short) }
 }
 
 // A block that may lose rounds, and how many it has kept so far.
@@ -75,6 +78,10 @@ fn Knob.rank(self, rounds_after_cut: Int, position: Int) -> (Int, Int, Int) {
 
 // Returns the shortest duration on the way, which is over the limit if the cuts ran out.
 fn cut_until_it_fits(root: Block, edit knobs: List<Knob>, limit: Int) -> Int {
+  claim trim.can_take(root, result)
+  claim if result <= limit { result == duration(root, knobs) }
+  claim if duration(root, old knobs) > 0 { result > 0 }
+
   var shortest = duration(root, knobs)
   while shortest > limit {
     seconds = cut_one(root, edit knobs) else break
@@ -88,6 +95,12 @@ fn cut_until_it_fits(root: Block, edit knobs: List<Knob>, limit: Int) -> Int {
 // standing may be the longest, and a cut in a rotation can move an exercise to a higher rung. So
 // each block gets a try in which it stays in, and only it and those around it begin untrimmed.
 fn start_over(root: Block, knobs: [Knob], limit: Int, shortest_so_far: Int) -> List<Knob> {
+  proved require shortest_so_far > limit, trim.can_take(root, shortest_so_far)
+  claim if succeeds { 0 < duration(root, result) <= limit }
+  claim if fails refusal {
+    limit < refusal.shortest <= shortest_so_far and trim.can_take(root, refusal.shortest)
+  }
+
   var shortest = shortest_so_far
   for favorite in knobs.sorted_by(knob => -Int(knob.priority)) {
     path = edits.path_to(root, favorite.id).map(block => block.id)
@@ -108,6 +121,9 @@ fn start_over(root: Block, knobs: [Knob], limit: Int, shortest_so_far: Int) -> L
 
 // Returns the new duration, or none if no more can be cut. A workout is never cut to nothing.
 fn cut_one(root: Block, edit knobs: List<Knob>) -> Int? {
+  claim if result is some(seconds) { seconds > 0 and seconds == duration(root, knobs) }
+  claim if result is none { identical(knobs, old knobs) }
+
   order = positions(knobs)
     .filter(at => knobs[at].kept > knobs[at].fewest)
     .sorted_by(at => knobs[at].rank(knobs[at].kept - 1, at))
@@ -124,6 +140,8 @@ fn cut_one(root: Block, edit knobs: List<Knob>) -> Int? {
 // The last cut may have freed more time than was needed, so rounds go back in while they fit,
 // starting with those that matter most. Returns whether any did.
 fn give_back(root: Block, edit knobs: List<Knob>, limit: Int) -> Bool {
+  claim identical(knobs, old knobs) or 0 < duration(root, knobs) <= limit
+
   var waiting = positions(knobs), has_given = false
   loop {
     waiting.retain(at => knobs[at].kept < knobs[at].written)
@@ -143,5 +161,7 @@ fn positions(knobs: [Knob]) -> List<Int> { List.filled_by(knobs.size, at => Int(
 fn plan_of(knobs: [Knob]) -> trim.Plan { Map.of(knobs, knob => (knob.id, knob.kept)) }
 
 fn duration(root: Block, knobs: [Knob]) -> Int {
+  claim result >= 0 and trim.can_take(root, result)
+
   Timeline.of(trim.apply(root, plan_of(knobs))).seconds
 }

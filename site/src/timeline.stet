@@ -23,12 +23,14 @@ pub type Timeline { pub readonly steps: List<Step> = [], pub readonly seconds: I
   claim @seconds == @steps.sum(step => step.seconds)
   claim every at in 0..@steps.size { @steps[at].start == @steps[..at].sum(step => step.seconds) }
 
-  // A set lasts as long as its work.
+  // Every step takes some time, and a set lasts as long as its work.
+  claim every step in @steps { step.seconds > 0 }
   claim every step in @steps {
     if step.activity is :work(bout) { step.seconds == bout.effort.work.seconds }
   }
 
 fn Timeline.add(edit self, seconds: Int, take activity: Activity) {
+  proved require seconds > 0
   proved require if activity is :work(bout) { seconds == bout.effort.work.seconds }
   claim identical(@steps, (old @steps) + [Step { start: old @seconds, seconds, activity }])
 

@@ -1,5 +1,6 @@
 // Takes rounds out of an outline. A plan can ask for anything, and the rules here decide what it
 // gets, so the search for a good plan needs no proof.
+import ./breaks
 import ./efforts { weight }
 import ./outline { Block, Id, Rounds }
 
@@ -39,4 +40,11 @@ pub spec fn is_trim_of(short: Block, full: Block) -> Bool {
     and (short.rounds == full.rounds or not has_protected(full))
     and short.children.size == full.children.size
     and every at in 0..full.children.size { is_trim_of(short.children[at], full.children[at]) }
+}
+
+// One of the versions that the coach allows takes just this long.
+pub spec fn can_take(full: Block, seconds: Int) -> Bool {
+  any short: Block {
+    is_trim_of(short, full) and breaks.duration(short) == seconds
+  }
 }
