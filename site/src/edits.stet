@@ -6,7 +6,17 @@ import ./outline { Block, Id }
 pub data Place { parent: Id, before: Id? = none }
 
 // The block and all that it holds, in reading order.
-pub fn ids(block: Block) -> List<Id> { [block.id] + block.children.flat_map(child => ids(child)) }
+pub fn ids(block: Block) -> List<Id> {
+  claim result == all_ids(block)
+
+  [block.id] + block.children.flat_map(child => ids(child))
+}
+
+pub spec fn all_ids(block: Block) -> [Id] {
+  [block.id] + block.children.flat_map(child => all_ids(child))
+}
+
+pub spec fn has_distinct_ids(root: Block) -> Bool { all_ids(root).all_distinct(id => id) }
 
 // The blocks from `root` down to the one with this id, or no blocks if it isn't there.
 pub fn path_to(root: Block, id: Id) -> List<Block> {

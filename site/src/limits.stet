@@ -15,6 +15,9 @@ pub table Problem | message: Str {
 }
 
 pub fn problem(root: Block) -> Problem? {
+  // Shortening tells blocks apart by their ids.
+  claim if result is none { edits.has_distinct_ids(root) }
+
   if depth(root) > max_depth { return :too_deep }
   ids = edits.ids(root)
   if ids.size > max_blocks + 1 { return :too_many_blocks }

@@ -5,6 +5,9 @@ import ./context { Context }
 import ./edits
 import ./efforts { of_block }
 import ./outline { Block, Id, Priority }
+import ./priorities {
+  are_knobs_of, are_spent_below, are_whole_from, has_core, seconds_below, spares, trimmed_below,
+}
 import ./protection
 import ./timeline { Timeline }
 import ./trim
@@ -36,14 +39,47 @@ pub fn to_fit(root: Block, limit: Int) -> Shortened {
     refusal.shortest > limit and trim.can_take(root, refusal.shortest)
   }
 
+  // If it's enough to trim the lower priorities, then it's not refused, and only they lose rounds.
+  spec is_ordinary = edits.has_distinct_ids(root) and has_core(root)
+  claim every spared: Priority {
+    if is_ordinary and seconds_below(root, spared) <= limit {
+      succeeds and spares(result.root, root, spared, :normal)
+    }
+  }
+
+  // With every block at its minimum, it still takes at least as long as a refusal says.
+  claim if is_ordinary and fails refusal { refusal.shortest <= seconds_below(root, :protected) }
+
+  // A workout is never trimmed to nothing.
+  claim if succeeds and edits.has_distinct_ids(root) and breaks.duration(root) > 0 {
+    result.timeline.seconds > 0
+  }
+
   var knobs = knobs_of(root)
+  prove if edits.has_distinct_ids(root) { are_knobs_of(knobs, root) } by {
+    priorities.knobs_are_distinct(root, :normal)
+  }
+
+  proof priorities.nothing_is_below_the_lowest(root, :normal)
+  prove are_whole_from(knobs, :low) and are_spent_below(knobs, :low)
   shortest = cut_until_it_fits(root, edit knobs, limit)
   if shortest > limit { knobs = start_over(root, knobs, limit, shortest) }
 
   // A round that goes back can change whose turn it is in a rotation, and so make room for another.
-  while give_back(root, edit knobs, limit) {}
+  while give_back(root, edit knobs, limit) {
+    invariant if edits.has_distinct_ids(root) and breaks.duration(root) > 0 {
+      duration(root, knobs) > 0
+    }
 
-  short = trim.apply(root, plan_of(knobs))
+    invariant duration(root, knobs) <= limit
+    invariant every spared: Priority {
+      if is_ordinary and seconds_below(root, spared) <= limit {
+        are_knobs_of(knobs, root) and are_whole_from(knobs, spared)
+      }
+    }
+  }
+
+  short = version(root, knobs)
   proof protection.block_is_kept(short, root, Context {})
   Shortened { root: short, timeline: Timeline.of(short) }
 }
@@ -53,6 +89,8 @@ pub data Knob { key id: Id, name: Text, priority: Priority, written: Int, fewest
 
 // The blocks that may lose rounds, in reading order.
 pub fn knobs_of(block: Block, inherited: Priority = :normal) -> List<Knob> {
+  claim identical(result, priorities.knobs_in(block, inherited))
+
   priority = block.priority else inherited
   if priority == :protected { return [] }
   inside = block.children.flat_map(child => knobs_of(child, inherited: priority))
@@ -80,10 +118,32 @@ fn Knob.rank(self, rounds_after_cut: Int, position: Int) -> (Int, Int, Int) {
 fn cut_until_it_fits(root: Block, edit knobs: List<Knob>, limit: Int) -> Int {
   claim trim.can_take(root, result)
   claim if result <= limit { result == duration(root, knobs) }
-  claim if duration(root, old knobs) > 0 { result > 0 }
+  claim if are_knobs_of(old knobs, root) and are_whole_from(old knobs, :low) {
+    result > 0 or seconds_below(root, :low) == 0
+  }
+
+  spec is_ordinary = are_knobs_of(old knobs, root) and has_core(root)
+  claim if is_ordinary { are_knobs_of(knobs, root) }
+  claim every spared: Priority {
+    if is_ordinary and are_whole_from(old knobs, spared) and seconds_below(root, spared) <= limit {
+      result <= limit and are_whole_from(knobs, spared)
+    }
+  }
+
+  claim if is_ordinary and result > limit { result <= seconds_below(root, :protected) }
 
   var shortest = duration(root, knobs)
   while shortest > limit {
+    invariant shortest <= duration(root, knobs)
+    invariant if is_ordinary { are_knobs_of(knobs, root) }
+    invariant every spared: Priority {
+      if is_ordinary
+          and are_whole_from(old knobs, spared)
+          and seconds_below(root, spared) <= limit {
+        are_whole_from(knobs, spared)
+      }
+    }
+
     seconds = cut_one(root, edit knobs) else break
     shortest = min(shortest, seconds)
   }
@@ -123,6 +183,16 @@ fn start_over(root: Block, knobs: [Knob], limit: Int, shortest_so_far: Int) -> L
 fn cut_one(root: Block, edit knobs: List<Knob>) -> Int? {
   claim if result is some(seconds) { seconds > 0 and seconds == duration(root, knobs) }
   claim if result is none { identical(knobs, old knobs) }
+  claim if are_knobs_of(old knobs, root) { are_knobs_of(knobs, root) }
+  claim if has_core(root) and result is none {
+    every knob in knobs { knob.kept <= knob.fewest }
+  }
+
+  claim every spared: Priority {
+    if has_core(root) and are_whole_from(old knobs, spared) {
+      are_whole_from(knobs, spared) or are_spent_below(old knobs, spared)
+    }
+  }
 
   order = positions(knobs)
     .filter(at => knobs[at].kept > knobs[at].fewest)
@@ -141,6 +211,10 @@ fn cut_one(root: Block, edit knobs: List<Knob>) -> Int? {
 // starting with those that matter most. Returns whether any did.
 fn give_back(root: Block, edit knobs: List<Knob>, limit: Int) -> Bool {
   claim identical(knobs, old knobs) or 0 < duration(root, knobs) <= limit
+  claim if are_knobs_of(old knobs, root) { are_knobs_of(knobs, root) }
+  claim every spared: Priority {
+    if are_whole_from(old knobs, spared) { are_whole_from(knobs, spared) }
+  }
 
   var waiting = positions(knobs), has_given = false
   loop {
@@ -158,10 +232,55 @@ fn give_back(root: Block, edit knobs: List<Knob>, limit: Int) -> Bool {
 
 fn positions(knobs: [Knob]) -> List<Int> { List.filled_by(knobs.size, at => Int(at)) }
 
-fn plan_of(knobs: [Knob]) -> trim.Plan { Map.of(knobs, knob => (knob.id, knob.kept)) }
+// The outline with the rounds that the knobs have kept.
+fn version(root: Block, knobs: [Knob]) -> Block {
+  claim trim.is_trim_of(result, root)
+  claim every spared: Priority {
+    if are_knobs_of(knobs, root) and are_whole_from(knobs, spared) {
+      spares(result, root, spared, :normal)
+        and if are_spent_below(knobs, spared) {
+          identical(result, trimmed_below(root, spared, :normal))
+        }
+    }
+  }
+
+  plan = Map.of(knobs, knob => (knob.id, knob.kept))
+  short = trim.apply(root, plan)
+  prove if are_knobs_of(knobs, root) {
+    every knob in knobs { plan.get(knob.id) == knob.kept }
+  }
+
+  prove every spared: Priority {
+    if are_knobs_of(knobs, root) and are_whole_from(knobs, spared) {
+      spares(short, root, spared, :normal)
+    }
+  } by {
+    priorities.plan_spares(short, root, plan, spared, :normal)
+  }
+
+  prove every spared: Priority {
+    if are_knobs_of(knobs, root)
+        and are_whole_from(knobs, spared)
+        and are_spent_below(knobs, spared) {
+      identical(short, trimmed_below(root, spared, :normal))
+    }
+  } by {
+    priorities.plan_trims_below(short, root, plan, spared, :normal)
+  }
+
+  short
+}
 
 fn duration(root: Block, knobs: [Knob]) -> Int {
   claim result >= 0 and trim.can_take(root, result)
+  claim if has_core(root) { result > 0 }
+  claim every spared: Priority {
+    if are_knobs_of(knobs, root)
+        and are_whole_from(knobs, spared)
+        and are_spent_below(knobs, spared) {
+      result == seconds_below(root, spared)
+    }
+  }
 
-  Timeline.of(trim.apply(root, plan_of(knobs))).seconds
+  Timeline.of(version(root, knobs)).seconds
 }

@@ -24,6 +24,7 @@ pub fn fewest_allowed(block: Block) -> Rounds {
 
 pub fn apply(block: Block, plan: Plan) -> Block {
   claim is_trim_of(result, block)
+  claim obeys(result, block, plan)
 
   if block.priority == :protected { return block }
   rounds = (plan.get(block.id) else block.rounds).clamp(fewest_allowed(block), block.rounds)
@@ -40,6 +41,18 @@ pub spec fn is_trim_of(short: Block, full: Block) -> Bool {
     and (short.rounds == full.rounds or not has_protected(full))
     and short.children.size == full.children.size
     and every at in 0..full.children.size { is_trim_of(short.children[at], full.children[at]) }
+}
+
+// Each block has the rounds that the plan asks for, if the coach allows that many.
+pub spec fn obeys(short: Block, full: Block, plan: Plan) -> Bool {
+  decreases weight(full)
+
+  if full.priority == :protected { return true }
+  (if plan.get(full.id) is some(asked) and full.fewest_rounds <= asked <= full.rounds {
+    short.rounds == asked or has_protected(full)
+  })
+    and short.children.size == full.children.size
+    and every at in 0..full.children.size { obeys(short.children[at], full.children[at], plan) }
 }
 
 // One of the versions that the coach allows takes just this long.

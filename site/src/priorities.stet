@@ -1,0 +1,183 @@
+// What the coach's priorities ask of a shorter version, and the proof that a list of knobs stands
+// for them.
+import ./breaks
+import ./edits { all_ids, has_distinct_ids }
+import ./efforts { weight }
+import ./outline { Block, Id, Priority }
+import ./shorten { Knob }
+import ./trim { Plan, has_protected, is_trim_of, obeys }
+
+// The version in which each block below this priority is at its minimum, and the others are whole.
+pub spec fn trimmed_below(block: Block, spared: Priority, inherited: Priority) -> Block {
+  priority = block.priority else inherited
+  if priority == :protected { return block }
+  is_trimmed = Int(priority) < Int(spared) and not has_protected(block)
+  Block {
+    ..block,
+    rounds: if is_trimmed { min(block.fewest_rounds, block.rounds) } else { block.rounds },
+    children: block.children.map(child => trimmed_below(child, spared, priority)),
+  }
+}
+
+pub spec fn seconds_below(root: Block, spared: Priority) -> Int {
+  breaks.duration(trimmed_below(root, spared, :normal))
+}
+
+// Each block of this priority or a higher one has all of its rounds.
+pub spec fn spares(short: Block, full: Block, spared: Priority, inherited: Priority) -> Bool {
+  decreases weight(full)
+
+  priority = full.priority else inherited
+  if priority == :protected { return identical(short, full) }
+  (Int(priority) < Int(spared) or short.rounds == full.rounds)
+    and short.children.size == full.children.size
+    and every at in 0..full.children.size {
+      spares(short.children[at], full.children[at], spared, priority)
+    }
+}
+
+// Something is left to do, however it's trimmed.
+pub spec fn has_core(root: Block) -> Bool {
+  every short: Block {
+    if is_trim_of(short, root) { breaks.duration(short) > 0 }
+  }
+}
+
+// The knobs that a search starts with.
+pub spec fn knobs_in(block: Block, inherited: Priority) -> [Knob] {
+  claim every knob in result {
+    knob.fewest < knob.kept == knob.written and knob.priority != :protected
+  }
+
+  priority = block.priority else inherited
+  if priority == :protected { return [] }
+  inside = block.children.flat_map(child => knobs_in(child, priority))
+  if has_protected(block) or block.fewest_rounds >= block.rounds { return inside }
+  [
+    Knob {
+      id: block.id,
+      name: block.name,
+      priority,
+      written: block.rounds,
+      fewest: block.fewest_rounds,
+      kept: block.rounds,
+    },
+  ] + inside
+}
+
+// These are the knobs that the search started with, each turned no further than it may be.
+pub spec fn are_knobs_of(knobs: [Knob], root: Block) -> Bool {
+  start = knobs_in(root, :normal)
+  knobs.all_distinct(knob => knob.id) and knobs.size == start.size and every at, knob in knobs {
+    identical(knob, Knob { ..start[at], kept: knob.kept })
+      and knob.fewest <= knob.kept <= knob.written
+  }
+}
+
+pub spec fn are_whole_from(knobs: [Knob], spared: Priority) -> Bool {
+  every knob in knobs {
+    Int(knob.priority) < Int(spared) or knob.kept >= knob.written
+  }
+}
+
+pub spec fn are_spent_below(knobs: [Knob], spared: Priority) -> Bool {
+  every knob in knobs {
+    Int(knob.priority) >= Int(spared) or knob.kept <= knob.fewest
+  }
+}
+
+// Each knob has one of these ids, and no two have the same.
+pub spec fn are_among(knobs: [Knob], ids: [Id]) -> Bool {
+  knobs.all_distinct(knob => knob.id) and every knob in knobs { ids.has(knob.id) }
+}
+
+pub proof fn knobs_are_distinct(block: Block, inherited: Priority) {
+  require has_distinct_ids(block)
+  decreases (weight(block), 1, 0)
+  claim are_among(knobs_in(block, inherited), all_ids(block))
+
+  children_have_distinct_knobs(block, block.priority else inherited, block.children.size)
+}
+
+proof fn children_have_distinct_knobs(block: Block, priority: Priority, count: Int) {
+  require 0 <= count <= block.children.size
+  require block.children[..count].flat_map(child => all_ids(child)).all_distinct(id => id)
+  decreases (weight(block), 0, count)
+  claim are_among(
+    block.children[..count].flat_map(child => knobs_in(child, priority)),
+    block.children[..count].flat_map(child => all_ids(child)),
+  )
+
+  if count == 0 { return }
+  (earlier, last) = (block.children[..count - 1], block.children[count - 1])
+  ids = earlier.flat_map(child => all_ids(child))
+  knobs = earlier.flat_map(child => knobs_in(child, priority))
+  prove block.children[..count].flat_map(child => all_ids(child)) == ids + all_ids(last)
+  prove identical(
+    block.children[..count].flat_map(child => knobs_in(child, priority)),
+    knobs + knobs_in(last, priority),
+  )
+  children_have_distinct_knobs(block, priority, count - 1)
+  knobs_are_distinct(last, priority)
+  prove are_among(knobs + knobs_in(last, priority), ids + all_ids(last))
+}
+
+pub proof fn plan_trims_below(
+  short: Block,
+  full: Block,
+  plan: Plan,
+  spared: Priority,
+  inherited: Priority,
+) {
+  require is_trim_of(short, full), obeys(short, full, plan), inherited != :protected
+  require every knob in knobs_in(full, inherited) {
+    plan.get(knob.id) == if Int(knob.priority) < Int(spared) { knob.fewest } else { knob.written }
+  }
+
+  decreases weight(full)
+  claim identical(short, trimmed_below(full, spared, inherited))
+
+  priority = full.priority else inherited
+  if priority == :protected { return }
+  prove every at in 0..full.children.size {
+    identical(short.children[at], trimmed_below(full.children[at], spared, priority))
+  } by {
+    plan_trims_below(short.children[at], full.children[at], plan, spared, priority)
+  }
+}
+
+pub proof fn plan_spares(
+  short: Block,
+  full: Block,
+  plan: Plan,
+  spared: Priority,
+  inherited: Priority,
+) {
+  require is_trim_of(short, full), obeys(short, full, plan), inherited != :protected
+  require every knob in knobs_in(full, inherited) {
+    Int(knob.priority) < Int(spared) or plan.get(knob.id) == knob.written
+  }
+
+  decreases weight(full)
+  claim spares(short, full, spared, inherited)
+
+  priority = full.priority else inherited
+  if priority == :protected { return }
+  prove every at in 0..full.children.size {
+    spares(short.children[at], full.children[at], spared, priority)
+  } by {
+    plan_spares(short.children[at], full.children[at], plan, spared, priority)
+  }
+}
+
+pub proof fn nothing_is_below_the_lowest(block: Block, inherited: Priority) {
+  decreases weight(block)
+  claim identical(trimmed_below(block, :low, inherited), block)
+
+  priority = block.priority else inherited
+  prove every child in block.children {
+    identical(trimmed_below(child, :low, priority), child)
+  } by {
+    nothing_is_below_the_lowest(child, priority)
+  }
+}
