@@ -19,6 +19,7 @@ pub spec fn ended(due: [Int], round_rest: Int) -> [Int] {
 
 pub spec fn of_block(block: Block, context: Context) -> [Int] {
   decreases (weight(block), 4, 0)
+  claim every rest in result { rest >= 0 }
 
   of_rounds(block, context, block.rounds)
 }
@@ -27,6 +28,7 @@ pub spec fn of_block(block: Block, context: Context) -> [Int] {
 pub spec fn of_rounds(block: Block, context: Context, count: Int) -> [Int] {
   require 0 <= count <= block.rounds
   decreases (weight(block), 3, count)
+  claim every rest in result { rest >= 0 }
 
   if count == 0 { return [] }
   round = of_round(block, context.inside(block, count - 1))
@@ -35,6 +37,7 @@ pub spec fn of_rounds(block: Block, context: Context, count: Int) -> [Int] {
 
 pub spec fn of_round(block: Block, context: Context) -> [Int] {
   decreases (weight(block), 2, 0)
+  claim every rest in result { rest >= 0 }
 
   if not context.splits(block) { return of_pass(block, context) }
   of_pass(block, context.on(:left)) + of_pass(block, context.on(:right))
@@ -42,6 +45,7 @@ pub spec fn of_round(block: Block, context: Context) -> [Int] {
 
 pub spec fn of_pass(block: Block, context: Context) -> [Int] {
   decreases (weight(block), 1, 0)
+  claim every rest in result { rest >= 0 }
 
   count = block.children.size
   match block.kind {
@@ -57,6 +61,7 @@ pub spec fn of_pass(block: Block, context: Context) -> [Int] {
 pub spec fn of_children(block: Block, context: Context, count: Int) -> [Int] {
   require 0 <= count <= block.children.size
   decreases (weight(block), 0, count)
+  claim every rest in result { rest >= 0 }
 
   if count == 0 { return [] }
   of_children(block, context, count - 1) + of_block(block.children[count - 1], context)

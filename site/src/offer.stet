@@ -1,14 +1,39 @@
 // What the page can offer when the coach asks for a session of so many minutes.
+import ./breaks
+import ./context { Context }
 import ./edits
+import ./efforts
 import ./outline { Block, Id }
+import ./priorities { has_core, seconds_below }
+import ./protection
 import ./shorten { Knob, Shortened }
 import ./timeline { Timeline }
+import ./trim
 
 pub type Minutes = Int where 1 <= it <= 1_000_000, "Use a whole number of minutes."
 
 pub type Offer = fits_already | shorter(Shortened) | out_of_reach(shortest: Int)
 
 pub fn Offer.of(root: Block, minutes: Minutes) -> Offer {
+  spec session = minutes * 60
+  spec is_ordinary = edits.has_distinct_ids(root) and has_core(root)
+  claim (result is :fits_already) == (breaks.duration(root) <= session)
+  claim if result is :shorter(short) {
+    short.timeline.seconds == breaks.duration(short.root) <= session
+      and trim.is_trim_of(short.root, root)
+      and protection.is_kept(
+        efforts.of_block(short.root, Context {}),
+        efforts.of_block(root, Context {}),
+      )
+  }
+
+  // "Trimmed as far as you allow, it still takes…"
+  claim if result is :out_of_reach(shortest) {
+    shortest > session
+      and trim.can_take(root, shortest)
+      and if is_ordinary { shortest <= seconds_below(root, :protected) }
+  }
+
   if Timeline.of(root).seconds <= minutes * 60 { return :fits_already }
   short = shorten.to_fit(root, minutes * 60) catch refusal {
     return :out_of_reach(refusal.shortest)
@@ -18,7 +43,11 @@ pub fn Offer.of(root: Block, minutes: Minutes) -> Offer {
 }
 
 // The shortest session that a workout of this many seconds fits in.
-pub fn minutes_for(seconds: Int) -> Minutes { seconds.ceil_div(60).clamp(1, 1_000_000) }
+pub fn minutes_for(seconds: Int) -> Minutes {
+  claim if 0 < seconds <= 60_000_000 { 0 <= result * 60 - seconds < 60 }
+
+  seconds.ceil_div(60).clamp(1, 1_000_000)
+}
 
 // The session to suggest first is about two thirds as long, if the workout can be made to fit that.
 pub fn first_minutes(root: Block) -> Minutes {

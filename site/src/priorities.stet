@@ -1,9 +1,11 @@
 // What the coach's priorities ask of a shorter version, and the proof that a list of knobs stands
 // for them.
 import ./breaks
+import ./context { Context }
 import ./edits { all_ids, has_distinct_ids }
 import ./efforts { weight }
 import ./outline { Block, Id, Priority }
+import ./protection
 import ./shorten { Knob }
 import ./trim { Plan, has_protected, is_trim_of, obeys }
 
@@ -40,6 +42,19 @@ pub spec fn spares(short: Block, full: Block, spared: Priority, inherited: Prior
 pub spec fn has_core(root: Block) -> Bool {
   every short: Block {
     if is_trim_of(short, root) { breaks.duration(short) > 0 }
+  }
+}
+
+// One protected set is enough for that.
+pub proof fn protected_work_is_a_core(root: Block) {
+  require efforts.of_block(root, Context {}).any(effort => effort.is_protected)
+  claim has_core(root)
+
+  prove every short: Block {
+    if is_trim_of(short, root) { breaks.duration(short) > 0 }
+  } by {
+    protection.block_is_kept(short, root, Context {})
+    prove efforts.of_block(short, Context {}).size > 0
   }
 }
 
