@@ -3,8 +3,11 @@ import icons { Icon }
 import widgets/toasts
 import widgets/tooltips
 import ./cards { CatalogScreen }
+import ./device { BrowserDevice, Device }
 import ./shelf
 import ./workout { WorkoutScreen }
+
+with Device = BrowserDevice {}
 
 // The open card is in the query string, so that any static host can serve every address.
 view Page(card: Int? = none) at "/" {

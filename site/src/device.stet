@@ -1,10 +1,25 @@
 // What the timer asks of the device: beeps, and a screen that stays on.
 import browser
+import ./signals { Signal }
+
+// The page goes through this port, so that a test can listen in.
+pub port Device {
+  beep(signal: Signal)
+  stay_awake()
+}
+
+pub data BrowserDevice {}
+
+pub BrowserDevice is Device {
+  fn beep(self, signal: Signal) { play(signal.hertz, signal.seconds) }
+
+  fn stay_awake(self) { keep_screen_on() }
+}
 
 // A browser allows sound only after a click or a key press, so this is made for the first beep.
 var audio: AudioContext? = none
 
-pub fn beep(frequency: F64, seconds: F64) {
+fn play(frequency: F64, seconds: F64) {
   if @audio is none and window.supports("AudioContext") { @audio = AudioContext() }
   context = @audio else return
   now = context.current_time
@@ -21,7 +36,7 @@ pub fn beep(frequency: F64, seconds: F64) {
 var is_still_needed = false
 
 // Keeps the screen on for a few seconds. A timer that stops or goes just stops calling this.
-pub fn stay_awake() {
+fn keep_screen_on() {
   @is_still_needed = true
   hold_screen()
 }

@@ -1,10 +1,11 @@
 // A timer that fills the window, for leading a class through the sequence.
 import icons { Icon }
 import widgets/dialog
-import ./device
+import ./device { Device }
 import ./dial { Dial }
 import ./icon_button { IconButton }
 import ./outline { Block }
+import ./signals
 import ./stopwatch { Stopwatch }
 import ./timeline { Timeline }
 import ./unroll { Bout }
@@ -31,18 +32,10 @@ pub view Player(workout: Block, on.close) {
       before = @second
       @now = read_clock()
       if @second == before { continue }
-      device.stay_awake()
-      if @has_sound { signal() }
-    }
-  }
-
-  // Three short beeps lead up to a long one, which starts the next step.
-  fn signal() {
-    step = @timeline.steps[@position else return device.beep(1320.0, 1.2)]
-    if @second == step.start {
-      device.beep(990.0, 0.6)
-    } else if step.end() - @second <= 3 {
-      device.beep(660.0, 0.15)
+      Device.stay_awake()
+      if @has_sound and signals.due(@timeline, before, @second) is some(signal) {
+        Device.beep(signal)
+      }
     }
   }
 

@@ -1,5 +1,7 @@
 import test_tabs { BrowserTab, css, wait }
+import ./helpers { hold, workout }
 import ./pages { open_workout, small_workout }
+import ./signals { Signal }
 
 with test_tabs
 
@@ -57,4 +59,78 @@ test "the timer ends with the last set, and can go again" {
   expect reading(tab) == "0:39 | 8:01 to go | Jumping jacks"
   tab.press("escape")
   expect tab.count(css(".player")) == 0
+}
+
+data QuietDevice {}
+
+QuietDevice is Device {
+  fn beep(self, _signal: Signal) {}
+
+  fn stay_awake(self) {}
+}
+
+// A takes 6 s, a rest 5 s and B 4 s. This leaves the timer half a second in.
+fn start_short_timer() -> BrowserTab {
+  tab = open_workout(workout([Block { ..hold("A", 6), rest: 5 }, hold("B", 4)]))
+  tab.click("Start timer")
+  tab.click("Go")
+  wait(500ms)
+  tab
+}
+
+// What's heard in each of the next seconds: "." for a short beep, "-" for a long one, "!" for the
+// finish, and "_" for nothing.
+fn listen(seconds: Int) -> Text {
+  var heard = ""
+  for _ in 0..seconds {
+    before = Device.beep.calls.size
+    wait(1s)
+    if Device.beep.calls.size == before { heard.add("_") }
+    for call in Device.beep.calls[before..] {
+      heard.add(match call.args.signal {
+        :countdown => "."
+        :next_step => "-"
+        :finish => "!"
+      })
+    }
+  }
+
+  heard
+}
+
+test "three short beeps lead up to each step, and the finish sounds once"
+    with Device = QuietDevice {} {
+  _ = start_short_timer()
+  expect Device.beep.calls.is_empty()
+  expect listen(18) == "__...-_...-...!___"
+}
+
+test "with the sound off it's silent, and the clock goes on" with Device = QuietDevice {} {
+  tab = start_short_timer()
+  tab.click("Sound")
+  expect listen(9) == "_________"
+  tab.click("Sound")
+  expect listen(3) == ".-."
+  tab.click("Sound")
+  expect listen(5) == "_____"
+  expect reading(tab) == "0:00 | 0:00 to go | Done!"
+}
+
+test "a timer that's paused or closed is silent, and lets the screen sleep"
+    with Device = QuietDevice {} {
+  tab = start_short_timer()
+  expect listen(3) == "__." and Device.stay_awake.calls.size == 3
+  tab.click("Pause")
+  expect listen(5) == "_____" and Device.stay_awake.calls.size == 3
+  tab.click("Resume")
+  expect listen(3) == "..-" and Device.stay_awake.calls.size == 6
+  tab.click("Close the timer")
+  expect listen(5) == "_____" and Device.stay_awake.calls.size == 6
+}
+
+test "after a skip, the beeps follow the step that it landed on" with Device = QuietDevice {} {
+  tab = start_short_timer()
+  tab.click("Next step")
+  wait(500ms)
+  expect listen(5) == "_...-"
 }
