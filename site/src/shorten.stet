@@ -162,6 +162,12 @@ fn start_over(root: Block, knobs: [Knob], limit: Int, shortest_so_far: Int) -> L
   }
 
   var shortest = shortest_so_far
+
+  // Where nothing takes turns, no version is shorter than the one with every block at its minimum.
+  if not has_rotation(root) and knobs.all(knob => knob.kept == knob.fewest) {
+    fail OutOfReach { shortest }
+  }
+
   for favorite in knobs.sorted_by(knob => -Int(knob.priority)) {
     path = edits.path_to(root, favorite.id).map(block => block.id)
     var attempt = knobs.map(knob => if path.has(knob.id) {
@@ -177,6 +183,10 @@ fn start_over(root: Block, knobs: [Knob], limit: Int, shortest_so_far: Int) -> L
   }
 
   fail OutOfReach { shortest }
+}
+
+fn has_rotation(block: Block) -> Bool {
+  block.kind == :rotation or block.children.any(child => has_rotation(child))
 }
 
 // Returns the new duration, or none if no more can be cut. A workout is never cut to nothing.
