@@ -53,12 +53,11 @@ pub proof fn stretches_join(
   claim is_stretch(early + late, early_due + late_due, around, first)
 
   if early.size > 0 and late.size > 0 {
-    (last, next) = (early[early.size - 1], late[0])
-    prove every lap in last.laps { next.laps.has(lap) == (lap.level < around.size) }
-    prove rests.between(last, next) == early_due[early.size - 1]
+    // The last set's other rounds started too early to be among the next set's.
+    prove every lap in early[early.size - 1].laps {
+      late[0].laps.has(lap) == (lap.level < around.size)
+    }
   }
-
-  prove take_rests(early + late, early_due + late_due)
 }
 
 pub proof fn round_ends(bouts: [Bout], due: [Int], around: [Lap], lap: Lap) {

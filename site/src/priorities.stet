@@ -54,7 +54,6 @@ pub proof fn protected_work_is_a_core(root: Block) {
     if is_trim_of(short, root) { breaks.duration(short) > 0 }
   } by {
     protection.block_is_kept(short, root, Context {})
-    prove efforts.of_block(short, Context {}).size > 0
   }
 }
 
@@ -124,17 +123,8 @@ proof fn children_have_distinct_knobs(block: Block, priority: Priority, count: I
   )
 
   if count == 0 { return }
-  (earlier, last) = (block.children[..count - 1], block.children[count - 1])
-  ids = earlier.flat_map(child => all_ids(child))
-  knobs = earlier.flat_map(child => knobs_in(child, priority))
-  prove block.children[..count].flat_map(child => all_ids(child)) == ids + all_ids(last)
-  prove identical(
-    block.children[..count].flat_map(child => knobs_in(child, priority)),
-    knobs + knobs_in(last, priority),
-  )
   children_have_distinct_knobs(block, priority, count - 1)
-  knobs_are_distinct(last, priority)
-  prove are_among(knobs + knobs_in(last, priority), ids + all_ids(last))
+  knobs_are_distinct(block.children[count - 1], priority)
 }
 
 pub proof fn plan_trims_below(

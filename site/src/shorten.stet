@@ -61,7 +61,6 @@ pub fn to_fit(root: Block, limit: Int) -> Shortened {
   }
 
   proof priorities.nothing_is_below_the_lowest(root, :normal)
-  prove are_whole_from(knobs, :low) and are_spent_below(knobs, :low)
   shortest = cut_until_it_fits(root, edit knobs, limit)
   if shortest > limit { knobs = start_over(root, knobs, limit, shortest) }
 
@@ -256,9 +255,6 @@ fn version(root: Block, knobs: [Knob]) -> Block {
 
   plan = Map.of(knobs, knob => (knob.id, knob.kept))
   short = trim.apply(root, plan)
-  prove if are_knobs_of(knobs, root) {
-    every knob in knobs { plan.get(knob.id) == knob.kept }
-  }
 
   prove every spared: Priority {
     if are_knobs_of(knobs, root) and are_whole_from(knobs, spared) {

@@ -31,8 +31,6 @@ fn unroll_block(block: Block, context: Context, laps: [Lap], first: Int) -> List
   for round in 0..block.rounds {
     spec due = breaks.of_rounds(block, context, round)
 
-    invariant is_stretch(bouts, due, laps, first)
-
     inner = context.inside(block, round)
     lap = Lap {
       id: block.id,
@@ -62,9 +60,6 @@ fn unroll_round(block: Block, context: Context, laps: [Lap], first: Int) -> List
   if not context.splits(block) { return unroll_pass(block, context, laps, first) }
   left = unroll_pass(block, context.on(:left), laps, first)
   right = unroll_pass(block, context.on(:right), laps, first + left.size)
-  spec left_due = breaks.of_pass(block, context.on(:left))
-  spec right_due = breaks.of_pass(block, context.on(:right))
-  proof stretches_join(left, left_due, right, right_due, laps, first)
   left + right
 }
 
@@ -96,8 +91,6 @@ fn unroll_children(block: Block, context: Context, laps: [Lap], first: Int) -> L
   var bouts = List<Bout>()
   for at, child in block.children {
     spec due = breaks.of_children(block, context, at)
-
-    invariant is_stretch(bouts, due, laps, first)
 
     more = unroll_block(child, context, laps, first + bouts.size)
     proof stretches_join(bouts, due, more, breaks.of_block(child, context), laps, first)
