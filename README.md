@@ -31,9 +31,11 @@ Where it was silent, the page does this:
 - **Ladders** add reps or seconds each round, and nested ones add up. One that goes down stops at 1.
 - **A pair** does each round on the left and then on the right, on the same rung. A pair inside a pair stays on the outer one's side.
 - **An alternating block** does one of its children each round, and carries on where it stopped when an outer round comes back to it. A child that's left out leaves its turn empty.
-- **Shortening** changes only numbers of rounds. It takes them from "Trim first" blocks, then "Trim next" and then "Trim last", never below a block's "Keep at least", and spreads the cuts among equals. Then it gives back any round that still fits, starting with the highest priority. So a low-priority round can survive in time that a longer, more important one couldn't use. It doesn't try every combination, and never trims a workout to nothing.
+- **Shortening** changes only numbers of rounds. It takes them from "Trim first" blocks, then "Trim next" and then "Trim last", never below a block's "Keep at least", and spreads the cuts among equals. Then it gives back any round that still fits, starting with the highest priority. So a low-priority round can survive in time that a longer, more important one couldn't use. It never trims a workout to nothing. If those cuts don't fit, it tries keeping each block in turn with the rest at their minimums, starting with the highest priority.
+- **A refusal** names the shortest version that was found. It doesn't try every combination, so where blocks alternate, a shorter one can be missed. That's because taking out a round there can move an exercise to a higher rung, or change whose turn comes.
 - **Protection** covers everything inside a block, and the blocks around it keep their rounds too.
 - **Totals.** A set counts in full for each of its muscle groups. An equipment change is a move from one piece to a different one, so neither the first pickup nor a bodyweight exercise is a change. A change adds no time, and one with no rest to make it in is pointed out.
+- **The timer** gives a short beep in each of a step's last three seconds, a long one as the next step starts, and a longer one at the finish. Pressing Go or skipping a step makes no sound.
 - **Limits.** A workout has up to 120 blocks, 6 deep, and 1,000 sets. An alternating block is counted there as if it always did its largest child.
 
 ## What's proved
@@ -43,27 +45,47 @@ These hold for every outline.
 | Rule | Where |
 |-|-|
 | The duration is the sum of the steps, and each step starts as the one before it ends. | timeline.stet |
-| Between two sets there's at most one rest, and it's the longest of the exercise's own and those of the rounds that end there. Recording which rounds a set is in, and with which rests, is only tested. | rests.stet, timeline.stet |
+| Between two sets there's at most one rest. It's the longest of the one that the exercise inherits and those of the outline's rounds that end there. No rest follows the last set. | breaks.stet, laps.stet, timeline.stet |
+| Pace and rest pass down, and each round adds its ladder's rung, up to a million in all. A set has at least 1 rep or second, and its reps take their time at the pace, rounded up. | context.stet |
 | The left and the right do the same exercises, for the same reps and time, in the same order. That's true before and after shortening. | balance.stet |
-| A shorter version has every protected set of the original, unchanged and in order. | protection.stet, shorten.stet |
+| A shorter version fits its session, and has every protected set of the original, unchanged and in order. | protection.stet, shorten.stet, offer.stet |
 | Apart from its title, a shorter version differs only in its numbers of rounds, and none is raised or goes below "Keep at least". | trim.stet, shorten.stet |
+| The time in "Trimmed as far as you allow, it still takes…" is that of a version that you allow, and is too long for the session. | shorten.stet, offer.stet |
+| Each muscle group that gets any work is listed once, longest first, with the sets, reps and time of just the sets that work it. The totals for each side and for protected work count just their own sets too. | totals.stet |
+| An equipment change is listed for just those sets that need a different piece from the last one used, with the set's start and the rest before it. The equipment to lay out has each piece that's used, once. | totals.stet |
+| Which beep is due as the timer moves from one second to another, even if it passes over some. | signals.stet |
 
-That a shorter version fits its session is checked on every call.
+The next three need blocks with distinct ids. That's proved of any outline within the limits, which are checked whenever a card is made, changed or read.
+
+| Rule | Where |
+|-|-|
+| A workout is never trimmed to nothing. | shorten.stet |
+| If it would fit with every block below some priority at its minimum, then it isn't refused, and no block of that priority or a higher one loses a round. A priority passes down any number of levels. | priorities.stet, shorten.stet |
+| A workout is refused only if it's too long with every block at its minimum, and the refusal names no more than that takes. | shorten.stet, offer.stet |
+
+The last two are proved only for a workout in which something is left however it's trimmed, as it is in any that has a protected set.
+
+The proofs are about calls that return, and don't show that shortening ends or how long it takes. They stop at the values that the views are given.
 
 ## What's only tested
 
-- That the arithmetic of ladders, pace and turns is right. Generated outlines are compared, step by step, with a second timing written another way (model.tests).
-- That shortening finds a version at all, follows the priorities, and leaves out no round that would still fit.
-- The totals, the edits, the limits, saving and files.
-- What the page shows. The page tests read back its figures and lists and compare them with answers worked out by hand, and check that it fits a phone.
+- That a pair is done on both sides, and whose turn it is in an alternating block. Generated outlines are compared, step by step, with a second timing written another way (model.tests).
+- That a refusal names the very shortest version, where no block alternates. Small generated outlines are compared with every version that they allow.
+- The priorities and refusals of a workout in which everything may be left out.
+- That cuts are spread among equals, that spare time goes to the higher priority first, and that no round is left out that would still fit.
+- That the session which a refusal suggests is then accepted.
+- The edits, the other limits, saving and files.
+- That the timer asks for each beep at the right second, and for none while the sound is off, or it's paused or closed. Likewise, that it asks for the screen to stay on only while it runs.
+- What the page shows, including the rounds that the dial and the sequence give for each set. The page tests read back its figures and lists and compare them with answers worked out by hand, and check that it fits a phone.
 
-The timer's beeps, and its request to keep the screen on, are neither proved nor checked by a test.
+Nothing checks that the browser then makes a sound or keeps the screen on (device.stet).
 
 ## The code
 
 It's all in site/src.
 
-- **The rules** have no state or views. outline has the types, context, unroll, rests and timeline make the sequence, and trim and shorten make a shorter one. efforts, balance and protection are proofs.
+- **The rules** have no state or views. outline has the types, context, unroll, rests and timeline make the sequence, and trim and shorten make a shorter one. totals adds it up, and signals has the beeps.
+- **The proofs** compare that code with efforts and breaks, which give an outline's sets and rests as formulas, and with priorities. Don't merge those with the code that they check. balance, protection and laps are lemmas.
 - **The state** is in shelf (the saved catalog), editing (the selection and Undo) and filing.
 - **The views** start at app, which shows cards or workout. Each has its styles beside it.
 
