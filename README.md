@@ -31,7 +31,7 @@ Where it was silent, the page does this:
 - **Ladders** add reps or seconds each round, and nested ones add up. One that goes down stops at 1.
 - **A pair** does each round on the left and then on the right, on the same rung. A pair inside a pair stays on the outer one's side.
 - **An alternating block** does one of its children each round, and carries on where it stopped when an outer round comes back to it. A child that's left out leaves its turn empty.
-- **Shortening** changes only numbers of rounds. It takes them from "Trim first" blocks, then "Trim next" and then "Trim last", never below a block's "Keep at least", and spreads the cuts among equals. Then it gives back any round that still fits, starting with the highest priority. So a low-priority round can survive in time that a longer, more important one couldn't use. It never trims a workout to nothing. If those cuts don't fit, it tries keeping each block in turn with the rest at their minimums, starting with the highest priority.
+- **Shortening** changes only numbers of rounds. It takes them from "Trim first" blocks, then "Trim next" and then "Trim last", never below a block's "Keep at least", and spreads the cuts among equals. Then it gives back any round that still fits, starting with the highest priority. So a low-priority round can survive in time that a longer, more important one couldn't use. It never trims a workout to nothing. If those cuts don't fit, it tries keeping each block in turn, with the others at their minimums, starting with the highest priority.
 - **A refusal** names the shortest version that was found. It doesn't try every combination, so where blocks alternate, a shorter one can be missed. That's because taking out a round there can move an exercise to a higher rung, or change whose turn comes.
 - **Protection** covers everything inside a block, and the blocks around it keep their rounds too.
 - **Totals.** A set counts in full for each of its muscle groups. An equipment change is a move from one piece to a different one, so neither the first pickup nor a bodyweight exercise is a change. A change adds no time, and one with no rest to make it in is pointed out.
