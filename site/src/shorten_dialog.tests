@@ -1,5 +1,5 @@
 import test_tabs { BrowserTab, css, open_tab }
-import ./helpers { circuit, hold, workout }
+import ./helpers { circuit, hold, rotation, workout }
 import ./outline { Block }
 import ./pages { duration, open_workout, small_workout }
 
@@ -117,4 +117,23 @@ test "what's inside a block that's left out is shown as left out" {
   tab.click("Shorten")
   tab.type("Minutes", "10")
   expect preview(tab) == ["10:00", "left out", "left out"]
+}
+
+test "an exercise whose turn no longer comes is shown as left out" {
+  rows = Block { ..hold("Rows", 60), rounds: 3, priority: :high }
+  turns = Block { ..rotation("Turns", 2, [hold("Dips", 60), rows]), priority: :low }
+  tab = open_workout(workout([hold("Run", 60), turns]))
+  tab.click("Shorten")
+  tab.type("Minutes", "2")
+  expect preview(tab) == ["2:00", "keeps 1 of 2", "left out"]
+}
+
+test "a block that has lost all of its exercises is shown as left out, on its card too" {
+  finisher = circuit("Finisher", 4, [Block { ..hold("Burpees", 60), fewest_rounds: 0 }])
+  tab = open_workout(workout([hold("Run", 120), finisher]))
+  tab.click("Shorten")
+  tab.type("Minutes", "2")
+  expect preview(tab) == ["2:00", "left out", "left out"]
+  tab.click("Add to catalog")
+  expect tab.texts(css(".workout-card:nth-child(2) .count")) == ["× 1", "left out"]
 }
