@@ -100,3 +100,14 @@ pub fn priorities(block: Block, above: [Priority] = []) -> List<(Int, Priority)>
   [(block.id, given.last() else :normal)]
     + block.children.flat_map(child => priorities(child, above: given))
 }
+
+// The rounds of a block in this workout, or 0 if nobody ever does a set of it. The exercises have
+// to have different names, as generated ones do.
+pub fn rounds_done(root: Block, block: Block) -> Int {
+  names = exercises_in(block)
+  if entries(root).any(entry => names.has(entry.name)) { block.rounds } else { 0 }
+}
+
+fn exercises_in(block: Block) -> List<Text> {
+  if block.is_exercise() { [block.name] } else { block.children.flat_map(it => exercises_in(it)) }
+}
