@@ -3,6 +3,7 @@ import icons { Icon }
 import uploads
 import ./catalog { Card }
 import ./dial { Dial }
+import ./digest
 import ./filing
 import ./outline { Block }
 import ./rings
@@ -45,6 +46,7 @@ pub view CatalogScreen() {
 
 view WorkoutCard(card: Card) {
   live timeline = Timeline.of(card.root)
+  live done = @timeline.blocks_done()
   live kit = totals.kit(@timeline).map(equipment => equipment.label)
 
   <li class="workout-card">
@@ -58,7 +60,7 @@ view WorkoutCard(card: Card) {
     <SourceLine card={card}/>
     <ul class="sections">
       for section in card.root.children key section.id {
-        <Section root={card.root} section={section}/>
+        <Section root={card.root} section={section} is_done={@done.has(section.id)}/>
       }
     </ul>
     <p class="kit">
@@ -76,15 +78,13 @@ pub view SourceLine(card: Card) {
   </p>
 }
 
-view Section(root: Block, section: Block) {
-  <li class="tint-{rings.hue(root, [section.id])}" class.left-out={section.rounds == 0}>
+view Section(root: Block, section: Block, is_done: Bool) {
+  <li class="tint-{rings.hue(root, [section.id])}" class.left-out={not is_done}>
     <span class="dot"></span>
     <span class="name">{section.name}</span>
     if section.priority == :protected {
       <span role="img" aria-label="Protected"><Icon name={icons.lock}/></span>
     }
-    <span class="count">
-      if section.rounds == 0 { "left out" } else { "× {section.rounds}" }
-    </span>
+    <span class="count">{digest.count(section, is_done)}</span>
   </li>
 }

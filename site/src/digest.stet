@@ -57,6 +57,12 @@ pub fn tags(block: Block, timeline: Timeline) -> List<Text> {
   found
 }
 
+// What a card says of a block, such as "× 4". It's done if it has a set in the sequence.
+pub fn count(block: Block, is_done: Bool) -> Text {
+  if is_done { return "× {block.rounds}" }
+  if block.rounds > 0 and block.children.is_empty() { "empty" } else { "left out" }
+}
+
 fn amount_range(sets: [Work]) -> Text? {
   least = try sets.min_by(work => work.reps else work.seconds)
   most = try sets.max_by(work => work.reps else work.seconds)

@@ -1,4 +1,5 @@
-import ./helpers { circuit, hold, reps, rotation, workout }
+import ./helpers { Line, circuit, hold, outline_of, reps, rotation, workout }
+import ./model
 
 fn tags_of_each(children: [Block]) -> List<Text> {
   root = workout(children)
@@ -22,4 +23,16 @@ test "a long ladder is listed by its start and its end" {
   timeline =
     Timeline.of(workout([Block { ..reps("A", 1), rounds: 17, ladder: Ladder { reps: 1 } }]))
   expect amounts(timeline, 1) == "1, 2, 3, 4, 5, 6, 7, 8, 9, 10, 11, 12, 13, 14, 15, …, 17 reps"
+}
+
+test "a card counts a block's rounds only if some of it is done" (lines: List<Line>) {
+  root = outline_of(lines)
+  done = Timeline.of(root).blocks_done()
+  for section in root.children {
+    expect count(section, done.has(section.id)) == match model.rounds_done(root, section) {
+      0 if section.rounds > 0 and section.children.is_empty() => "empty"
+      0 => "left out"
+      rounds => "× {rounds}"
+    }
+  }
 }

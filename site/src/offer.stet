@@ -3,7 +3,7 @@ import ./breaks
 import ./context { Context }
 import ./edits
 import ./efforts
-import ./outline { Block, Id }
+import ./outline { Block }
 import ./priorities { has_core, seconds_below }
 import ./protection
 import ./shorten { Knob, Shortened }
@@ -60,12 +60,9 @@ pub fn first_minutes(root: Block) -> Minutes {
 pub fn Offer.knobs(self, root: Block) -> List<Knob> {
   knobs = shorten.knobs_of(root)
   :shorter(short) = self else return knobs
-  knobs.map(knob => Knob { ..knob, kept: rounds_done(short.root, knob.id) })
-}
-
-// A block does none of its rounds if one around it is left out.
-fn rounds_done(root: Block, id: Id) -> Int {
-  path = edits.path_to(root, id)
-  [.., block] = path else panic("trimming keeps every block")
-  if path.any(outer => outer.rounds == 0) { 0 } else { block.rounds }
+  done = short.timeline.blocks_done()
+  knobs.map(knob => {
+    block = edits.find(short.root, knob.id) else panic("trimming keeps every block")
+    Knob { ..knob, kept: if done.has(knob.id) { block.rounds } else { 0 } }
+  })
 }

@@ -21,16 +21,11 @@ pub fn small_workout() -> Block {
   Block { ..root, name: "Leg day", pace: 30, rest: 10 }
 }
 
-pub fn open_catalog(root: Block) -> BrowserTab {
+pub fn open_workout(root: Block) -> BrowserTab {
   var saved = Catalog { cards: [], next_id: 1 }
   _ = saved.add(root)
   tab = open_tab("/")
   tab.store(:local, "catalog", catalog.to_text(saved))
-  tab
-}
-
-pub fn open_workout(root: Block) -> BrowserTab {
-  tab = open_catalog(root)
   tab.visit("/?card=1")
   tab
 }

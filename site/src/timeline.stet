@@ -4,7 +4,7 @@ import ./breaks
 import ./context { Context, Effort }
 import ./efforts
 import ./laps
-import ./outline { Block }
+import ./outline { Block, Id }
 import ./rests
 import ./unroll { Bout, unroll }
 
@@ -123,6 +123,12 @@ pub fn Timeline.endings_at(self, at: Size) -> List<rests.Ending> {
   (:work(previous), :work(next)) = (@steps[at - 1].activity, @steps[at + 1].activity)
     else panic("a rest is always between two sets")
   rests.endings(previous, next)
+}
+
+// The blocks that have a set in them. Having rounds isn't enough for that: a block's turn may never
+// come, or the one around it or all that's in it may be left out.
+pub fn Timeline.blocks_done(self) -> Set<Id> {
+  Set.of(@steps.filter_map(step => step.bout()).flat_map(bout => bout.laps.map(lap => lap.id)))
 }
 
 // The position of the step that's under way at this second, or none if the workout is over.
