@@ -33,9 +33,19 @@ pub fn Catalog.add(edit self, take root: Block, source: Source? = none, after: I
   id
 }
 
-pub fn Catalog.set_root(edit self, id: Int, root: Block) {
-  at = @cards.find_where(card => card.id == id) else return
+// Returns false if the card's outline is no longer `from`, since another tab has then changed it.
+pub fn Catalog.replace_root(edit self, id: Int, from: Block, root: Block) -> Bool {
+  claim result == any card in old @cards { card.id == id and card.root == from }
+  claim if result {
+    any card in @cards { card.id == id and identical(card.root, root) }
+  }
+
+  // No outline but the one that was edited is ever lost.
+  claim every card in old @cards { (card.id == id and card.root == from) or @cards.has(card) }
+
+  at = @cards.find_where(card => card.id == id and card.root == from) else return false
   @cards[at] = Card { ..@cards[at], root }
+  true
 }
 
 // Returns the card and where it was, for `restore`.

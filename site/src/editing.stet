@@ -27,9 +27,16 @@ pub helper editor(card: Card) {
 
   pub fn select(id: Id) { @chosen = id }
 
-  fn save(root: Block) {
+  // A tab that was asleep may have missed another's edits, and only learns of them as it saves.
+  fn save(root: Block) -> ignorable Bool {
+    if not shelf.replace_root(card.id, @root, root) {
+      @history.clear()
+      toasts.show("Another tab had changed this workout. Try that edit again.", kind: :warning)
+      return false
+    }
+
     @last_saved = root
-    shelf.set_root(card.id, root)
+    true
   }
 
   // Keeps a new version of the outline as one step, unless it's over a limit.
@@ -43,7 +50,6 @@ pub helper editor(card: Card) {
     if not @is_history_current { @history.clear() }
     @history.record(@root)
     save(root)
-    true
   }
 
   pub fn change(id: Id, make_change: fn(edit Block)) {

@@ -18,7 +18,9 @@ pub fn add(root: Block, source: Source? = none, after: Int? = none) -> Int {
   @store.change(saved => saved.add(root, source: source, after: after))
 }
 
-pub fn set_root(id: Int, root: Block) { @store.change(saved => saved.set_root(id, root)) }
+pub fn replace_root(id: Int, from: Block, root: Block) -> Bool {
+  @store.change(saved => saved.replace_root(id, from, root))
+}
 
 pub fn remove(id: Int) -> (Size, Card)? { @store.change(saved => saved.remove(id)) }
 

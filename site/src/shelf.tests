@@ -15,8 +15,11 @@ test "a tab that was asleep doesn't erase an edit that it missed" {
   tab = open_workout(small_workout())
   miss_an_edit(tab)
   enter(tab, "Name", "Tuesday")
+  expect tab.is_visible("Another tab had changed this workout. Try that edit again.")
+  expect block_names(tab).last() == "Hollow hold" and tab.value("Name") == "Leg day"
+  enter(tab, "Name", "Tuesday")
   tab.reload()
-  expect block_names(tab).last() == "Hollow hold"
+  expect block_names(tab).last() == "Hollow hold" and tab.value("Name") == "Tuesday"
 }
 
 // Each way in which the open workout's screen saves something.
