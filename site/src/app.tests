@@ -1,4 +1,5 @@
-import test_tabs { css, open_tab }
+import test_tabs { BrowserTab, css, open_tab }
+import ./pages { enter, row }
 
 with test_tabs
 
@@ -23,6 +24,27 @@ test "a damaged catalog is reported" {
   tab.store(:local, "catalog", "not a catalog")
   tab.reload()
   expect tab.has_text(css(".alert"), "couldn't be read")
+}
+
+test "a damaged catalog is reported at a workout's own address too" {
+  tab = open_tab("/?card=1")
+  tab.store(:local, "catalog", "not a catalog")
+  tab.reload()
+  expect tab.count(css(".alert"), showing: "couldn't be read") == 1
+}
+
+fn is_warning_in_sight(tab: BrowserTab, height: F64) -> Bool {
+  box = tab.bounding_box(css(".alert"))
+  box.y >= 0.0 and box.y + box.height <= height
+}
+
+test "a failed save is seen on a phone, where the outline is far down the page" {
+  tab = open_tab("/?card=1")
+  tab.resize(390, 800)
+  tab.set_storage_full(true)
+  tab.click(row("Plank"))
+  enter(tab, "Seconds", "50")
+  expect is_warning_in_sight(tab, 800.0)
 }
 
 test "a card opens its workout, and Back returns to the catalog" {
