@@ -47,6 +47,30 @@ test "a failed save is seen on a phone, where the outline is far down the page" 
   expect is_warning_in_sight(tab, 800.0)
 }
 
+type Trouble = unreadable | unsaved
+
+test "trouble with saving is in sight on every screen, however far it's scrolled" {
+  set_time_limit(2m)
+  (trouble, has_workout_open) = (each(Trouble.all), each(false, true))
+  tab = open_tab("/?card=1")
+  tab.resize(each(390, 1280), 600)
+  match trouble {
+    :unreadable => {
+      tab.store(:local, "catalog", "not a catalog")
+      tab.reload()
+    }
+    :unsaved => {
+      tab.set_storage_full(true)
+      enter(tab, "Name", "Tuesday")
+    }
+  }
+
+  if not has_workout_open { tab.click("Catalog") }
+  expect is_warning_in_sight(tab, 600.0)
+  tab.scroll_by(css("h1"), 0.0, 5000.0)
+  expect tab.bounding_box(css(".top-bar")).y < -100.0 and is_warning_in_sight(tab, 600.0)
+}
+
 test "a card opens its workout, and Back returns to the catalog" {
   tab = open_tab("/")
   tab.click("Heavy Supersets")
