@@ -21,9 +21,13 @@ p, ul, ol, dl { margin: 0; }
 .tint-4 { --tint: light-dark(#2380e0, #5aaaff); }
 .tint-5 { --tint: light-dark(#d63c86, #f772b0); }
 
-.top-bar, main { max-width: 88rem; margin-inline: auto; padding-inline: clamp(0.75rem, 2.5vw, 2rem); }
+.top-bar, .warnings, main { max-width: 88rem; margin-inline: auto; padding-inline: clamp(0.75rem, 2.5vw, 2rem); }
 .top-bar { display: flex; align-items: center; justify-content: space-between; height: 3.5rem; }
 main { display: grid; grid-template-columns: minmax(0, 1fr); gap: 1rem; padding-bottom: 3rem; }
+
+/* Trouble with saving stays in sight, however far down the page the coach is working. */
+.warnings { position: sticky; top: 0.5rem; z-index: 6; }
+.warnings .alert { margin-bottom: 1rem; }
 
 .logo {
   display: flex;
@@ -52,5 +56,5 @@ main { display: grid; grid-template-columns: minmax(0, 1fr); gap: 1rem; padding-
 
 @media print {
   html, body { background: none; print-color-adjust: exact; }
-  .top-bar .button { display: none; }
+  .top-bar .button, .warnings { display: none; }
 }

@@ -23,12 +23,8 @@ view Page(card: Int? = none) at "/" {
       <a class="button ghost" href="/"><Icon name={icons.layout_grid}/>"Catalog"</a>
     }
   </header>
+  <SavingWarnings/>
   <main>
-    if shelf.has_save_failed {
-      <p class="alert danger" role="alert">
-        "This browser couldn't save your changes. Download the workout to keep it."
-      </p>
-    }
     if card is none {
       <CatalogScreen/>
     } else if shelf.cards.first_where(it => it.id == card) is some(found) {
@@ -39,4 +35,19 @@ view Page(card: Int? = none) at "/" {
   </main>
   <toasts.ToastList/>
   <tooltips.Tooltips/>
+}
+
+view SavingWarnings() {
+  <div class="warnings">
+    if shelf.is_unreadable {
+      <p class="alert warning" role="alert">
+        "The catalog that this browser had saved couldn't be read, so the samples are in its place."
+      </p>
+    }
+    if shelf.has_save_failed {
+      <p class="alert danger" role="alert">
+        "This browser couldn't save your changes. Download the workout to keep it."
+      </p>
+    }
+  </div>
 }

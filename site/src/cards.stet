@@ -31,11 +31,6 @@ pub view CatalogScreen() {
       </button>
     </div>
   </header>
-  if shelf.is_unreadable {
-    <p class="alert warning" role="alert">
-      "The catalog that this browser had saved couldn't be read, so these are the samples."
-    </p>
-  }
   if shelf.cards.is_empty() {
     <p class="empty">"The catalog is empty. Start a new workout, or open a file."</p>
   }
