@@ -1,4 +1,4 @@
-import test_tabs { css }
+import test_tabs { css, open_tab }
 import ./pages { block_names, duration, enter, open_workout, row, small_workout }
 
 with test_tabs
@@ -115,4 +115,17 @@ test "a timed exercise climbs by seconds, and shortening keeps as many sets as i
 
   // That's the warm-up, a round of Main with its rest, and two planks: 50 + 152 + 80 s.
   expect tab.is_visible("Trimmed as far as you allow, it still takes 4:42.")
+}
+
+test "Back asks before it drops an entry that's still being typed" {
+  tab = open_tab("/")
+  tab.click("Heavy Supersets")
+  tab.type("Name", "Tuesday")
+  tab.back()
+  expect tab.browser_messages() == ["Leave without saving what you've typed?"]
+
+  // Once it's saved, there's nothing to ask.
+  tab.press("enter")
+  tab.back()
+  expect tab.texts(css(".workout-card h2"))[2] == "Tuesday" and tab.browser_messages().size == 1
 }
