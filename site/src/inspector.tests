@@ -129,3 +129,26 @@ test "Back asks before it drops an entry that's still being typed" {
   tab.back()
   expect tab.texts(css(".workout-card h2"))[2] == "Tuesday" and tab.browser_messages().size == 1
 }
+
+test "a reload asks first if any setting is still being typed, and never otherwise" {
+  set_time_limit(2m)
+  tab = open_workout(small_workout())
+  for field in [
+    "Name", "Sets", "Seconds", "Reps to add each time", "Seconds to add", "Time for a rep",
+    "Rest after a set", "Keep at least",
+  ] {
+    asked = tab.browser_messages().size
+    tab.click(row("Plank"))
+    tab.type(field, "7")
+    tab.reload()
+    expect tab.browser_messages().size == asked + 1
+  }
+
+  asked = tab.browser_messages().size
+  tab.click(row("Plank"))
+  tab.click("Left, then right")
+  tab.reload()
+  tab.type("Name", "Tuesday")
+  tab.click("Catalog")
+  expect tab.texts(css(".workout-card h2")) == ["Tuesday"] and tab.browser_messages().size == asked
+}
