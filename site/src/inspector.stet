@@ -1,4 +1,5 @@
 // The settings of the selected block. Each is saved as its field is left or Enter is pressed.
+import router
 import ./block_tools { BlockTools }
 import ./editing { editor }
 import ./edits
@@ -6,9 +7,17 @@ import ./inherited_settings { Timing, Trimming }
 import ./work_settings { ExerciseAmount, ExerciseNeeds, GroupRounds, LadderFields }
 
 pub view Inspector(editor: editor) {
+  var is_typing = false
   live block = editor.selected
   live path = edits.path_to(editor.root, @block.id)
   live around = @path[..@path.size - 1].list()
+
+  // Back, a reload and closing the tab take a field away without its being left.
+  task guard_entry {
+    run while @is_typing
+
+    await router.ask_before_leaving("Leave without saving what you've typed?")
+  }
 
   fn rename(name: Str) {
     if not name.is_blank() { editor.change_selected(it => it.name = name.trim()) }
@@ -18,6 +27,9 @@ pub view Inspector(editor: editor) {
     class="panel inspector"
     class.for-block={not editor.is_root_selected}
     aria-label="Settings"
+    on.input={@is_typing = true}
+    on.change={@is_typing = false}
+    on.focusout={@is_typing = false}
   >
     <div class="top">
       <input
