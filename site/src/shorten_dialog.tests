@@ -1,6 +1,6 @@
 import test_tabs { BrowserTab, css, open_tab }
 import ./helpers { circuit, hold, rotation, workout }
-import ./outline { Block }
+import ./outline { Block, Ladder }
 import ./pages { duration, open_workout, small_workout }
 
 with test_tabs
@@ -136,4 +136,14 @@ test "a block that has lost all of its exercises is shown as left out, on its ca
   expect preview(tab) == ["2:00", "left out", "left out"]
   tab.click("Add to catalog")
   expect tab.texts(css(".workout-card:nth-child(2) .count")) == ["× 1", "left out"]
+}
+
+test "where blocks alternate, a refusal doesn't say that nothing shorter is allowed" {
+  // One round of Climb, with both turns and no run, takes 1:00. The search doesn't come to that.
+  turns = rotation("Turns", 2, [Block { ..hold("Run", 600), fewest_rounds: 0 }, hold("Plank", 60)])
+  climb = Block { ..circuit("Climb", 2, [turns]), ladder: Ladder { seconds: 60 } }
+  tab = open_workout(workout([climb]))
+  tab.click("Shorten")
+  tab.type("Minutes", "1")
+  expect tab.texts(css(".notice p")) == ["The shortest version that was found takes 2:00."]
 }
