@@ -9,6 +9,7 @@ import ./protection
 import ./shorten { Knob, Shortened }
 import ./timeline { Timeline }
 import ./trim
+import ./words
 
 pub type Minutes = Int where 1 <= it <= 1_000_000, "Use a whole number of minutes."
 
@@ -40,6 +41,11 @@ pub fn Offer.of(root: Block, minutes: Minutes) -> Offer {
   }
 
   :shorter(short)
+}
+
+// What the coach is told when her session is out of reach.
+pub fn refusal_text(_root: Block, shortest: Int) -> Text {
+  "Trimmed as far as you allow, it still takes {words.clock(shortest)}."
 }
 
 // The shortest session that a workout of this many seconds fits in.

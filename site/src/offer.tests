@@ -1,6 +1,7 @@
-import ./helpers { Line, hold, outline_of, workout }
+import ./helpers { Line, circuit, hold, outline_of, rotation, workout }
 import ./limits
 import ./model
+import ./outline { Ladder, Priority }
 
 test "the first suggestion is a round two thirds, or else the shortest that's possible" {
   expect first_minutes(workout([Block { ..hold("A", 120), rounds: 16 }])) == 20
@@ -38,5 +39,42 @@ test "a block is said to keep rounds only if the short version does some of it" 
   for knob in offer.knobs(root) {
     block = edits.find(short.root, knob.id) else panic("trimming keeps every block")
     expect knob.kept == model.rounds_done(short.root, block)
+  }
+}
+
+type Few = Int where 0 <= it <= 2
+type Shape = circuit | rotation
+
+// The settings of one block in a small nest. Each may have rounds to spare.
+data Part { shape: Shape, spare: Few, is_optional: Bool, minutes: Few, priority: Priority? }
+
+fn nest(part: Part, children: [Block]) -> Block {
+  rounds = part.spare + 1
+  block = if children.is_empty() {
+    Block { ..hold("Hold", 90 + 120 * part.minutes), rounds }
+  } else {
+    Block {
+      ..if part.shape == :rotation {
+        rotation("Turns", rounds, children)
+      } else {
+        circuit("Circuit", rounds, children)
+      },
+      ladder: Ladder { seconds: 60 * (part.minutes - 1) },
+    }
+  }
+
+  Block { ..block, fewest_rounds: if part.is_optional { 0 } else { 1 }, priority: part.priority }
+}
+
+test "\"as far as you allow\" is said only of the very shortest version" (
+  outer: Part,
+  inner: Part,
+  first: Part,
+  second: Part,
+) {
+  root = workout([nest(outer, [nest(inner, [nest(first, []), nest(second, [])])])])
+  :out_of_reach(shortest) = Offer.of(root, 1) else return
+  if refusal_text(root, shortest).contains("as far as you allow") {
+    expect model.versions(root).map(model.seconds).filter(it => it > 0).min() == shortest
   }
 }

@@ -62,6 +62,7 @@ pub view ShortenDialog(editor: editor, card_id: Int, on.close) {
               "It takes {words.clock(editor.timeline.seconds)}, so it fits as it is."
             </p>
             some(:out_of_reach(shortest)) => <OutOfReach
+              root={editor.root}
               shortest={shortest}
               on.accept={@minutes = value}
             />
@@ -86,11 +87,11 @@ pub view ShortenDialog(editor: editor, card_id: Int, on.close) {
   </dialog.Dialog>
 }
 
-view OutOfReach(shortest: Int, on.accept: Minutes) {
+view OutOfReach(root: Block, shortest: Int, on.accept: Minutes) {
   minutes = offer.minutes_for(shortest)
 
   <div class="notice">
-    <p>"Trimmed as far as you allow, it still takes {words.clock(shortest)}."</p>
+    <p>{offer.refusal_text(root, shortest)}</p>
     <button type="button" on.click={on.accept(minutes)}>
       "Try {minutes.with_noun("minute", "minutes")}"
     </button>
