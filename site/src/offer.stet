@@ -28,7 +28,7 @@ pub fn Offer.of(root: Block, minutes: Minutes) -> Offer {
       )
   }
 
-  // "Trimmed as far as you allow, it still takes…"
+  // A refusal names a version that the coach allows.
   claim if result is :out_of_reach(shortest) {
     shortest > session
       and trim.can_take(root, shortest)
@@ -43,9 +43,14 @@ pub fn Offer.of(root: Block, minutes: Minutes) -> Offer {
   :shorter(short)
 }
 
-// What the coach is told when her session is out of reach.
-pub fn refusal_text(_root: Block, shortest: Int) -> Text {
-  "Trimmed as far as you allow, it still takes {words.clock(shortest)}."
+// What the coach is told when her session is out of reach. Where blocks alternate, the search can
+// miss a shorter version, so it promises less.
+pub fn refusal_text(root: Block, shortest: Int) -> Text {
+  if shorten.has_rotation(root) {
+    "The shortest version that was found takes {words.clock(shortest)}."
+  } else {
+    "Trimmed as far as you allow, it still takes {words.clock(shortest)}."
+  }
 }
 
 // The shortest session that a workout of this many seconds fits in.

@@ -184,7 +184,7 @@ fn start_over(root: Block, knobs: [Knob], limit: Int, shortest_so_far: Int) -> L
   fail OutOfReach { shortest }
 }
 
-fn has_rotation(block: Block) -> Bool {
+pub fn has_rotation(block: Block) -> Bool {
   block.kind == :rotation or block.children.any(child => has_rotation(child))
 }
 
