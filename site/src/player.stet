@@ -27,6 +27,8 @@ pub view Player(workout: Block, on.close) {
   task keep_time {
     run while @watch.is_running() and @position is not none
 
+    claim before Device.beep(_) { @has_sound }
+
     loop {
       await sleep(100ms)
       before = @second
