@@ -1,10 +1,11 @@
 // What the page can offer when the coach asks for a session of so many minutes.
+import ./balance
 import ./breaks
 import ./context { Context }
 import ./edits
 import ./efforts
-import ./outline { Block }
-import ./priorities { has_core, seconds_below }
+import ./outline { Block, Priority }
+import ./priorities { has_core, seconds_below, spares }
 import ./protection
 import ./shorten { Knob, Shortened }
 import ./timeline { Timeline }
@@ -26,6 +27,20 @@ pub fn Offer.of(root: Block, minutes: Minutes) -> Offer {
         efforts.of_block(short.root, Context {}),
         efforts.of_block(root, Context {}),
       )
+  }
+
+  // The sequence that the dialog shows is that of the outline that goes on the card.
+  claim if result is :shorter(short) {
+    identical(short.timeline.efforts(), efforts.of_block(short.root, Context {}))
+      and balance.is_balanced(short.timeline.efforts())
+  }
+
+  // If it's enough to trim the lower priorities, then only they lose rounds.
+  claim every spared: Priority {
+    if is_ordinary and seconds_below(root, spared) <= session {
+      result is :fits_already
+        or (result is :shorter(short) and spares(short.root, root, spared, :normal))
+    }
   }
 
   // A refusal names a version that the coach allows.
