@@ -9,6 +9,16 @@ It's written in Stet and has no server. Stet's pages are experimental, and this 
     stet prove
     stet release        # writes the site to site/dist, to be served at the top of a site
 
+## Questions for the owner
+
+The brief doesn't settle these, and every claim allows them.
+
+1. **Should an outer block's cut be able to drop what's inside it?** A priority and "Keep at least" guard only a block's own number of rounds. So a "Trim last" exercise goes with the "Trim first" block around it, while "Trim next" blocks stay whole. Cutting an alternating block's rounds can drop a child too: "Twenty On, Ten Off" in 7 minutes has no Floor wave, though that says "Keep at least 4". The alternative is to keep as many outer rounds as each child needs, which would refuse more sessions.
+2. **Should an exercise be able to name its own side?** Only "Left, then right" makes a pair. An alternating block of a "Left lunge" and a "Right lunge" is two exercises to the page, and can be trimmed to left, right, left. The alternative is a side on each exercise, or trimming such a block by whole cycles.
+3. **Must a refusal be exact where blocks alternate?** It can refuse a session that some version fits (see "A refusal" below). The alternative is to try every combination of rounds, which only small outlines have time for.
+4. **Is a pause of some seconds acceptable on the very largest outlines?** The page waits while it shortens. That took 0.2 s for 40 exercises and 800 sets, and 8 s for 900 protected sets beside 113 alternating exercises of 30 sets each. The alternatives are lower limits or a search in the background.
+5. **Should the catalog be harder to lose?** It's saved as one text. If any card in it can't be read, the page warns and shows the samples, and the next save moves the text to the storage key "catalog.unread", which the page can't open. A browser that's killed can also lose its last minute of saves. The alternative is a record for each card, which means moving saved catalogs over.
+
 ## Using it
 
 - **Open a card** in the catalog, or start a new workout. Its dial shows time clockwise: rings are rounds, rays are sets and gaps are rest.
@@ -32,10 +42,12 @@ Where it was silent, the page does this:
 - **A pair** does each round on the left and then on the right, on the same rung. A pair inside a pair stays on the outer one's side.
 - **An alternating block** does one of its children each round, and carries on where it stopped when an outer round comes back to it. A child that's left out leaves its turn empty.
 - **Shortening** changes only numbers of rounds. It takes them from "Trim first" blocks, then "Trim next" and then "Trim last", never below a block's "Keep at least", and spreads the cuts among equals. Then it gives back any round that still fits, starting with the highest priority. So a low-priority round can survive in time that a longer, more important one couldn't use. It never trims a workout to nothing. If those cuts don't fit, it tries keeping each block in turn, with the others at their minimums, starting with the highest priority.
-- **A refusal** names the shortest version that was found. It doesn't try every combination, so where blocks alternate, a shorter one can be missed. That's because taking out a round there can move an exercise to a higher rung, or change whose turn comes.
+- **A refusal** names the shortest version that was found. It doesn't try every combination, so where blocks alternate, a shorter one can be missed. That's because taking out a round there can move an exercise to a higher rung, or change whose turn comes. So it says "as far as you allow" only where nothing alternates.
+- **Left out.** The Shorten dialog and the cards say this of a block that has no set in the sequence, whatever its rounds.
 - **Protection** covers everything inside a block, and the blocks around it keep their rounds too.
 - **Totals.** A set counts in full for each of its muscle groups. An equipment change is a move from one piece to a different one, so neither the first pickup nor a bodyweight exercise is a change. A change adds no time, and one with no rest to make it in is pointed out.
 - **The timer** gives a short beep in each of a step's last three seconds, a long one as the next step starts, and a longer one at the finish. Pressing Go or skipping a step makes no sound.
+- **Saving.** A setting is saved as its field is left or Enter is pressed, and Back or a reload asks first if one is still being typed. An edit to a workout that another tab has changed meanwhile isn't made: the page shows the newer one, and asks for the edit again. A warning stays in sight while a save has failed. If another tab saves during that time, this one can't until it's reloaded, so download the workout first.
 - **Limits.** A workout has up to 120 blocks, 6 deep, and 1,000 sets. An alternating block is counted there as if it always did its largest child.
 
 ## What's proved
@@ -50,17 +62,19 @@ These hold for every outline.
 | The left and the right do the same exercises, for the same reps and time, in the same order. That's true before and after shortening. | balance.stet |
 | A shorter version fits its session, and has every protected set of the original, unchanged and in order. | protection.stet, shorten.stet, offer.stet |
 | Apart from its title, a shorter version differs only in its numbers of rounds, and none is raised or goes below "Keep at least". | trim.stet, shorten.stet |
-| The time in "Trimmed as far as you allow, it still takes…" is that of a version that you allow, and is too long for the session. | shorten.stet, offer.stet |
+| The time that a refusal names is that of a version that you allow, and is too long for the session. | shorten.stet, offer.stet |
 | Each muscle group that gets any work is listed once, longest first, with the sets, reps and time of just the sets that work it. The totals for each side and for protected work count just their own sets too. | totals.stet |
 | An equipment change is listed for just those sets that need a different piece from the last one used, with the set's start and the rest before it. The equipment to lay out has each piece that's used, once. | totals.stet |
 | Which beep is due as the timer moves from one second to another, even if it passes over some. | signals.stet |
+| The timer's clock asks for no beep while the sound is off. | player.stet |
+| Saving an edit replaces only the outline that it was made to, and only if that's still in the catalog. | catalog.stet |
 
 The next three need blocks with distinct ids. That's proved of any outline within the limits, which are checked whenever a card is made, changed or read.
 
 | Rule | Where |
 |-|-|
 | A workout is never trimmed to nothing. | shorten.stet |
-| If it would fit with every block below some priority at its minimum, then it isn't refused, and no block of that priority or a higher one loses a round. A priority passes down any number of levels. | priorities.stet, shorten.stet |
+| If it would fit with every block below some priority at its minimum, then it isn't refused, and no block of that priority or a higher one has its own number of rounds lowered. It may still be done less often, or not at all, if a block around it is trimmed. A priority passes down any number of levels. | priorities.stet, shorten.stet, offer.stet |
 | A workout is refused only if it's too long with every block at its minimum, and the refusal names no more than that takes. | shorten.stet, offer.stet |
 
 The last two are proved only for a workout in which something is left however it's trimmed, as it is in any that has a protected set.
@@ -74,11 +88,12 @@ The proofs are about calls that return, and don't show that shortening ends or h
 - The priorities and refusals of a workout in which everything may be left out.
 - That cuts are spread among equals, that spare time goes to the higher priority first, and that no round is left out that would still fit.
 - That the session which a refusal suggests is then accepted.
-- The edits, the other limits, saving and files.
-- That the timer asks for each beep at the right second, and for none while the sound is off, or it's paused or closed. Likewise, that it asks for the screen to stay on only while it runs.
+- Which blocks are shown as left out.
+- The edits, the other limits, files and the rest of saving, including two tabs and the warnings.
+- That the timer asks for each beep at the right second, and for none while it's paused or closed. Likewise, that it asks for the screen to stay on only while it runs.
 - What the page shows, including the rounds that the dial and the sequence give for each set. The page tests read back its figures and lists and compare them with answers worked out by hand, and check that it fits a phone.
 
-Nothing checks that the browser then makes a sound or keeps the screen on (device.stet).
+No test checks that the browser then makes a sound or keeps the screen on (device.stet). Both have been checked by hand in Chromium. If a browser suspends the page's sound, the timer doesn't start it again.
 
 ## The code
 
