@@ -9,16 +9,6 @@ It's written in Stet and has no server. Stet's pages are experimental, and this 
     stet prove
     stet release        # writes the site to site/dist, to be served at the top of a site
 
-## Questions for the owner
-
-The brief doesn't settle these, and every claim allows them.
-
-1. **Should an outer block's cut be able to drop what's inside it?** A priority and "Keep at least" guard only a block's own number of rounds. So a "Trim last" exercise goes with the "Trim first" block around it, while "Trim next" blocks stay whole. Cutting an alternating block's rounds can drop a child too: "Twenty On, Ten Off" in 7 minutes has no Floor wave, though that says "Keep at least 4". The alternative is to keep as many outer rounds as each child needs, which would refuse more sessions.
-2. **Should an exercise be able to name its own side?** Only "Left, then right" makes a pair. An alternating block of a "Left lunge" and a "Right lunge" is two exercises to the page, and can be trimmed to left, right, left. The alternative is a side on each exercise, or trimming such a block by whole cycles.
-3. **Must a refusal be exact where blocks alternate?** It can refuse a session that some version fits (see "A refusal" below). The alternative is to try every combination of rounds, which only small outlines have time for.
-4. **Is a pause of some seconds acceptable on the very largest outlines?** The page waits while it shortens. That took 0.2 s for 40 exercises and 800 sets, and 8 s for 900 protected sets beside 113 alternating exercises of 30 sets each. The alternatives are lower limits or a search in the background.
-5. **Should the catalog be harder to lose?** It's saved as one text. If any card in it can't be read, the page warns and shows the samples, and the next save moves the text to the storage key "catalog.unread", which the page can't open. A browser that's killed can also lose its last minute of saves. The alternative is a record for each card, which means moving saved catalogs over.
-
 ## Using it
 
 - **Open a card** in the catalog, or start a new workout. Its dial shows time clockwise: rings are rounds, rays are sets and gaps are rest.
@@ -39,16 +29,22 @@ Where it was silent, the page does this:
 
 - **Pace and rest.** The time for a rep and the rest after a set pass down the outline until a block sets its own. The rest after a round belongs to its block alone. A set's time is rounded up to a whole second. A workout ends with its last set, with no rest after it.
 - **Ladders** add reps or seconds each round, and nested ones add up. One that goes down stops at 1.
-- **A pair** does each round on the left and then on the right, on the same rung. A pair inside a pair stays on the outer one's side.
+- **A pair** does each round on the left and then on the right, on the same rung. A pair inside a pair stays on the outer one's side. "Left, then right" is the way to make a pair. An exercise has no side of its own, and the page can't tell one from its name.
 - **An alternating block** does one of its children each round, and carries on where it stopped when an outer round comes back to it. A child that's left out leaves its turn empty.
 - **Shortening** changes only numbers of rounds. It takes them from "Trim first" blocks, then "Trim next" and then "Trim last", never below a block's "Keep at least", and spreads the cuts among equals. Then it gives back any round that still fits, starting with the highest priority. So a low-priority round can survive in time that a longer, more important one couldn't use. It never trims a workout to nothing. If those cuts don't fit, it tries keeping each block in turn, with the others at their minimums, starting with the highest priority.
+- **A block's own priority and minimum** govern its rounds, and what's inside goes with them, even an exercise marked "Trim last".
 - **A refusal** names the shortest version that was found. It doesn't try every combination, so where blocks alternate, a shorter one can be missed. That's because taking out a round there can move an exercise to a higher rung, or change whose turn comes. So it says "as far as you allow" only where nothing alternates.
 - **Left out.** The Shorten dialog and the cards say this of a block that has no set in the sequence, whatever its rounds.
 - **Protection** covers everything inside a block, and the blocks around it keep their rounds too.
 - **Totals.** A set counts in full for each of its muscle groups. An equipment change is a move from one piece to a different one, so neither the first pickup nor a bodyweight exercise is a change. A change adds no time, and one with no rest to make it in is pointed out.
 - **The timer** gives a short beep in each of a step's last three seconds, a long one as the next step starts, and a longer one at the finish. Pressing Go or skipping a step makes no sound.
 - **Saving.** A setting is saved as its field is left or Enter is pressed, and Back or a reload asks first if one is still being typed. An edit to a workout that another tab has changed meanwhile isn't made: the page shows the newer one, and asks for the edit again. A warning stays in sight while a save has failed. If another tab saves during that time, this one can't until it's reloaded, so download the workout first.
-- **Limits.** A workout has up to 120 blocks, 6 deep, and 1,000 sets. An alternating block is counted there as if it always did its largest child.
+
+## Limits
+
+- A workout has up to 120 blocks, 6 deep, and 1,000 sets. An alternating block is counted there as if it always did its largest child.
+- The page waits while it shortens. That takes about 0.2 s for 40 exercises and 800 sets, and can take some seconds for a contrived outline at the limits.
+- The catalog is saved as one text. If any card in it can't be read, the page warns and shows the samples, and the next save moves the text to the storage key "catalog.unread", which the page can't open. A browser that's killed can also lose its last minute of saves.
 
 ## What's proved
 
