@@ -74,6 +74,16 @@ test "a pair loses both sides of a rung together" {
   expect totals.on_side(timeline, :left).reps == 10 and totals.on_side(timeline, :right).reps == 10
 }
 
+test "an alternating block's minimum is rounded up to a whole cycle" {
+  turns = rotation("Turns", 7, [hold("Push", 60), hold("Pull", 60), hold("Legs", 60)])
+  at_least_four = Block { ..turns, fewest_rounds: 4 }
+  expect rounds_kept([at_least_four], 7 * 60) == [7]
+  expect rounds_kept([at_least_four], 6 * 60) == [6]
+  expect rounds_kept([at_least_four], 5 * 60) fails OutOfReach { shortest: 360 }
+  expect rounds_kept([turns], 5 * 60) == [3]
+  expect to_fit(workout([turns]), 5 * 60).timeline.seconds == 180
+}
+
 test "a workout is never trimmed away to nothing" {
   optional = Block { ..minutes("A", 2, :low), fewest_rounds: 0 }
   expect rounds_kept([optional], 30) fails OutOfReach { shortest: 60 }

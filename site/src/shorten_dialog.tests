@@ -5,8 +5,9 @@ import ./pages { duration, open_workout, small_workout }
 
 with test_tabs
 
-fn ask_for(minutes: Str) -> BrowserTab {
-  tab = open_workout(small_workout())
+fn ask_for(minutes: Str) -> BrowserTab { shorten_to(open_workout(small_workout()), minutes) }
+
+fn shorten_to(tab: BrowserTab, minutes: Str) -> BrowserTab {
   tab.click("Shorten")
   tab.type("Minutes", minutes)
   tab
@@ -146,4 +147,42 @@ test "where blocks alternate, a refusal doesn't say that nothing shorter is allo
   tab.click("Shorten")
   tab.type("Minutes", "1")
   expect tab.texts(css(".notice p")) == ["The shortest version that was found takes 2:00."]
+}
+
+fn lunges() -> Block {
+  workout([
+    Block { ..hold("Warm-up", 180), priority: :protected },
+    rotation("Lunges", 6, [hold("Left lunge", 60), hold("Right lunge", 60)]),
+  ])
+}
+
+test "alternating lunges are trimmed a left and a right at a time" {
+  tab = shorten_to(open_workout(lunges()), "7")
+  expect preview(tab) == ["7:00", "keeps 4 of 6"]
+  tab.type("Minutes", "6")
+  expect preview(tab) == ["5:00", "keeps 2 of 6"]
+  tab.click("Add to catalog")
+  tab.click("Workout in 6")
+  expect tab.texts(css(".sequence .step")) == ["Warm-up", "Left lunge", "Right lunge"]
+}
+
+test "Twenty On, Ten Off keeps a Floor wave for each wave of Legs" {
+  tab = shorten_to(open_tab("/?card=4"), "7")
+  expect tab.texts(css(".notice p")) == ["The shortest version that was found takes 7:10."]
+  tab.click("Try 8 minutes")
+  expect preview(tab) == ["7:10", "keeps 2 of 4", "left out"]
+  tab.type("Minutes", "15")
+  expect preview(tab) == ["10:20", "keeps 2 of 4", "keeps 1 of 1"]
+}
+
+test "Hotel Room Pyramid keeps all three of its core exercises, or none" {
+  tab = shorten_to(open_tab("/?card=2"), "27")
+  expect preview(tab) == ["24:30", "keeps 7 of 7", "keeps 3 of 6", "keeps 1 of 1"]
+  tab.type("Minutes", "23")
+  expect preview(tab) == ["21:35", "keeps 7 of 7", "left out", "keeps 1 of 1"]
+}
+
+test "turns that come from an outer block's rounds aren't evened out" {
+  tab = shorten_to(open_tab("/?card=1"), "20")
+  expect preview(tab) == ["19:24", "keeps 3 of 4", "left out"]
 }
