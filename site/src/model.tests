@@ -73,7 +73,7 @@ pub fn versions(block: Block) -> List<Block> {
   if block.priority == :protected { return [block] }
   var found = List<Block>()
   for rounds in 0..=block.rounds {
-    may_stop_here = rounds >= block.fewest_rounds and not guards_something(block)
+    may_stop_here = rounds >= block.fewest_rounds and not guards_something(block) and has_even_turns(block, rounds)
     if may_stop_here or rounds == block.rounds {
       found.push(Block { ..block, rounds, children: [] })
     }
@@ -87,6 +87,14 @@ pub fn versions(block: Block) -> List<Block> {
   }
 
   found
+}
+
+// Whether each child of an alternating block gets as many of these rounds as the first does.
+fn has_even_turns(block: Block, rounds: Int) -> Bool {
+  if block.kind != :rotation or block.children.is_empty() { return true }
+  var turns = List.filled(block.children.size, 0)
+  for round in 0..rounds { turns[round % turns.size] += 1 }
+  turns.all(count => count == turns[0])
 }
 
 fn guards_something(block: Block) -> Bool {

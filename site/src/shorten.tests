@@ -182,6 +182,25 @@ test "a short version fits, wastes no round and keeps the rules" (
   }
 }
 
+type Several = Int where 0 <= it <= 5
+
+test "an alternating block keeps the most whole cycles that fit, whatever its numbers" (
+  rounds: Rounds,
+  fewest_rounds: Rounds,
+  others: Several,
+  left_out: Several,
+  session: Rounds,
+) {
+  children = List.filled(others + 1, hold("A", 60)) + List.filled(left_out, minutes("B", 0, none))
+  root = workout([Block { ..rotation("Turns", rounds, children), fewest_rounds }])
+  allowed = model.versions(root).filter(it => model.seconds(it) > 0)
+  if allowed.last_where(it => model.seconds(it) <= session * 60) is some(best) {
+    expect to_fit(root, session * 60).root == best
+  } else {
+    expect refusal_for(root, session * 60) == allowed.map(model.seconds).min()
+  }
+}
+
 test "a block is trimmed at the priority that its settings show" (lines: List<Line>) {
   root = outline_of(lines)
   priorities = model.priorities(root)

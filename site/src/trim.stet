@@ -31,7 +31,8 @@ pub fn apply(block: Block, plan: Plan) -> Block {
   Block { ..block, rounds, children: block.children.map(child => apply(child, plan)) }
 }
 
-// Only numbers of rounds differ, and each lies between the coach's minimum and what she wrote.
+// Only numbers of rounds differ, and each lies between the coach's minimum and what she wrote. A
+// rotation has all of its rounds, or a whole number of cycles.
 pub spec fn is_trim_of(short: Block, full: Block) -> Bool {
   decreases weight(full)
 
@@ -39,8 +40,13 @@ pub spec fn is_trim_of(short: Block, full: Block) -> Bool {
   identical(short, Block { ..full, rounds: short.rounds, children: short.children })
     and min(full.fewest_rounds, full.rounds) <= short.rounds <= full.rounds
     and (short.rounds == full.rounds or not has_protected(full))
+    and (short.rounds == full.rounds or not stops_in_mid_cycle(full, short.rounds))
     and short.children.size == full.children.size
     and every at in 0..full.children.size { is_trim_of(short.children[at], full.children[at]) }
+}
+
+pub spec fn stops_in_mid_cycle(block: Block, rounds: Int) -> Bool {
+  block.kind == :rotation and block.children.size > 0 and rounds % block.children.size != 0
 }
 
 // Each block has the rounds that the plan asks for, if the coach allows that many.
