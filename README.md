@@ -31,7 +31,8 @@ Where it was silent, the page does this:
 - **Ladders** add reps or seconds each round, and nested ones add up. One that goes down stops at 1.
 - **A pair** does each round on the left and then on the right, on the same rung. A pair inside a pair stays on the outer one's side. "Left, then right" is the way to make a pair. An exercise has no side of its own, and the page can't tell one from its name.
 - **An alternating block** does one of its children each round, and carries on where it stopped when an outer round comes back to it. A child that's left out leaves its turn empty.
-- **Shortening** changes only numbers of rounds. It takes them from "Trim first" blocks, then "Trim next" and then "Trim last", never below a block's "Keep at least", and spreads the cuts among equals. Then it gives back any round that still fits, starting with the highest priority. So a low-priority round can survive in time that a longer, more important one couldn't use. It never trims a workout to nothing. If those cuts don't fit, it tries keeping each block in turn, with the others at their minimums, starting with the highest priority.
+- **Shortening** changes only numbers of rounds. It takes them from "Trim first" blocks, then "Trim next" and then "Trim last", never below a block's "Keep at least", and spreads the cuts among equals. Then it gives back any round or cycle that still fits, starting with the highest priority. So a low-priority round can survive in time that a longer, more important one couldn't use. It never trims a workout to nothing. If those cuts don't fit, it tries keeping each block in turn, with the others at their minimums, starting with the highest priority.
+- **Whole cycles.** A cycle is one round for each child of an alternating block, counting children that are left out. Such a block keeps either all of its written rounds or a whole number of cycles. Its minimum is the smallest such number that isn't below "Keep at least", so it keeps none only if that's 0. The setting stays as it was typed.
 - **A block's own priority and minimum** govern its rounds, and what's inside goes with them, even an exercise marked "Trim last".
 - **A refusal** names the shortest version that was found. It doesn't try every combination, so where blocks alternate, a shorter one can be missed. That's because taking out a round there can move an exercise to a higher rung, or change whose turn comes. So it says "as far as you allow" only where nothing alternates.
 - **Left out.** The Shorten dialog and the cards say this of a block that has no set in the sequence, whatever its rounds.
@@ -43,6 +44,7 @@ Where it was silent, the page does this:
 ## Limits
 
 - A workout has up to 120 blocks, 6 deep, and 1,000 sets. An alternating block is counted there as if it always did its largest child.
+- Turns that come from an outer block's rounds aren't evened out, so a three-round circuit may still do push, pull, push. To keep two sides equal, make them a pair with "Left, then right".
 - The page waits while it shortens. That takes about 0.2 s for 40 exercises and 800 sets, and can take some seconds for a contrived outline at the limits.
 - The catalog is saved as one text. If any card in it can't be read, the page warns and shows the samples, and the next save moves the text to the storage key "catalog.unread", which the page can't open. A browser that's killed can also lose its last minute of saves.
 
@@ -58,6 +60,7 @@ These hold for every outline.
 | The left and the right do the same exercises, for the same reps and time, in the same order. That's true before and after shortening. | balance.stet |
 | A shorter version fits its session, and has every protected set of the original, unchanged and in order. | protection.stet, shorten.stet, offer.stet |
 | Apart from its title, a shorter version differs only in its numbers of rounds, and none is raised or goes below "Keep at least". | trim.stet, shorten.stet |
+| A shorter version gives each alternating block all of its rounds, or a whole number of cycles. The minimum that it's trimmed toward is the least such number that "Keep at least" allows. | trim.stet, shorten.stet, offer.stet |
 | The time that a refusal names is that of a version that you allow, and is too long for the session. | shorten.stet, offer.stet |
 | Each muscle group that gets any work is listed once, longest first, with the sets, reps and time of just the sets that work it. The totals for each side and for protected work count just their own sets too. | totals.stet |
 | An equipment change is listed for just those sets that need a different piece from the last one used, with the set's start and the rest before it. The equipment to lay out has each piece that's used, once. | totals.stet |
@@ -82,7 +85,7 @@ The proofs are about calls that return, and don't show that shortening ends or h
 - That a pair is done on both sides, and whose turn it is in an alternating block. Generated outlines are compared, step by step, with a second timing written another way (model.tests).
 - That a refusal names the very shortest version, where no block alternates. Small generated outlines are compared with every version that they allow.
 - The priorities and refusals of a workout in which everything may be left out.
-- That cuts are spread among equals, that spare time goes to the higher priority first, and that no round is left out that would still fit.
+- That cuts are spread among equals, that spare time goes to the higher priority first, and that no round or cycle is left out that would still fit.
 - That the session which a refusal suggests is then accepted.
 - Which blocks are shown as left out.
 - The edits, the other limits, files and the rest of saving, including two tabs and the warnings.

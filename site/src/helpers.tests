@@ -20,6 +20,11 @@ pub fn rotation(name: Str, rounds: Rounds, children: [Block]) -> Block {
   Block { id: 0, name, kind: :rotation, rounds, children }
 }
 
+// The turns come from a circuit's rounds, so shortening can take them out one at a time.
+pub fn single_turns(name: Str, rounds: Rounds, children: [Block]) -> Block {
+  circuit(name, rounds, [rotation("One turn", 1, children)])
+}
+
 // A whole workout, whose blocks are numbered from 0 in reading order.
 pub fn workout(children: [Block]) -> Block {
   var root = circuit("Workout", 1, children)

@@ -73,7 +73,9 @@ pub fn versions(block: Block) -> List<Block> {
   if block.priority == :protected { return [block] }
   var found = List<Block>()
   for rounds in 0..=block.rounds {
-    may_stop_here = rounds >= block.fewest_rounds and not guards_something(block) and has_even_turns(block, rounds)
+    may_stop_here = rounds >= block.fewest_rounds
+      and not guards_something(block)
+      and has_even_turns(block, rounds)
     if may_stop_here or rounds == block.rounds {
       found.push(Block { ..block, rounds, children: [] })
     }

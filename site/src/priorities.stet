@@ -7,7 +7,7 @@ import ./efforts { weight }
 import ./outline { Block, Id, Priority }
 import ./protection
 import ./shorten { Knob }
-import ./trim { Plan, has_protected, is_trim_of, obeys }
+import ./trim { Plan, cycle_of, has_protected, is_trim_of, minimum, obeys }
 
 // The version in which each block below this priority is at its minimum, and the others are whole.
 pub spec fn trimmed_below(block: Block, spared: Priority, inherited: Priority) -> Block {
@@ -16,7 +16,7 @@ pub spec fn trimmed_below(block: Block, spared: Priority, inherited: Priority) -
   is_trimmed = Int(priority) < Int(spared) and not has_protected(block)
   Block {
     ..block,
-    rounds: if is_trimmed { min(block.fewest_rounds, block.rounds) } else { block.rounds },
+    rounds: if is_trimmed { minimum(block) } else { block.rounds },
     children: block.children.map(child => trimmed_below(child, spared, priority)),
   }
 }
@@ -63,17 +63,20 @@ pub spec fn knobs_in(block: Block, inherited: Priority) -> [Knob] {
     knob.fewest < knob.kept == knob.written and knob.priority != :protected
   }
 
+  claim every knob in result { knob.fewest % knob.cycle == 0 }
+
   priority = block.priority else inherited
   if priority == :protected { return [] }
   inside = block.children.flat_map(child => knobs_in(child, priority))
-  if has_protected(block) or block.fewest_rounds >= block.rounds { return inside }
+  if has_protected(block) or minimum(block) >= block.rounds { return inside }
   [
     Knob {
       id: block.id,
       name: block.name,
       priority,
       written: block.rounds,
-      fewest: block.fewest_rounds,
+      cycle: cycle_of(block),
+      fewest: minimum(block),
       kept: block.rounds,
     },
   ] + inside

@@ -4,7 +4,7 @@ import ./breaks
 import ./context { Context }
 import ./edits
 import ./efforts { of_block }
-import ./outline { Block, Id, Priority }
+import ./outline { Block, Id, Priority, Rounds }
 import ./priorities {
   are_knobs_of, are_spent_below, are_whole_from, has_core, seconds_below, spares, trimmed_below,
 }
@@ -84,7 +84,24 @@ pub fn to_fit(root: Block, limit: Int) -> Shortened {
 }
 
 // A block that may lose rounds, and how many it has kept so far.
-pub data Knob { key id: Id, name: Text, priority: Priority, written: Int, fewest: Int, kept: Int }
+pub data Knob {
+  key id: Id,
+  name: Text,
+  priority: Priority,
+  written: Rounds,
+  cycle: trim.Cycle,
+  fewest: Rounds,
+  kept: Rounds,
+}
+
+// The written rounds may end in mid-cycle, and then that part goes first and comes back last.
+fn Knob.with_less(self) -> Int {
+  claim if @fewest % @cycle == 0 and @fewest < @kept { @fewest <= result < @kept }
+
+  (@kept - 1) / @cycle * @cycle
+}
+
+fn Knob.with_more(self) -> Int { min(@kept + @cycle, @written) }
 
 // The blocks that may lose rounds, in reading order.
 pub fn knobs_of(block: Block, inherited: Priority = :normal) -> List<Knob> {
@@ -101,6 +118,7 @@ pub fn knobs_of(block: Block, inherited: Priority = :normal) -> List<Knob> {
       name: block.name,
       priority,
       written: block.rounds,
+      cycle: trim.cycle_of(block),
       fewest,
       kept: block.rounds,
     },
@@ -170,7 +188,7 @@ fn start_over(root: Block, knobs: [Knob], limit: Int, shortest_so_far: Int) -> L
   for favorite in knobs.sorted_by(knob => -Int(knob.priority)) {
     path = edits.path_to(root, favorite.id).map(block => block.id)
     var attempt = knobs.map(knob => if path.has(knob.id) {
-      Knob { ..knob, fewest: max(knob.fewest, 1), kept: knob.written }
+      Knob { ..knob, fewest: max(knob.fewest, min(knob.cycle, knob.written)), kept: knob.written }
     } else {
       Knob { ..knob, kept: knob.fewest }
     })
@@ -205,12 +223,13 @@ fn cut_one(root: Block, edit knobs: List<Knob>) -> Int? {
 
   order = positions(knobs)
     .filter(at => knobs[at].kept > knobs[at].fewest)
-    .sorted_by(at => knobs[at].rank(knobs[at].kept - 1, at))
+    .sorted_by(at => knobs[at].rank(knobs[at].with_less(), at))
   for at in order {
-    knobs[at].kept -= 1
+    before = knobs[at].kept
+    knobs[at].kept = knobs[at].with_less()
     seconds = duration(root, knobs)
     if seconds > 0 { return seconds }
-    knobs[at].kept += 1
+    knobs[at].kept = before
   }
 
   none
@@ -229,11 +248,12 @@ fn give_back(root: Block, edit knobs: List<Knob>, limit: Int) -> Bool {
   loop {
     waiting.retain(at => knobs[at].kept < knobs[at].written)
     next = copy (waiting.max_by(at => knobs[at].rank(knobs[at].kept, at)) else return has_given)
-    knobs[next].kept += 1
+    before = knobs[next].kept
+    knobs[next].kept = knobs[next].with_more()
     if 0 < duration(root, knobs) <= limit {
       has_given = true
     } else {
-      knobs[next].kept -= 1
+      knobs[next].kept = before
       waiting.retain(at => at != next)
     }
   }
@@ -253,7 +273,7 @@ fn version(root: Block, knobs: [Knob]) -> Block {
     }
   }
 
-  plan = Map.of(knobs, knob => (knob.id, knob.kept))
+  plan = Map.of(knobs, knob => (knob.id, Int(knob.kept)))
   short = trim.apply(root, plan)
 
   prove every spared: Priority {

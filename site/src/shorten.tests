@@ -1,4 +1,4 @@
-import ./helpers { Line, circuit, hold, outline_of, reps, rotation, workout }
+import ./helpers { Line, circuit, hold, outline_of, reps, rotation, single_turns, workout }
 import ./inheritance
 import ./model
 import ./outline { Ladder, Rounds }
@@ -84,6 +84,30 @@ test "an alternating block's minimum is rounded up to a whole cycle" {
   expect to_fit(workout([turns]), 5 * 60).timeline.seconds == 180
 }
 
+// Two exercises take turns, for a minute each.
+fn two_in_turn(rounds: Rounds, priority: Priority?) -> Block {
+  Block { ..rotation("Turns", rounds, [hold("A", 60), hold("B", 60)]), priority }
+}
+
+test "among equals, an alternating block is judged by what it keeps after a whole cycle" {
+  blocks = [minutes("C", 4, none), two_in_turn(4, none)]
+  expect rounds_kept(blocks, 7 * 60) == [3, 4]
+  expect rounds_kept(blocks, 4 * 60) == [2, 2]
+}
+
+test "spare time comes back by whole cycles, and a last part of one comes after them" {
+  blocks = [Block { ..hold("Long", 600), rounds: 2, priority: :high }, two_in_turn(5, :low)]
+  expect rounds_kept(blocks, 13 * 60) == [1, 2]
+  expect rounds_kept(blocks, 14 * 60) == [1, 4]
+  expect rounds_kept(blocks, 15 * 60) == [1, 5]
+}
+
+test "when everything may be left out, an alternating block that stays has a whole cycle" {
+  blocks = [two_in_turn(6, :low), hold("Long", 600)].map(it => Block { ..it, fewest_rounds: 0 })
+  expect rounds_kept(blocks, 3 * 60) == [2, 0]
+  expect rounds_kept(blocks, 60) fails OutOfReach { shortest: 120 }
+}
+
 test "a workout is never trimmed away to nothing" {
   optional = Block { ..minutes("A", 2, :low), fewest_rounds: 0 }
   expect rounds_kept([optional], 30) fails OutOfReach { shortest: 60 }
@@ -105,7 +129,7 @@ test "when everything may be left out, what's left is the most important block t
 
 test "a cut that makes a workout longer doesn't hide a version that fits" {
   // With two turns a round, this is A 3, B 10, C 3 and A 3 s. With one, it's A 3 and B 70 s.
-  turns = rotation("Turns", 2, [reps("A", 1), hold("B", 10), reps("C", 1)])
+  turns = single_turns("Turns", 2, [reps("A", 1), hold("B", 10), reps("C", 1)])
   climb = Block {
     ..circuit("Climb", 2, [Block { ..turns, priority: :low }]),
     ladder: Ladder { seconds: 60 },
@@ -119,8 +143,12 @@ test "a cut that makes a workout longer doesn't hide a version that fits" {
 
 test "an optional exercise can be all that's left, if its turn comes first" {
   optional = Block { ..hold("A", 3), priority: :low, fewest_rounds: 0 }
-  turns = Block { ..rotation("Turns", 2, [optional, hold("B", 5)]), fewest_rounds: 0 }
+  turns = Block { ..single_turns("Turns", 2, [optional, hold("B", 5)]), fewest_rounds: 0 }
   expect refusal_for(workout([turns]), 2) == 3
+
+  // In a whole cycle, B's turn comes too.
+  cycle = Block { ..rotation("Cycle", 2, [optional, hold("B", 5)]), fewest_rounds: 0 }
+  expect refusal_for(workout([cycle]), 2) == 5
 }
 
 // The duration that the refusal names, or none if there's no refusal.
@@ -175,6 +203,8 @@ test "a short version fits, wastes no round and keeps the rules" (
   kept = rounds_by_id(short.root)
   for knob in knobs_of(root) {
     if kept[knob.id] == knob.written { continue }
+
+    // In a rotation, one more round brings the rest of its cycle with it.
     var plan = copy kept
     plan[knob.id] += 1
     seconds = Timeline.of(trim.apply(root, plan)).seconds

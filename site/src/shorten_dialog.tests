@@ -1,5 +1,5 @@
 import test_tabs { BrowserTab, css, open_tab }
-import ./helpers { circuit, hold, rotation, workout }
+import ./helpers { circuit, hold, rotation, single_turns, workout }
 import ./outline { Block, Ladder }
 import ./pages { duration, open_workout, small_workout }
 
@@ -122,7 +122,7 @@ test "what's inside a block that's left out is shown as left out" {
 
 test "an exercise whose turn no longer comes is shown as left out" {
   rows = Block { ..hold("Rows", 60), rounds: 3, priority: :high }
-  turns = Block { ..rotation("Turns", 2, [hold("Dips", 60), rows]), priority: :low }
+  turns = Block { ..single_turns("Turns", 2, [hold("Dips", 60), rows]), priority: :low }
   tab = open_workout(workout([hold("Run", 60), turns]))
   tab.click("Shorten")
   tab.type("Minutes", "2")
@@ -141,7 +141,8 @@ test "a block that has lost all of its exercises is shown as left out, on its ca
 
 test "where blocks alternate, a refusal doesn't say that nothing shorter is allowed" {
   // One round of Climb, with both turns and no run, takes 1:00. The search doesn't come to that.
-  turns = rotation("Turns", 2, [Block { ..hold("Run", 600), fewest_rounds: 0 }, hold("Plank", 60)])
+  turns =
+    single_turns("Turns", 2, [Block { ..hold("Run", 600), fewest_rounds: 0 }, hold("Plank", 60)])
   climb = Block { ..circuit("Climb", 2, [turns]), ladder: Ladder { seconds: 60 } }
   tab = open_workout(workout([climb]))
   tab.click("Shorten")
