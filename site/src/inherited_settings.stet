@@ -4,6 +4,7 @@ import ./editing { editor }
 import ./inheritance
 import ./outline { Block, Priority }
 import ./trim
+import ./words
 
 type Tempo = Decimal(1) where 0.1 <= it <= 30.0, "Use 0.1 to 30 seconds."
 
@@ -85,6 +86,9 @@ pub view Trimming(editor: editor, around: [Block]) {
           on.change={editor.change_selected(it => it.fewest_rounds = value)}
         />
       </Field>
+      if @block.kind == :rotation {
+        <p class="whole aside">{words.whole_cycles(@block.children.size)}</p>
+      }
     }
   </fieldset>
 }

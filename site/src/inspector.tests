@@ -28,6 +28,17 @@ test "a block alternates its exercises, or does them on each side" {
   expect duration(tab) == "6:48"
 }
 
+test "an alternating block says that it's trimmed by whole cycles, and keeps what's typed" {
+  tab = open_workout(small_workout())
+  tab.click(row("Main"))
+  expect not tab.has_text(css(".inspector"), "whole cycles")
+  tab.click("Alternate what's inside, one each round")
+  enter(tab, "Rounds", "6")
+  enter(tab, "Keep at least", "3")
+  expect tab.is_visible("Trimmed by whole cycles of 2 rounds.")
+  expect tab.value("Keep at least") == "3"
+}
+
 test "pace and rest show where they come from, and a blank field inherits again" {
   tab = open_workout(small_workout())
   tab.click(row("Main"))

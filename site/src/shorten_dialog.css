@@ -45,6 +45,7 @@ li select { grid-area: priority; }
 .pips { grid-area: pips; display: flex; gap: 3px; }
 .pips i { flex: 1; height: 0.5rem; border-radius: 0.25rem; background: var(--tint); transition: opacity 0.15s; }
 .pips .gone { opacity: 0.18; }
+.cycles { grid-column: 1 / -1; color: var(--muted-foreground); }
 .hint { margin-top: auto; color: var(--muted-foreground); font-size: 0.85rem; }
 
 footer { display: flex; flex-wrap: wrap; gap: 0.5rem; justify-content: end; margin: 0; }

@@ -130,9 +130,9 @@ view Cuts(editor: editor, knobs: [Knob]) {
 }
 
 view Cut(editor: editor, knob: Knob) {
-  live path = edits.path_to(editor.root, knob.id).map(block => block.id)
+  live path = edits.path_to(editor.root, knob.id)
 
-  <li class="tint-{rings.hue(editor.root, @path)}">
+  <li class="tint-{rings.hue(editor.root, @path.map(block => block.id))}">
     <b>{knob.name}</b>
     <span class="pips" aria-hidden="true">
       for round in 0..knob.written { <i class.gone={round >= knob.kept}></i> }
@@ -147,6 +147,9 @@ view Cut(editor: editor, knob: Knob) {
         <option value={priority.name}>{priority.label}</option>
       }
     </select>
+    if @path.last() is some(block) and block.kind == :rotation {
+      <small class="cycles">{words.whole_cycles(block.children.size)}</small>
+    }
   </li>
 }
 

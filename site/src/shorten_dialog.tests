@@ -187,3 +187,10 @@ test "turns that come from an outer block's rounds aren't evened out" {
   tab = shorten_to(open_tab("/?card=1"), "20")
   expect preview(tab) == ["19:24", "keeps 3 of 4", "left out"]
 }
+
+test "only an alternating block's row says that it's trimmed by whole cycles" {
+  tab = shorten_to(open_tab("/?card=2"), "27")
+  expect tab.texts(css(".cuts li:nth-child(2) b, .cuts li:nth-child(2) .cycles"))
+    == ["Core", "Trimmed by whole cycles of 3 rounds."]
+  expect tab.count(css(".cycles")) == 1
+}

@@ -26,6 +26,15 @@ pub fn reps(count: Int) -> Text { count.with_noun("rep", "reps") }
 
 pub fn sets(count: Int) -> Text { count.with_noun("set", "sets") }
 
+// What's said of an alternating block with this many children.
+pub fn whole_cycles(children: Int) -> Text {
+  if children == 0 { return "Trimmed by whole cycles." }
+  "Trimmed by whole cycles of {rounds(children)}."
+}
+
+expect whole_cycles(0) == "Trimmed by whole cycles."
+expect whole_cycles(1) == "Trimmed by whole cycles of 1 round."
+
 pub table side(side: Side) -> Str {
   :both  => ""
   :left  => "Left"
