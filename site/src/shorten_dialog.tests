@@ -17,6 +17,8 @@ fn preview(tab: BrowserTab) -> List<Text> {
   tab.texts(css(".shorten .hub strong")) + tab.texts(css(".verdict"))
 }
 
+fn losses(tab: BrowserTab) -> List<Text> { tab.texts(css(".shorten .lost")) }
+
 test "the preview follows the length, and trims the lowest priority first" {
   tab = ask_for("8")
   expect preview(tab) == ["7:22", "keeps 2 of 2", "keeps 2 of 3"]
@@ -159,9 +161,9 @@ fn lunges() -> Block {
 
 test "alternating lunges are trimmed a left and a right at a time" {
   tab = shorten_to(open_workout(lunges()), "7")
-  expect preview(tab) == ["7:00", "keeps 4 of 6"]
+  expect preview(tab) == ["7:00", "keeps 4 of 6"] and losses(tab) == []
   tab.type("Minutes", "6")
-  expect preview(tab) == ["5:00", "keeps 2 of 6"]
+  expect preview(tab) == ["5:00", "keeps 2 of 6"] and losses(tab) == []
   tab.click("Add to catalog")
   tab.click("Workout in 6")
   expect tab.texts(css(".sequence .step")) == ["Warm-up", "Left lunge", "Right lunge"]
@@ -172,8 +174,9 @@ test "Twenty On, Ten Off keeps a Floor wave for each wave of Legs" {
   expect tab.texts(css(".notice p")) == ["The shortest version that was found takes 7:10."]
   tab.click("Try 8 minutes")
   expect preview(tab) == ["7:10", "keeps 2 of 4", "left out"]
+  expect losses(tab) == ["No longer done: Hamstring stretch, Child's pose"]
   tab.type("Minutes", "15")
-  expect preview(tab) == ["10:20", "keeps 2 of 4", "keeps 1 of 1"]
+  expect preview(tab) == ["10:20", "keeps 2 of 4", "keeps 1 of 1"] and losses(tab) == []
 }
 
 test "Hotel Room Pyramid keeps all three of its core exercises, or none" {
@@ -181,6 +184,7 @@ test "Hotel Room Pyramid keeps all three of its core exercises, or none" {
   expect preview(tab) == ["24:30", "keeps 7 of 7", "keeps 3 of 6", "keeps 1 of 1"]
   tab.type("Minutes", "23")
   expect preview(tab) == ["21:35", "keeps 7 of 7", "left out", "keeps 1 of 1"]
+  expect losses(tab) == ["No longer done: Hollow hold, Side plank, Dead bug"]
 }
 
 test "turns that come from an outer block's rounds aren't evened out" {
@@ -193,4 +197,29 @@ test "only an alternating block's row says that it's trimmed by whole cycles" {
   expect tab.texts(css(".cuts li:nth-child(2) b, .cuts li:nth-child(2) .cycles"))
     == ["Core", "Trimmed by whole cycles of 3 rounds."]
   expect tab.count(css(".cycles")) == 1
+}
+
+test "an exercise that loses its only turn is no longer done, if there's a shorter version" {
+  turns = rotation("Push or pull", 1, [hold("Push-up", 60), hold("Pull-up", 60)])
+  tab = shorten_to(open_workout(workout([circuit("Main", 4, [hold("Squat", 60), turns])])), "6")
+  expect preview(tab) == ["6:00", "keeps 3 of 4"] and losses(tab) == []
+  tab.type("Minutes", "2")
+  expect preview(tab) == ["2:00", "keeps 1 of 4"] and losses(tab) == ["No longer done: Pull-up"]
+  for refused_or_needless in ["1", "8", ""] {
+    tab.type("Minutes", refused_or_needless)
+    expect losses(tab) == []
+  }
+}
+
+test "an exercise that goes with its block is no longer done, unless it's done elsewhere" {
+  finisher =
+    circuit("Finisher", 2, [Block { ..hold("Plank", 60), priority: :high }, hold("Row", 60)])
+  root = workout([
+    Block { ..hold("Row", 60), rounds: 4 },
+    Block { ..finisher, priority: :low, fewest_rounds: 0 },
+  ])
+
+  tab = shorten_to(open_workout(root), "4")
+  expect preview(tab) == ["4:00", "keeps 4 of 4", "left out"]
+  expect losses(tab) == ["No longer done: Plank"]
 }
