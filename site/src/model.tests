@@ -118,6 +118,12 @@ pub fn rounds_done(root: Block, block: Block) -> Int {
   if entries(root).any(entry => names.has(entry.name)) { block.rounds } else { 0 }
 }
 
+// The exercises that have a set in this workout, in outline order. They need different names too.
+pub fn exercises_done(root: Block) -> List<Text> {
+  done = entries(root).map(entry => entry.name)
+  exercises_in(root).filter(name => done.has(name))
+}
+
 fn exercises_in(block: Block) -> List<Text> {
   if block.is_exercise() { [block.name] } else { block.children.flat_map(it => exercises_in(it)) }
 }

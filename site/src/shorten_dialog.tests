@@ -1,5 +1,6 @@
 import test_tabs { BrowserTab, css, open_tab }
-import ./helpers { circuit, hold, rotation, single_turns, workout }
+import ./helpers { Line, circuit, hold, outline_of, rotation, single_turns, workout }
+import ./model
 import ./outline { Block, Ladder }
 import ./pages { duration, open_workout, small_workout }
 
@@ -222,4 +223,22 @@ test "an exercise that goes with its block is no longer done, unless it's done e
   tab = shorten_to(open_workout(root), "4")
   expect preview(tab) == ["4:00", "keeps 4 of 4", "left out"]
   expect losses(tab) == ["No longer done: Plank"]
+}
+
+type FewLines = List<Line> where 2 <= it.size <= 5
+
+test "the dialog names just what the shortest session no longer does" (lines: FewLines) {
+  set_time_limit(2m)
+  root = outline_of(lines)
+  minutes = if Offer.of(root, 1) is :out_of_reach(shortest) {
+    offer.minutes_for(shortest)
+  } else {
+    1
+  }
+
+  :shorter(short) = Offer.of(root, minutes) else return
+  still_done = model.exercises_done(short.root)
+  lost = model.exercises_done(root).filter(name => not still_done.has(name))
+  shown = losses(shorten_to(open_workout(root), "{minutes}"))
+  expect shown == if lost.is_empty() { [] } else { ["No longer done: {lost.join(", ")}"] }
 }
