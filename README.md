@@ -13,7 +13,7 @@ It's written in Stet and has no server. Stet's pages are experimental, and this 
 
 - **Open a card** in the catalog, or start a new workout. Its dial shows time clockwise: rings are rounds, rays are sets and gaps are rest.
 - **Select a block** in the outline or on the dial to change it. Add exercises and blocks below the outline, and move them by dragging or with the arrow buttons. Ctrl+Z undoes an edit.
-- **Shorten** asks how long the session is, shows which rounds would go, and adds the result to the catalog as a second card. That card is a copy, so later edits to the first don't reach it.
+- **Shorten** asks how long the session is, shows which rounds and exercises would go, and adds the result to the catalog as a second card. That card is a copy, so later edits to the first don't reach it.
 - **Start timer** leads a class through the sequence, with a countdown and beeps.
 - The catalog is saved in this browser. The "More" menu prints a workout, or downloads it as a file that the catalog can open elsewhere.
 
@@ -33,9 +33,10 @@ Where it was silent, the page does this:
 - **An alternating block** does one of its children each round, and carries on where it stopped when an outer round comes back to it. A child that's left out leaves its turn empty.
 - **Shortening** changes only numbers of rounds. It takes them from "Trim first" blocks, then "Trim next" and then "Trim last", never below a block's "Keep at least", and spreads the cuts among equals. Then it gives back any round or cycle that still fits, starting with the highest priority. So a low-priority round can survive in time that a longer, more important one couldn't use. It never trims a workout to nothing. If those cuts don't fit, it tries keeping each block in turn, with the others at their minimums, starting with the highest priority.
 - **Whole cycles.** A cycle is one round for each child of an alternating block, counting children that are left out. Such a block keeps either all of its written rounds or a whole number of cycles. Its minimum is the smallest such number that isn't below "Keep at least", so it keeps none only if that's 0. The setting stays as it was typed.
-- **A block's own priority and minimum** govern its rounds, and what's inside goes with them, even an exercise marked "Trim last".
+- **A block's own priority and minimum** govern its rounds, and what's inside goes with them, even an exercise marked "Trim last". The dialog names the loss.
 - **A refusal** names the shortest version that was found. It doesn't try every combination, so where blocks alternate, a shorter one can be missed. That's because taking out a round there can move an exercise to a higher rung, or change whose turn comes. So it says "as far as you allow" only where nothing alternates.
 - **Left out.** The Shorten dialog and the cards say this of a block that has no set in the sequence, whatever its rounds.
+- **No longer done.** The Shorten dialog names the exercises that have a set in the original and none in the shorter version. It gives each name once, in outline order, and skips one that's still done elsewhere under exactly that name. There's no such line if nothing is lost, or there's no shorter version.
 - **Protection** covers everything inside a block, and the blocks around it keep their rounds too.
 - **Totals.** A set counts in full for each of its muscle groups. An equipment change is a move from one piece to a different one, so neither the first pickup nor a bodyweight exercise is a change. A change adds no time, and one with no rest to make it in is pointed out.
 - **The timer** gives a short beep in each of a step's last three seconds, a long one as the next step starts, and a longer one at the finish. Pressing Go or skipping a step makes no sound.
@@ -61,6 +62,7 @@ These hold for every outline.
 | A shorter version fits its session, and has every protected set of the original, unchanged and in order. | protection.stet, shorten.stet, offer.stet |
 | Apart from its title, a shorter version differs only in its numbers of rounds, and none is raised or goes below "Keep at least". | trim.stet, shorten.stet |
 | A shorter version gives each alternating block all of its rounds, or a whole number of cycles. The minimum that it's trimmed toward is the least such number that "Keep at least" allows. | trim.stet, shorten.stet, offer.stet |
+| "No longer done" has just the names that have a set in the original and none in the shorter version, each once. It has none if there's no shorter version. | losses.stet, offer.stet |
 | The time that a refusal names is that of a version that you allow, and is too long for the session. | shorten.stet, offer.stet |
 | Each muscle group that gets any work is listed once, longest first, with the sets, reps and time of just the sets that work it. The totals for each side and for protected work count just their own sets too. | totals.stet |
 | An equipment change is listed for just those sets that need a different piece from the last one used, with the set's start and the rest before it. The equipment to lay out has each piece that's used, once. | totals.stet |
@@ -87,7 +89,7 @@ The proofs are about calls that return, and don't show that shortening ends or h
 - The priorities and refusals of a workout in which everything may be left out.
 - That cuts are spread among equals, that spare time goes to the higher priority first, and that no round or cycle is left out that would still fit.
 - That the session which a refusal suggests is then accepted.
-- Which blocks are shown as left out.
+- Which blocks are shown as left out, and the order of the names that are no longer done.
 - The edits, the other limits, files and the rest of saving, including two tabs and the warnings.
 - That the timer asks for each beep at the right second, and for none while it's paused or closed. Likewise, that it asks for the screen to stay on only while it runs.
 - What the page shows, including the rounds that the dial and the sequence give for each set. The page tests read back its figures and lists and compare them with answers worked out by hand, and check that it fits a phone.
@@ -98,7 +100,7 @@ No test checks that the browser then makes a sound or keeps the screen on (devic
 
 It's all in site/src.
 
-- **The rules** have no state or views. outline has the types, context, unroll, rests and timeline make the sequence, and trim and shorten make a shorter one. totals adds it up, and signals has the beeps.
+- **The rules** have no state or views. outline has the types, context, unroll, rests and timeline make the sequence, and trim and shorten make a shorter one. losses names what that drops, totals adds a sequence up, and signals has the beeps.
 - **The proofs** compare that code with efforts and breaks, which give an outline's sets and rests as formulas, and with priorities. Don't merge those with the code that they check. balance, protection and laps are lemmas.
 - **The state** is in shelf (the saved catalog), editing (the selection and Undo) and filing.
 - **The views** start at app, which shows cards or workout. Each has its styles beside it.

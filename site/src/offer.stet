@@ -4,6 +4,7 @@ import ./breaks
 import ./context { Context }
 import ./edits
 import ./efforts
+import ./losses
 import ./outline { Block, Priority }
 import ./priorities { has_core, seconds_below, spares }
 import ./protection
@@ -91,4 +92,15 @@ pub fn Offer.knobs(self, root: Block) -> List<Knob> {
     block = edits.find(short.root, knob.id) else panic("trimming keeps every block")
     Knob { ..knob, kept: if done.has(knob.id) { block.rounds } else { 0 } }
   })
+}
+
+// The names of the exercises that this offer drops altogether.
+pub fn Offer.no_longer_done(self, root: Block) -> List<Text> {
+  claim if self is :shorter(short) {
+    losses.are_named(result, efforts.of_block(root, Context {}), short.timeline.efforts())
+  } else {
+    result.is_empty()
+  }
+
+  if self is :shorter(short) { losses.names(root, short.timeline) } else { [] }
 }

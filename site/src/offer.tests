@@ -42,6 +42,25 @@ test "a block is said to keep rounds only if the short version does some of it" 
   }
 }
 
+test "an offer names just what the shortest session no longer does" (lines: List<Line>) {
+  root = outline_of(lines)
+  minutes = if Offer.of(root, 1) is :out_of_reach(shortest) { minutes_for(shortest) } else { 1 }
+  offer = Offer.of(root, minutes)
+  still_done = model.exercises_done(if offer is :shorter(short) { short.root } else { root })
+  expect offer.no_longer_done(root)
+    == model.exercises_done(root).filter(name => not still_done.has(name))
+}
+
+test "each name that's lost is given once, in outline order" {
+  // The first Dip has no set to lose, and Swing is done before Pull. A block's name isn't an
+  // exercise's, so the one called Push doesn't keep that in.
+  main = circuit("Push", 1, [Block { ..hold("Dip", 60), rounds: 0 }, hold("Run", 60)])
+  turns = rotation("Turns", 1, [hold("Push", 60), hold("Pull", 60), hold("Never reached", 60)])
+  extra = circuit("Extra", 2, [turns, hold("Swing", 60), hold("Dip", 60), hold("Push", 60)])
+  root = workout([main, Block { ..extra, fewest_rounds: 0 }])
+  expect Offer.of(root, 1).no_longer_done(root) == ["Push", "Pull", "Swing", "Dip"]
+}
+
 type Few = Int where 0 <= it <= 2
 type Shape = circuit | rotation
 

@@ -1,4 +1,13 @@
-.shorten { width: min(48rem, 100vw - 1rem); max-width: none; border-radius: 1.1rem; }
+/* It grows downward, so that the slider stays under the pointer when exercises are named as lost. */
+.shorten {
+  --top: max(1rem, 50dvh - 18rem);
+  width: min(48rem, 100vw - 1rem);
+  max-width: none;
+  max-height: calc(100dvh - var(--top) - 1rem);
+  margin-top: var(--top);
+  border-radius: 1.1rem;
+}
+
 form { display: grid; grid-template-columns: minmax(0, 1fr); gap: 1rem; }
 h2 { font-size: 1.7rem; }
 
@@ -9,7 +18,7 @@ h2 { font-size: 1.7rem; }
 
 .preview { display: grid; grid-template-columns: 16rem minmax(0, 1fr); gap: 1.75rem; }
 
-/* The height is kept, so that the slider stays under the pointer when the outcome changes. */
+/* The height is kept, so that the dialog doesn't jump when the outcome changes. */
 .outcome { min-height: 20.5rem; }
 .kept { display: flex; gap: 0.5rem; align-items: center; margin-block: 0.75rem -0.5rem; }
 
@@ -48,10 +57,13 @@ li select { grid-area: priority; }
 .cycles { grid-column: 1 / -1; color: var(--muted-foreground); }
 .hint { margin-top: auto; color: var(--muted-foreground); font-size: 0.85rem; }
 
+.lost { margin: 0; overflow-wrap: anywhere; }
+
 footer { display: flex; flex-wrap: wrap; gap: 0.5rem; justify-content: end; margin: 0; }
 footer input { flex: 1 1 16rem; min-width: 0; }
 
 @media (width < 44rem) {
+  .shorten { --top: 1rem; }
   .preview { grid-template-columns: minmax(0, 1fr); gap: 0.25rem; }
   .outcome { width: 14rem; min-height: 18.5rem; margin-inline: auto; }
 }

@@ -20,6 +20,7 @@ pub view ShortenDialog(editor: editor, card_id: Int, on.close) {
   var minutes: Minutes? = offer.first_minutes(editor.root)
   var title = ""
   live outcome = @minutes.map(limit => Offer.of(editor.root, limit))
+  live lost = (@outcome else :fits_already).no_longer_done(editor.root)
   live usual_title = "{editor.root.name} in {@minutes else 0}"
 
   fn add_card() {
@@ -71,6 +72,9 @@ pub view ShortenDialog(editor: editor, card_id: Int, on.close) {
         </div>
         <Cuts editor={editor} knobs={(@outcome else :fits_already).knobs(editor.root)}/>
       </div>
+      if not @lost.is_empty() {
+        <p class="lost" role="status"><b>"No longer done:"</b> " {@lost.join(", ")}"</p>
+      }
       <footer>
         <input
           aria-label="Title of the new card"

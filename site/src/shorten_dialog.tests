@@ -1,6 +1,5 @@
 import test_tabs { BrowserTab, css, open_tab }
-import ./helpers { Line, circuit, hold, outline_of, rotation, single_turns, workout }
-import ./model
+import ./helpers { circuit, hold, rotation, single_turns, workout }
 import ./outline { Block, Ladder }
 import ./pages { duration, open_workout, small_workout }
 
@@ -225,20 +224,9 @@ test "an exercise that goes with its block is no longer done, unless it's done e
   expect losses(tab) == ["No longer done: Plank"]
 }
 
-type FewLines = List<Line> where 2 <= it.size <= 5
-
-test "the dialog names just what the shortest session no longer does" (lines: FewLines) {
-  set_time_limit(2m)
-  root = outline_of(lines)
-  minutes = if Offer.of(root, 1) is :out_of_reach(shortest) {
-    offer.minutes_for(shortest)
-  } else {
-    1
-  }
-
-  :shorter(short) = Offer.of(root, minutes) else return
-  still_done = model.exercises_done(short.root)
-  lost = model.exercises_done(root).filter(name => not still_done.has(name))
-  shown = losses(shorten_to(open_workout(root), "{minutes}"))
-  expect shown == if lost.is_empty() { [] } else { ["No longer done: {lost.join(", ")}"] }
+test "the slider stays under the pointer when exercises come to be named" {
+  tab = shorten_to(open_tab("/?card=2"), "27")
+  before = tab.bounding_box("Session length")
+  tab.type("Session length", "23")
+  expect losses(tab).size == 1 and tab.bounding_box("Session length") == before
 }
