@@ -4,10 +4,10 @@ A page for a fitness coach. You outline a workout as blocks within blocks, with 
 
 It's written in Stet and has no server. Stet's pages are experimental, and this one has been tried only in Chromium.
 
-    stet run --watch    # serves it at http://127.0.0.1:8080 (needs Node 22.15 or later)
-    stet test           # the page tests need Chromium
+    stet run --watch      # serves it at http://127.0.0.1:8080 (needs Node 22.15 or later)
+    stet test --scripts   # needs Chromium; only the script checks the sound and the screen
     stet prove
-    stet release        # writes the site to site/dist, to be served at the top of a site
+    stet release          # writes the site to site/dist, to be served at the top of a site
 
 ## Using it
 
@@ -93,8 +93,9 @@ The proofs are about calls that return, and don't show that shortening ends or h
 - The edits, the other limits, files and the rest of saving, including two tabs and the warnings.
 - That the timer asks for each beep at the right second, and for none while it's paused or closed. Likewise, that it asks for the screen to stay on only while it runs.
 - What the page shows, including the rounds that the dial and the sequence give for each set. The page tests read back its figures and lists and compare them with answers worked out by hand, and check that it fits a phone.
+- That the tones reach the browser's audio output, at the right seconds and pitches, and that a wake lock is held while the timer runs and let go afterward. A page test can't observe either, so test/timer.mjs runs the built page in Chromium.
 
-No test checks that the browser then makes a sound or keeps the screen on (device.stet). Both have been checked by hand in Chromium. If a browser suspends the page's sound, the timer doesn't start it again.
+Nothing checks that a speaker really sounds or a screen really stays lit, or what any browser but Chromium does. If a browser suspends the page's sound, the timer doesn't start it again.
 
 ## The code
 

@@ -1,0 +1,133 @@
+// This runs in the page, ahead of the page's own code. It holds the clock, listens to the samples
+// that reach the real audio output, and keeps track of the real wake locks.
+window.probe = (() => {
+  const realTimeout = setTimeout;
+  const pause = (ms) => new Promise((resolve) => realTimeout(resolve, ms));
+
+  async function until(what, find) {
+    for (let tries = 0; tries < 3000; tries++) {
+      const found = find();
+      if (found) return found;
+      await pause(10);
+    }
+    throw new Error(`Gave up waiting for ${what}.`);
+  }
+
+  // The page's time moves only when a test moves it, however slow the machine is.
+  const began = Date.now();
+  const timers = new Map();
+  let now = 0, lastTimer = 0;
+  Date.now = () => began + now;
+  performance.now = () => now;
+  window.clearTimeout = (id) => timers.delete(id);
+  window.setTimeout = (call, ms = 0, ...args) => {
+    timers.set(++lastTimer, { due: now + ms, call: () => call(...args) });
+    return lastTimer;
+  };
+
+  // It also waits for the browser's answers, so that they come within the same second.
+  const answers = [];
+  function awaited(answer) {
+    answers.push(answer);
+    return answer;
+  }
+
+  async function settle() {
+    do {
+      await Promise.allSettled(answers.splice(0));
+      await scheduler.postTask(() => {});
+    } while (answers.length > 0);
+  }
+
+  async function advance(ms) {
+    const end = now + ms;
+    for (;;) {
+      const [id, timer] = [...timers].sort((a, b) => a[1].due - b[1].due)[0] ?? [];
+      if (!timer || timer.due > end) break;
+      timers.delete(id);
+      now = timer.due;
+      timer.call();
+      await settle();
+    }
+    now = end;
+  }
+
+  const locks = [];
+  const request = WakeLock.prototype.request;
+  WakeLock.prototype.request = function (type) {
+    locks.push(request.call(this, type));
+    return awaited(locks.at(-1));
+  };
+
+  const release = WakeLockSentinel.prototype.release;
+  WakeLockSentinel.prototype.release = function () { return awaited(release.call(this)); };
+
+  // At this rate, an analyser remembers four seconds.
+  const sampleRate = 8000;
+  let audio = null;
+
+  window.AudioContext = class extends AudioContext {
+    output = new GainNode(this);
+    isQuiet = true;
+
+    constructor() {
+      super({ sampleRate });
+      audio = this;
+      this.output.connect(super.destination);
+      this.forget();
+    }
+
+    get destination() { return this.output; }
+
+    forget() { this.ear = this.output.connect(new AnalyserNode(this, { fftSize: 32768 })); }
+
+    samples() {
+      const samples = new Float32Array(this.ear.fftSize);
+      this.ear.getFloatTimeDomainData(samples);
+      return samples;
+    }
+  };
+
+  const start = OscillatorNode.prototype.start;
+  OscillatorNode.prototype.start = function (when) {
+    start.call(this, when);
+    audio.isQuiet = false;
+  };
+
+  // Waits for any sound to end, and tells it by its pitch: "." for a countdown beep, "-" for the
+  // next step's, "?" for anything else, and "_" for silence.
+  async function hear() {
+    if (!audio || audio.isQuiet) return "_";
+    const from = audio.currentTime;
+    await until("silence", () =>
+      audio.currentTime > from + 0.2 && audio.samples().slice(-400).every((sample) => !sample));
+    const sound = audio.samples().filter((sample) => sample);
+    audio.forget();
+    audio.isQuiet = true;
+    if (sound.length === 0) return "_";
+    const waves = sound.filter((sample, at) => sample > 0 && sound[at - 1] < 0).length;
+    const isNear = (hertz) => Math.abs(waves * sampleRate / sound.length - hertz) < 60;
+    return isNear(660) ? "." : isNear(990) ? "-" : "?";
+  }
+
+  return {
+    async press(label) {
+      const button = await until(label, () =>
+        [...document.querySelectorAll("button")].find((it) => it.textContent.trim() === label));
+      button.click();
+      await settle();
+      return hear();
+    },
+
+    // For each of the next seconds, what's heard, and "#" if the screen is held on or else "_".
+    async watch(seconds) {
+      let heard = "", held = "";
+      for (let second = 0; second < seconds; second++) {
+        await advance(1000);
+        heard += await hear();
+        held += (await Promise.all(locks)).some((lock) => !lock.released) ? "#" : "_";
+      }
+      return { heard, held };
+    },
+  };
+})();
