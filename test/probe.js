@@ -79,6 +79,8 @@ window.probe = (() => {
 
     get destination() { return this.output; }
 
+    resume() { return awaited(super.resume()); }
+
     forget() { this.ear = this.output.connect(new AnalyserNode(this, { fftSize: 32768 })); }
 
     samples() {
@@ -97,7 +99,7 @@ window.probe = (() => {
   // Waits for any sound to end, and tells it by its pitch: "." for a countdown beep, "-" for the
   // next step's, "?" for anything else, and "_" for silence.
   async function hear() {
-    if (!audio || audio.isQuiet) return "_";
+    if (audio?.state !== "running" || audio.isQuiet) return "_";
     const from = audio.currentTime;
     await until("silence", () =>
       audio.currentTime > from + 0.2 && audio.samples().slice(-400).every((sample) => !sample));
@@ -111,6 +113,8 @@ window.probe = (() => {
   }
 
   return {
+    suspend: () => audio.suspend(),
+
     async press(label) {
       const button = await until(label, () =>
         [...document.querySelectorAll("button")].find((it) => it.textContent.trim() === label));

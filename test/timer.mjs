@@ -14,6 +14,7 @@ async function openTimer(t) {
   const tab = await browser.open("/?card=4", probe);
   t.after(() => tab.close());
   const timer = {
+    suspend: () => tab.run("probe.suspend()"),
     watch: (seconds) => tab.run(`probe.watch(${seconds})`),
     async press(label) {
       assert.equal(await tab.run(`probe.press("${label}")`, true), "_", `${label} made a sound`);
@@ -33,4 +34,12 @@ test("a running timer sounds its tones, and holds the screen on until it's pause
   assert.deepEqual(await timer.watch(1), { heard: "_", held: "_" });
   await timer.press("Resume");
   assert.deepEqual(await timer.watch(2), { heard: "_.", held: "##" });
+});
+
+test("the tones come back after the browser suspends the sound", async (t) => {
+  const timer = await openTimer(t);
+  await timer.press("Go");
+  assert.equal((await timer.watch(37)).heard, "_".repeat(36) + ".");
+  await timer.suspend();
+  assert.equal((await timer.watch(3)).heard, "..-");
 });
