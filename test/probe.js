@@ -64,22 +64,38 @@ window.probe = (() => {
 
   // At this rate, an analyser remembers four seconds.
   const sampleRate = 8000;
-  let audio = null;
+  let audio = null, cutsNextTone = false;
+
+  // A stricter browser is acted out. Outside a press, its resume "waits" for one, or "fails".
+  let policy = "allows", isPressing = false;
+  const mayStart = () => policy === "allows" || isPressing;
 
   window.AudioContext = class extends AudioContext {
     output = new GainNode(this);
     isQuiet = true;
+    isBlocked = !mayStart();
+    waiting = [];
 
     constructor() {
       super({ sampleRate });
       audio = this;
       this.output.connect(super.destination);
       this.forget();
+      if (this.isBlocked) awaited(this.suspend());
     }
+
+    get state() { return this.isBlocked ? "suspended" : super.state; }
 
     get destination() { return this.output; }
 
-    resume() { return awaited(super.resume()); }
+    resume() {
+      if (mayStart()) {
+        this.isBlocked = false;
+        return awaited(super.resume().then(() => this.waiting.splice(0).forEach((go) => go())));
+      }
+      if (policy === "fails") return Promise.reject(new DOMException("", "InvalidStateError"));
+      return new Promise((resolve) => this.waiting.push(resolve));
+    }
 
     forget() { this.ear = this.output.connect(new AnalyserNode(this, { fftSize: 32768 })); }
 
@@ -94,6 +110,8 @@ window.probe = (() => {
   OscillatorNode.prototype.start = function (when) {
     start.call(this, when);
     audio.isQuiet = false;
+    if (cutsNextTone) awaited(audio.suspend().then(() => audio.forget()));
+    cutsNextTone = false;
   };
 
   // Waits for any sound to end, and tells it by its pitch: "." for a countdown beep, "-" for the
@@ -112,13 +130,25 @@ window.probe = (() => {
     return isNear(660) ? "." : isNear(990) ? "-" : "?";
   }
 
+  const labelOf = (button) => button.ariaLabel ?? button.textContent.trim();
+
   return {
     suspend: () => audio.suspend(),
+    close: () => audio.close(),
+    cutNextTone() { cutsNextTone = true; },
+    setPolicy(name) { policy = name; },
+
+    relent() {
+      policy = "allows";
+      return audio.resume();
+    },
 
     async press(label) {
       const button = await until(label, () =>
-        [...document.querySelectorAll("button")].find((it) => it.textContent.trim() === label));
+        [...document.querySelectorAll("button")].find((it) => labelOf(it) === label));
+      isPressing = true;
       button.click();
+      isPressing = false;
       await settle();
       return hear();
     },

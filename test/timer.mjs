@@ -15,6 +15,10 @@ async function openTimer(t) {
   t.after(() => tab.close());
   const timer = {
     suspend: () => tab.run("probe.suspend()"),
+    closeSound: () => tab.run("probe.close()"),
+    cutNextTone: () => tab.run("probe.cutNextTone()"),
+    setPolicy: (name) => tab.run(`probe.setPolicy("${name}")`),
+    relent: () => tab.run("probe.relent()"),
     watch: (seconds) => tab.run(`probe.watch(${seconds})`),
     async press(label) {
       assert.equal(await tab.run(`probe.press("${label}")`, true), "_", `${label} made a sound`);
@@ -42,4 +46,61 @@ test("the tones come back after the browser suspends the sound", async (t) => {
   assert.equal((await timer.watch(37)).heard, "_".repeat(36) + ".");
   await timer.suspend();
   assert.equal((await timer.watch(3)).heard, "..-");
+});
+
+// Each of these passes the long tone at 40 seconds, and leaves the page without sound.
+const mishaps = {
+  "suspended between tones": (timer) => timer.watch(1).then(timer.suspend),
+  "suspended in mid-tone": (timer) => timer.cutNextTone().then(() => timer.watch(1)),
+  "closed": (timer) => timer.watch(1).then(timer.closeSound),
+};
+
+for (const [name, mishap] of Object.entries(mishaps)) {
+  async function loseSound(t, policy) {
+    const timer = await openTimer(t);
+    await timer.press("Go");
+    await timer.watch(39);
+    await timer.setPolicy(policy);
+    await mishap(timer);
+    return timer;
+  }
+
+  test(`sound that's ${name} is back for the next beep`, async (t) => {
+    const timer = await loseSound(t, "allows");
+    assert.equal((await timer.watch(5)).heard, "_...-");
+  });
+
+  for (const policy of ["waits", "fails"]) {
+    test(`sound that's ${name} is back after a silent Resume, if asking ${policy}`, async (t) => {
+      const timer = await loseSound(t, policy);
+      assert.deepEqual(await timer.watch(3), { heard: "___", held: "###" });
+      await timer.press("Pause");
+      await timer.press("Resume");
+      assert.equal((await timer.watch(2)).heard, ".-");
+    });
+  }
+}
+
+test("where sound needs a press, each Go starts it, and missed beeps stay missed", async (t) => {
+  const timer = await openTimer(t);
+  await timer.setPolicy("waits");
+  for (let run = 0; run < 2; run++) {
+    await timer.press("Go");
+    assert.equal((await timer.watch(37)).heard, "_".repeat(36) + ".");
+    await timer.suspend();
+    assert.equal((await timer.watch(3)).heard, "___");
+    await timer.press("Close the timer");
+    await timer.press("Start timer");
+  }
+});
+
+test("a missed beep isn't played late when the browser lets the sound start again", async (t) => {
+  const timer = await openTimer(t);
+  await timer.press("Go");
+  await timer.watch(39);
+  await timer.setPolicy("waits");
+  await timer.suspend();
+  assert.equal((await timer.watch(8)).heard, "________");
+  await timer.relent();
+  assert.equal((await timer.watch(5)).heard, "____.");
 });
