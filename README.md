@@ -39,7 +39,7 @@ Where it was silent, the page does this:
 - **No longer done.** The Shorten dialog names the exercises that have a set in the original and none in the shorter version. It gives each name once, in outline order, and skips one that's still done elsewhere under exactly that name. There's no such line if nothing is lost, or there's no shorter version.
 - **Protection** covers everything inside a block, and the blocks around it keep their rounds too.
 - **Totals.** A set counts in full for each of its muscle groups. An equipment change is a move from one piece to a different one, so neither the first pickup nor a bodyweight exercise is a change. A change adds no time, and one with no rest to make it in is pointed out.
-- **The timer** gives a short beep in each of a step's last three seconds, a long one as the next step starts, and a longer one at the finish. Pressing Go or skipping a step makes no sound.
+- **The timer** gives a short beep in each of a step's last three seconds, a long one as the next step starts, and a longer one at the finish. Pressing Go or Resume, or skipping a step, makes no sound. If the browser suspends the sound, it's back by the next beep, or after the next Go or Resume where the browser insists on a press. A beep that would be a second or more late is dropped.
 - **Saving.** A setting is saved as its field is left or Enter is pressed, and Back or a reload asks first if one is still being typed. An edit to a workout that another tab has changed meanwhile isn't made: the page shows the newer one, and asks for the edit again. A warning stays in sight while a save has failed. If another tab saves during that time, this one can't until it's reloaded, so download the workout first.
 
 ## Limits
@@ -94,8 +94,9 @@ The proofs are about calls that return, and don't show that shortening ends or h
 - That the timer asks for each beep at the right second, and for none while it's paused or closed. Likewise, that it asks for the screen to stay on only while it runs.
 - What the page shows, including the rounds that the dial and the sequence give for each set. The page tests read back its figures and lists and compare them with answers worked out by hand, and check that it fits a phone.
 - That the tones reach the browser's audio output, at the right seconds and pitches, and that a wake lock is held while the timer runs and let go afterward. A page test can't observe either, so test/timer.mjs runs the built page in Chromium.
+- That the beeps return after the sound is suspended or closed, with silent presses and no late beeps. The same script checks that.
 
-Nothing checks that a speaker really sounds or a screen really stays lit, or what any browser but Chromium does. If a browser suspends the page's sound, the timer doesn't start it again.
+Nothing checks that a speaker really sounds or a screen really stays lit, or what any browser but Chromium does. A browser that insists on a press is only acted out by that script.
 
 ## The code
 

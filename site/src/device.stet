@@ -4,6 +4,7 @@ import ./signals { Signal }
 
 // The page goes through this port, so that a test can listen in.
 pub port Device {
+  ready_sound()
   beep(signal: Signal)
   stay_awake()
 }
@@ -11,17 +12,46 @@ pub port Device {
 pub data BrowserDevice {}
 
 pub BrowserDevice is Device {
+  fn ready_sound(self) { start_silently() }
+
   fn beep(self, signal: Signal) { play(signal.hertz, signal.seconds) }
 
   fn stay_awake(self) { keep_screen_on() }
 }
 
-// A browser allows sound only after a click or a key press, so this is made for the first beep.
 var audio: AudioContext? = none
+var last_volume: GainNode? = none
 
-fn play(frequency: F64, seconds: F64) {
-  if @audio is none and window.supports("AudioContext") { @audio = AudioContext() }
-  context = @audio else return
+// A browser can suspend or close the page's sound at any time. One that insists on a press to start
+// it again may leave this waiting until then.
+fn running_audio() -> AudioContext? {
+  if not window.supports("AudioContext") { return none }
+  if @audio is none or @audio?.state == :closed { @audio = AudioContext() }
+  context = try @audio
+  if context.state == :running { return context }
+
+  // A tone that was cut short would go on from where it stopped.
+  if @last_volume is some(volume) { volume.disconnect() }
+  await context.resume() catch _ { return none }
+  context
+}
+
+// A beep that's still waiting is dropped, so that the press itself makes no sound.
+action start_silently() {
+  restart if running
+
+  play.stop()
+  _ = await running_audio()
+}
+
+action play(frequency: F64, seconds: F64) {
+  restart if running
+
+  due = Clock.now()
+  context = await running_audio() else return
+
+  // A beep this late would mark the wrong second.
+  if Clock.now() - due >= 1s { return }
   now = context.current_time
   tone = OscillatorNode(context, frequency: frequency, type: :sine)
   volume = GainNode(context)
@@ -31,6 +61,7 @@ fn play(frequency: F64, seconds: F64) {
   volume.connect(context.destination)
   tone.start(now)
   tone.stop(now + seconds)
+  @last_volume = volume
 }
 
 var is_still_needed = false

@@ -42,6 +42,8 @@ pub view Player(workout: Block, on.close) {
   }
 
   fn toggle() {
+    // Some browsers start the sound only during a press.
+    Device.ready_sound()
     @now = read_clock()
     if @position is none { @watch = Stopwatch() }
     @watch.toggle(@now)

@@ -64,6 +64,8 @@ test "the timer ends with the last set, and can go again" {
 data QuietDevice {}
 
 QuietDevice is Device {
+  fn ready_sound(self) {}
+
   fn beep(self, _signal: Signal) {}
 
   fn stay_awake(self) {}
