@@ -48,7 +48,7 @@ test("the tones come back after the browser suspends the sound", async (t) => {
   assert.equal((await timer.watch(3)).heard, "..-");
 });
 
-// Each of these passes the long tone at 40 seconds, and leaves the page without sound.
+// Each of these passes the long tone at 45 seconds, and leaves the page without sound.
 const mishaps = {
   "suspended between tones": (timer) => timer.watch(1).then(timer.suspend),
   "suspended in mid-tone": (timer) => timer.cutNextTone().then(() => timer.watch(1)),
@@ -59,7 +59,8 @@ for (const [name, mishap] of Object.entries(mishaps)) {
   async function loseSound(t, policy) {
     const timer = await openTimer(t);
     await timer.press("Go");
-    await timer.watch(39);
+    await timer.press("Next step");
+    await timer.watch(4);
     await timer.setPolicy(policy);
     await mishap(timer);
     return timer;
@@ -67,13 +68,13 @@ for (const [name, mishap] of Object.entries(mishaps)) {
 
   test(`sound that's ${name} is back for the next beep`, async (t) => {
     const timer = await loseSound(t, "allows");
-    assert.equal((await timer.watch(5)).heard, "_...-");
+    assert.equal((await timer.watch(7)).heard, "______.");
   });
 
   for (const policy of ["waits", "fails"]) {
     test(`sound that's ${name} is back after a silent Resume, if asking ${policy}`, async (t) => {
       const timer = await loseSound(t, policy);
-      assert.deepEqual(await timer.watch(3), { heard: "___", held: "###" });
+      assert.deepEqual(await timer.watch(8), { heard: "________", held: "########" });
       await timer.press("Pause");
       await timer.press("Resume");
       assert.equal((await timer.watch(2)).heard, ".-");

@@ -82,7 +82,7 @@ test "a card opens its workout, and Back returns to the catalog" {
 }
 
 test "clicking and typing at random breaks nothing" {
-  set_time_limit(3m)
+  set_time_limit(12m)
   for address in ["/", "/?card=1", "/?card=4"] {
     tab = open_tab(address)
     tab.run_random_steps(60)

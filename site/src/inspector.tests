@@ -105,6 +105,7 @@ test "an entry that's left for another block goes to the block that it was typed
 }
 
 test "what's inside a protected block has no priority to set" {
+  set_time_limit(2m)
   tab = open_workout(small_workout())
   tab.click(row("Jumping jacks"))
   expect tab.is_visible("It stays whole, because Warm-up is protected.")
