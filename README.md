@@ -46,7 +46,7 @@ Where it was silent, the page does this:
 
 - A workout has up to 120 blocks, 6 deep, and 1,000 sets. An alternating block is counted there as if it always did its largest child.
 - Turns that come from an outer block's rounds aren't evened out, so a three-round circuit may still do push, pull, push. To keep two sides equal, make them a pair with "Left, then right".
-- The page waits while it shortens. That takes about 0.2 s for 40 exercises and 800 sets, and can take some seconds for a contrived outline at the limits.
+- The page waits while it shortens. That takes about half a second for 40 exercises and 800 sets, and can take some seconds for a contrived outline at the limits.
 - The catalog is saved as one text. If any card in it can't be read, the page warns and shows the samples, and the next save moves the text to the storage key "catalog.unread", which the page can't open. A browser that's killed can also lose its last minute of saves.
 
 ## What's proved
