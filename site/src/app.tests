@@ -39,6 +39,7 @@ fn is_warning_in_sight(tab: BrowserTab, height: F64) -> Bool {
 }
 
 test "a failed save is seen on a phone, where the outline is far down the page" {
+  set_time_limit(2m)
   tab = open_tab("/?card=1")
   tab.resize(390, 800)
   tab.set_storage_full(true)

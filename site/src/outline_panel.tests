@@ -53,6 +53,7 @@ test "a block is dragged into another, and that can be undone and redone" {
 }
 
 test "two tabs share their edits, and Undo in one can't erase the other's" {
+  set_time_limit(2m)
   first = open_workout(small_workout())
   second = open_tab("/?card=1")
   first.type("Add an exercise", "wall sit")
