@@ -93,14 +93,14 @@ The proofs are about calls that return, and don't show that shortening ends or h
 - The edits, the other limits, files and the rest of saving, including two tabs and the warnings.
 - That the timer asks for each beep at the right second, and for none while it's paused or closed. Likewise, that it asks for the screen to stay on only while it runs.
 - What the page shows, including the rounds that the dial and the sequence give for each set. The page tests read back its figures and lists and compare them with answers worked out by hand, and check that it fits a phone.
-- That the tones reach the browser's audio output, at the right seconds and pitches, and that a wake lock is held while the timer runs and let go afterward. A page test can't observe either, so test/timer.mjs runs the built page in Chromium.
+- That the countdown's and the next step's tones reach the browser's audio output, at the right seconds and pitches, and that a wake lock is held while the timer runs and let go afterward. A page test can't observe either, so test/timer.mjs runs the built page in Chromium.
 - That the beeps return after the sound is suspended or closed, with silent presses and no late beeps. The same script checks that.
 
 Nothing checks that a speaker really sounds or a screen really stays lit, or what any browser but Chromium does. A browser that insists on a press is only acted out by that script.
 
 ## The code
 
-It's all in site/src.
+It's all in site/src, apart from the timer's script in test/.
 
 - **The rules** have no state or views. outline has the types, context, unroll, rests and timeline make the sequence, and trim and shorten make a shorter one. losses names what that drops, totals adds a sequence up, and signals has the beeps.
 - **The proofs** compare that code with efforts and breaks, which give an outline's sets and rests as formulas, and with priorities. Don't merge those with the code that they check. balance, protection and laps are lemmas.
