@@ -31,7 +31,11 @@ Where it was silent, the page does this:
 - **Ladders** add reps or seconds each round, and nested ones add up. One that goes down stops at 1.
 - **A pair** does each round on the left and then on the right, on the same rung. A pair inside a pair stays on the outer one's side. "Left, then right" is the way to make a pair. An exercise has no side of its own, and the page can't tell one from its name.
 - **An alternating block** does one of its children each round, and carries on where it stopped when an outer round comes back to it. A child that's left out leaves its turn empty.
+- **An interval** ("Start a round every", or "Start a set every") puts a block on the clock. It's 5 to 900 whole seconds, belongs to its block alone, and can't be set for the whole workout. It counts from the start of a round's first set, and what's left when the last set ends is the round's wait. A paired block does both sides in one interval, a block inside a pair has its own intervals on each side, and a round with no set takes no time.
+- **A wait** is one more rest that falls due as its round ends, even a block's last round, so only the longest is taken. It counts as rest in the totals and for equipment changes. The sequence calls a step a wait if no rest that's due there is longer, and says whose it is.
+- **Running over.** Work is never cut or hurried. A round runs over if, with the rest that's due after it, it takes longer than its interval. That counts only the rests and waits of its own block and those inside it, including an exercise's inherited rest, and none after the workout's last set. The next round starts late, and gets a full interval. So from one round of a block to its next is exactly the interval, plus any time that's listed. The outline marks the block, and the page and the printout list each such round by its start, outer first on a tie.
 - **Shortening** changes only numbers of rounds. It takes them from "Trim first" blocks, then "Trim next" and then "Trim last", never below a block's "Keep at least", and spreads the cuts among equals. Then it gives back any round or cycle that still fits, starting with the highest priority. So a low-priority round can survive in time that a longer, more important one couldn't use. It never trims a workout to nothing. If those cuts don't fit, it tries keeping each block in turn, with the others at their minimums, starting with the highest priority.
+- **Shortening on the clock** never changes an interval, and uses the true times with their waits. A block doesn't stay cut if it could have more rounds in no more time, as when a wait has grown to fill the cut.
 - **Whole cycles.** A cycle is one round for each child of an alternating block, counting children that are left out. Such a block keeps either all of its written rounds or a whole number of cycles. Its minimum is the smallest such number that isn't below "Keep at least", so it keeps none only if that's 0. The setting stays as it was typed.
 - **A block's own priority and minimum** govern its rounds, and what's inside goes with them, even an exercise marked "Trim last". The dialog names the loss.
 - **A refusal** names the shortest version that was found. It doesn't try every combination, so where blocks alternate, a shorter one can be missed. That's because taking out a round there can move an exercise to a higher rung, or change whose turn comes. So it says "as far as you allow" only where nothing alternates.
@@ -40,6 +44,7 @@ Where it was silent, the page does this:
 - **Protection** covers everything inside a block, and the blocks around it keep their rounds too.
 - **Totals.** A set counts in full for each of its muscle groups. An equipment change is a move from one piece to a different one, so neither the first pickup nor a bodyweight exercise is a change. A change adds no time, and one with no rest to make it in is pointed out.
 - **The timer** gives a short beep in each of a step's last three seconds, a long one as the next step starts, and a longer one at the finish. Pressing Go or Resume, or skipping a step, makes no sound. If the browser suspends the sound, it's back by the next beep, or after the next Go or Resume where the browser insists on a press. A beep that would be a second or more late is dropped.
+- **The timer on the clock.** Through a round on the clock and the rest after it, the timer also shows the round's number, the time left in its interval (stopping at 0:00) and its sets. A counted set in such a round ends with no countdown or beep, if a rest or another counted set of the same round follows. Where intervals nest, a set's round is the innermost one, so a set that leads straight into an inner round still ends with beeps. The step after a silent ending keeps all three of its own short beeps, even if it's shorter than that.
 - **Saving.** A setting is saved as its field is left or Enter is pressed, and Back or a reload asks first if one is still being typed. An edit to a workout that another tab has changed meanwhile isn't made: the page shows the newer one, and asks for the edit again. A warning stays in sight while a save has failed. If another tab saves during that time, this one can't until it's reloaded, so download the workout first.
 
 ## Limits
