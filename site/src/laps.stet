@@ -5,34 +5,31 @@ import ./unroll { Bout, Lap }
 
 // There's a rest in `due` for each set, and it's the one that's taken before the next set.
 pub spec fn take_rests(bouts: [Bout], due: [Int]) -> Bool {
-  bouts.size == due.size
-    and every at in 1..bouts.size { rests.between(bouts[at - 1], bouts[at]) == due[at - 1] }
-}
-
-// What's known of a stretch of sets that's inside the rounds `around`, and starts with set number
-// `first`. The rest that's due after its last set leaves out those rounds, which may go on.
-pub spec fn is_stretch(bouts: [Bout], due: [Int], around: [Lap], first: Int) -> Bool {
-  opaque
-
-  take_rests(bouts, due)
-    and every bout in bouts { is_within(bout, around, first, first + bouts.size) }
-    and if bouts.size > 0 {
-      is_longest(due[due.size - 1], bouts[bouts.size - 1], around.size)
-    }
-}
-
-// The set is in every round that's around it, and its other rounds start from `first` up to `end`.
-spec fn is_within(bout: Bout, around: [Lap], first: Int, end: Int) -> Bool {
-  every lap in around { bout.laps.has(lap) } and every lap in bout.laps {
-    if lap.level < around.size { around.has(lap) } else { first <= lap.first_set < end }
+  bouts.size == due.size and every at in 1..bouts.size {
+    rests.between(bouts[at - 1], bouts[at]) == due[at - 1]
+      and bouts[at].start == end_of(bouts[at - 1]) + due[at - 1]
   }
 }
 
-// This is the longest of the set's own rest, and those of its rounds from this level inward.
-spec fn is_longest(rest: Int, bout: Bout, level: Int) -> Bool {
-  rest >= bout.rest
-    and every lap in bout.laps { lap.level < level or rest >= lap.rest }
-    and (rest == bout.rest or any lap in bout.laps { lap.level >= level and rest == lap.rest })
+pub spec fn end_of(bout: Bout) -> Int { bout.start + bout.effort.work.seconds }
+
+// What's known of a stretch of sets that's inside the rounds `around`, and starts at `start`. The
+// rest that's due after its last set leaves out those rounds, which may go on.
+pub spec fn is_stretch(bouts: [Bout], due: [Int], around: [Lap], start: Int) -> Bool {
+  opaque
+
+  take_rests(bouts, due)
+    and every bout in bouts { is_within(bout, around, start) }
+    and if bouts.last() is some(last) {
+      bouts[0].start == start and rests.is_longest(due[due.size - 1], last, around.size)
+    }
+}
+
+// The set is in every round that's around it, and its other rounds have started since `start`.
+spec fn is_within(bout: Bout, around: [Lap], start: Int) -> Bool {
+  every lap in around { bout.laps.has(lap) } and every lap in bout.laps {
+    if lap.level < around.size { around.has(lap) } else { start <= lap.start <= bout.start }
+  }
 }
 
 pub spec fn are_nested(around: [Lap]) -> Bool {
@@ -46,11 +43,11 @@ pub proof fn stretches_join(
   late: [Bout],
   late_due: [Int],
   around: [Lap],
-  first: Int,
+  start: Int,
 ) {
-  require is_stretch(early, early_due, around, first)
-  require is_stretch(late, late_due, around, first + early.size)
-  claim is_stretch(early + late, early_due + late_due, around, first)
+  require is_stretch(early, early_due, around, start)
+  require is_stretch(late, late_due, around, resumes_at(early, early_due, start))
+  claim is_stretch(early + late, early_due + late_due, around, start)
 
   if early.size > 0 and late.size > 0 {
     // The last set's other rounds started too early to be among the next set's.
@@ -60,8 +57,12 @@ pub proof fn stretches_join(
   }
 }
 
+spec fn resumes_at(bouts: [Bout], due: [Int], start: Int) -> Int {
+  if (bouts.last(), due.last()) is (some(last), some(rest)) { end_of(last) + rest } else { start }
+}
+
 pub proof fn round_ends(bouts: [Bout], due: [Int], around: [Lap], lap: Lap) {
   require are_nested(around), lap.level == around.size
-  require is_stretch(bouts, due, around + [lap], lap.first_set)
-  claim is_stretch(bouts, breaks.ended(due, lap.rest), around, lap.first_set)
+  require is_stretch(bouts, due, around + [lap], lap.start)
+  claim is_stretch(bouts, breaks.ended(due, lap.rest), around, lap.start)
 }

@@ -29,3 +29,22 @@ pub fn between(bout: Bout, next: Bout) -> Rest {
 
   longest
 }
+
+// The rest that a set calls for when its rounds end, from this level inward.
+pub fn longest_from(bout: Bout, level: Int) -> Rest {
+  claim is_longest(result, bout, level)
+
+  var longest = bout.rest
+  for lap in bout.laps {
+    if lap.level >= level { longest = max(longest, lap.rest) }
+  }
+
+  longest
+}
+
+// This is the longest of the set's own rest, and those of its rounds from this level inward.
+pub spec fn is_longest(rest: Int, bout: Bout, level: Int) -> Bool {
+  rest >= bout.rest
+    and every lap in bout.laps { lap.level < level or rest >= lap.rest }
+    and (rest == bout.rest or any lap in bout.laps { lap.level >= level and rest == lap.rest })
+}

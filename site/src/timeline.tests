@@ -68,3 +68,13 @@ test "each rest is the longest of those that are listed as due" (lines: List<Lin
     expect longest == if step.activity is :rest { some(step.seconds) } else { none }
   }
 }
+
+test "each set and each round knows the second at which it starts" (lines: List<Line>) {
+  var seen = List<unroll.Lap>()
+  for step in Timeline.of(outline_of(lines)).steps {
+    bout = step.bout() else continue
+    expect bout.start == step.start
+    expect bout.laps.all(lap => seen.has(lap) or lap.start == step.start)
+    seen = bout.laps
+  }
+}

@@ -4,15 +4,18 @@ import ./context { Context, Effort }
 import ./efforts
 import ./laps { are_nested, is_stretch, round_ends, stretches_join, take_rests }
 import ./outline { Block, Id, Rest }
+import ./rests
 
 // One round of one block, counted from 0, and the rest that follows it. `level` is the number of
-// rounds around it, and `first_set` the number of sets before it, so no two laps that have a set in
-// them are equal.
-pub data Lap { id: Id, level: Int, first_set: Int, name: Text, round: Int, rounds: Int, rest: Rest }
+// rounds around it, and `start` the second at which its first set starts, so no two laps that have
+// a set in them are equal.
+pub data Lap { id: Id, level: Int, start: Size, name: Text, round: Int, rounds: Int, rest: Rest }
 
 // An effort in its place. `laps` are the rounds that it's inside, from the outermost to the
 // exercise's own, and `rest` is what the exercise inherited.
-pub data Bout { effort: Effort, rest: Rest, laps: List<Lap> }
+pub data Bout { effort: Effort, start: Size, rest: Rest, laps: List<Lap> }
+
+pub fn Bout.end(self) -> Int { @start + @effort.work.seconds }
 
 pub fn unroll(root: Block) -> List<Bout> {
   claim identical(result.map(bout => bout.effort), efforts.of_block(root, Context {}))
@@ -21,11 +24,11 @@ pub fn unroll(root: Block) -> List<Bout> {
   unroll_block(root, Context {}, [], 0)
 }
 
-// In each of these, `first` is the number of sets that have already been unrolled.
-fn unroll_block(block: Block, context: Context, laps: [Lap], first: Int) -> List<Bout> {
+// In each of these, `start` is the second at which the first set starts, if there is one.
+fn unroll_block(block: Block, context: Context, laps: [Lap], start: Size) -> List<Bout> {
   proved require are_nested(laps)
   claim identical(result.map(bout => bout.effort), efforts.of_block(block, context))
-  claim is_stretch(result, breaks.of_block(block, context), laps, first)
+  claim is_stretch(result, breaks.of_block(block, context), laps, start)
 
   var bouts = List<Bout>()
   for round in 0..block.rounds {
@@ -35,67 +38,78 @@ fn unroll_block(block: Block, context: Context, laps: [Lap], first: Int) -> List
     lap = Lap {
       id: block.id,
       level: laps.size,
-      first_set: first + bouts.size,
+      start: next_start(bouts, laps, start),
       name: block.name,
       round,
       rounds: block.rounds,
       rest: block.round_rest,
     }
 
-    more = unroll_round(block, inner, laps + [lap], lap.first_set)
+    more = unroll_round(block, inner, laps + [lap], lap.start)
     spec more_due = breaks.of_round(block, inner)
     proof round_ends(more, more_due, laps, lap)
-    proof stretches_join(bouts, due, more, breaks.ended(more_due, lap.rest), laps, first)
+    proof stretches_join(bouts, due, more, breaks.ended(more_due, lap.rest), laps, start)
     bouts.append(more)
   }
 
   bouts
 }
 
-fn unroll_round(block: Block, context: Context, laps: [Lap], first: Int) -> List<Bout> {
+fn unroll_round(block: Block, context: Context, laps: [Lap], start: Size) -> List<Bout> {
   proved require are_nested(laps)
   claim identical(result.map(bout => bout.effort), efforts.of_round(block, context))
-  claim is_stretch(result, breaks.of_round(block, context), laps, first)
+  claim is_stretch(result, breaks.of_round(block, context), laps, start)
 
-  if not context.splits(block) { return unroll_pass(block, context, laps, first) }
-  left = unroll_pass(block, context.on(:left), laps, first)
-  right = unroll_pass(block, context.on(:right), laps, first + left.size)
+  if not context.splits(block) { return unroll_pass(block, context, laps, start) }
+  left = unroll_pass(block, context.on(:left), laps, start)
+  right = unroll_pass(block, context.on(:right), laps, next_start(left, laps, start))
   left + right
 }
 
-fn unroll_pass(block: Block, context: Context, laps: [Lap], first: Int) -> List<Bout> {
+fn unroll_pass(block: Block, context: Context, laps: [Lap], start: Size) -> List<Bout> {
   proved require are_nested(laps)
   claim identical(result.map(bout => bout.effort), efforts.of_pass(block, context))
-  claim is_stretch(result, breaks.of_pass(block, context), laps, first)
+  claim is_stretch(result, breaks.of_pass(block, context), laps, start)
 
   count = block.children.size
   match block.kind {
     :exercise(exercise) => [
-      Bout { effort: context.effort(block.id, block.name, exercise), rest: context.rest, laps },
+      Bout {
+        effort: context.effort(block.id, block.name, exercise),
+        start,
+        rest: context.rest,
+        laps,
+      },
     ]
-    :circuit => unroll_children(block, context, laps, first)
+    :circuit => unroll_children(block, context, laps, start)
     :rotation if count > 0 =>
-      unroll_block(block.children[context.turn % count], context.shared_among(count), laps, first)
+      unroll_block(block.children[context.turn % count], context.shared_among(count), laps, start)
     :rotation => []
   }
 }
 
-fn unroll_children(block: Block, context: Context, laps: [Lap], first: Int) -> List<Bout> {
+fn unroll_children(block: Block, context: Context, laps: [Lap], start: Size) -> List<Bout> {
   proved require are_nested(laps)
   claim identical(
     result.map(bout => bout.effort),
     efforts.of_children(block, context, block.children.size),
   )
-  claim is_stretch(result, breaks.of_children(block, context, block.children.size), laps, first)
+  claim is_stretch(result, breaks.of_children(block, context, block.children.size), laps, start)
 
   var bouts = List<Bout>()
   for at, child in block.children {
     spec due = breaks.of_children(block, context, at)
 
-    more = unroll_block(child, context, laps, first + bouts.size)
-    proof stretches_join(bouts, due, more, breaks.of_block(child, context), laps, first)
+    more = unroll_block(child, context, laps, next_start(bouts, laps, start))
+    proof stretches_join(bouts, due, more, breaks.of_block(child, context), laps, start)
     bouts.append(more)
   }
 
   bouts
+}
+
+// When a set would start after these, if the rounds `around` go on and all the others have ended.
+fn next_start(bouts: [Bout], around: [Lap], start: Size) -> Size {
+  last = bouts.last() else return start
+  last.end() + rests.longest_from(last, around.size)
 }
