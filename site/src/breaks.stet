@@ -1,14 +1,22 @@
 // The rest that an outline calls for after each of its sets, as plain formulas that never run.
 // They follow the brief, and know nothing of the laps by which the code finds those rests.
-import ./context { Context }
+import ./context { Context, Effort }
 import ./efforts { weight }
-import ./outline { Block }
+import ./outline { Block, Interval }
 
-// How long a workout takes: all of its sets, and the rest after each but the last.
+// How long a workout takes.
 pub spec fn duration(root: Block) -> Int {
-  due = of_block(root, Context {})
-  work = efforts.of_block(root, Context {}).sum(effort => effort.work.seconds)
-  work + due[..max(due.size - 1, 0)].sum()
+  span(efforts.of_block(root, Context {}), of_block(root, Context {}))
+}
+
+// The time for all of these sets, and the rest after each but the last.
+pub spec fn span(sets: [Effort], due: [Int]) -> Int {
+  sets.sum(effort => effort.work.seconds) + due[..max(due.size - 1, 0)].sum()
+}
+
+// What's left of a round's interval when its last set ends.
+pub spec fn wait(interval: Interval?, sets: [Effort], due: [Int]) -> Int {
+  if interval is some(seconds) { max(seconds - span(sets, due), 0) } else { 0 }
 }
 
 // A round's rest follows its last set, in place of a shorter one that's already due there.
@@ -31,8 +39,10 @@ pub spec fn of_rounds(block: Block, context: Context, count: Int) -> [Int] {
   claim every rest in result { rest >= 0 }
 
   if count == 0 { return [] }
-  round = of_round(block, context.inside(block, count - 1))
-  of_rounds(block, context, count - 1) + ended(round, block.round_rest)
+  inner = context.inside(block, count - 1)
+  round = of_round(block, inner)
+  left = wait(block.interval, efforts.of_round(block, inner), round)
+  of_rounds(block, context, count - 1) + ended(round, max(block.round_rest, left))
 }
 
 pub spec fn of_round(block: Block, context: Context) -> [Int] {

@@ -1,4 +1,5 @@
 import ./helpers { Line, circuit, outline_of, reps, workout }
+import ./timeline { Timeline }
 
 test "a card goes after the one that it came from, and an id is never used twice" {
   var catalog = Catalog.of_samples()
@@ -31,4 +32,12 @@ test "a saved card that's over the limits isn't read" {
 
   expect json.try_decode<Card>(saved) is not none
   expect json.try_decode<Card>(saved.replace(`"rounds":7`, `"rounds":30`)) is none
+}
+
+const saved_before_intervals: [u8] = embed "catalog_before_intervals.json"
+
+test "a catalog that was saved before there were intervals opens, and takes as long as it did" {
+  cards = json.decode<Catalog>(saved_before_intervals).cards
+  expect cards.map(card => Timeline.of(card.root).seconds)
+    == [31 * 60 + 52, 27 * 60 + 25, 47 * 60 + 17, 16 * 60]
 }

@@ -1,7 +1,7 @@
 // Short ways to write an outline in a test, and to generate one.
 import ./edits
 import ./outline {
-  Amount, Block, Equipment, Exercise, Kind, Ladder, Muscle, Priority, Reps, Hold, Rounds,
+  Amount, Block, Equipment, Exercise, Interval, Kind, Ladder, Muscle, Priority, Reps, Hold, Rounds,
 }
 
 pub fn reps(name: Str, count: Reps) -> Block {
@@ -19,6 +19,8 @@ pub fn circuit(name: Str, rounds: Rounds, children: [Block]) -> Block {
 pub fn rotation(name: Str, rounds: Rounds, children: [Block]) -> Block {
   Block { id: 0, name, kind: :rotation, rounds, children }
 }
+
+pub fn on_clock(interval: Interval, block: Block) -> Block { Block { ..block, interval } }
 
 // The turns come from a circuit's rounds, so shortening can take them out one at a time.
 pub fn single_turns(name: Str, rounds: Rounds, children: [Block]) -> Block {
@@ -51,6 +53,7 @@ pub data Line {
   pace: Small?,
   rest: Small?,
   round_rest: Small,
+  interval: Small?,
   priority: Priority?,
   muscle: Muscle,
   equipment: Equipment,
@@ -100,6 +103,7 @@ fn block_of(line: Line, name: Str, can_nest: Bool = true) -> Block {
     pace: line.pace.map(pace => pace * 3),
     rest: line.rest.map(rest => (rest - 1) * 5),
     round_rest: (line.round_rest - 1) * 5,
+    interval: line.interval.map(interval => 4 + interval * interval * 2),
     priority: line.priority,
   }
 }

@@ -21,7 +21,9 @@ pub spec fn is_stretch(bouts: [Bout], due: [Int], around: [Lap], start: Int) -> 
   take_rests(bouts, due)
     and every bout in bouts { is_within(bout, around, start) }
     and if bouts.last() is some(last) {
-      bouts[0].start == start and rests.is_longest(due[due.size - 1], last, around.size)
+      bouts[0].start == start
+        and end_of(last) == start + breaks.span(bouts.map(bout => bout.effort), due)
+        and rests.is_longest(due[due.size - 1], last, around.size)
     }
 }
 
@@ -61,8 +63,9 @@ spec fn resumes_at(bouts: [Bout], due: [Int], start: Int) -> Int {
   if (bouts.last(), due.last()) is (some(last), some(rest)) { end_of(last) + rest } else { start }
 }
 
-pub proof fn round_ends(bouts: [Bout], due: [Int], around: [Lap], lap: Lap) {
+pub proof fn round_ends(bouts: [Bout], due: [Int], around: [Lap], lap: Lap, closing: Int) {
   require are_nested(around), lap.level == around.size
   require is_stretch(bouts, due, around + [lap], lap.start)
-  claim is_stretch(bouts, breaks.ended(due, lap.rest), around, lap.start)
+  require closing == max(lap.rest, breaks.wait(lap.interval, bouts.map(bout => bout.effort), due))
+  claim is_stretch(bouts, breaks.ended(due, closing), around, lap.start)
 }

@@ -10,6 +10,7 @@ expect problem(workout([nested(7)])) == :too_deep
 expect problem(workout(List.filled(120, reps("A", 1)))) is none
 expect problem(workout(List.filled(121, reps("A", 1)))) == :too_many_blocks
 expect problem(Block { ..workout([]), rounds: 2 }) == :malformed
+expect problem(Block { ..workout([]), interval: 60 }) == :malformed
 expect problem(circuit("Same ids", 1, [reps("A", 1)])) == :malformed
 expect problem(workout([Block { ..reps("A", 1), children: [reps("B", 1)] }])) == :malformed
 

@@ -20,7 +20,14 @@ fn Stopwatch.walk(edit self, block: Block, path: [(Block, Int)], side: Side) {
     before = @entries.size
     sides: List<Side> = if block.is_paired and side == :both { [:left, :right] } else { [side] }
     for each_side in sides { @pass(block, path + [(block, round)], each_side) }
-    if @entries.size > before { @owed = max(@owed, block.round_rest) }
+    if @entries.size == before { continue }
+    @owed = max(@owed, block.round_rest)
+    interval = block.interval else continue
+
+    // The rest that was owed from before the round is taken ahead of its first set.
+    first_set = if @entries[before].name.is_empty() { before + 1 } else { before }
+    taken = @entries[first_set..].sum(entry => entry.seconds)
+    @owed = max(@owed, interval - taken)
   }
 }
 

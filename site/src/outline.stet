@@ -8,6 +8,7 @@ pub type Rounds = Int where 0 <= it <= max_rounds, "Use 0 to 30 rounds."
 pub type Reps = Int where 1 <= it <= 200, "Use 1 to 200 reps."
 pub type Hold = Int where 1 <= it <= 3600, "Use 1 to 3,600 seconds."
 pub type Rest = Int where 0 <= it <= 900, "Use 0 to 900 seconds."
+pub type Interval = Int where 5 <= it <= 900, "Use 5 to 900 whole seconds, or leave it blank."
 pub type Rung = Int where -60 <= it <= 60, "Use a whole number from -60 to 60."
 
 // The time that one repetition takes, in tenths of a second.
@@ -78,6 +79,9 @@ pub data Block {
 
   // This one belongs to the block alone, and follows each of its rounds.
   round_rest: Rest = 0,
+
+  // A block that's on the clock starts a round every so many seconds. It doesn't pass down either.
+  interval: Interval? = none,
 
   // A block with no priority has that of the block around it.
   priority: Priority? = none,

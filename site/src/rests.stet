@@ -1,42 +1,67 @@
-// When several nested blocks end together, only the longest of their rests is taken.
-import ./outline { Rest }
-import ./unroll { Bout }
+// When several nested blocks end together, only the longest of their rests is taken. A round's wait
+// is one more of those rests.
+import ./unroll { Bout, Lap }
 
 // A rest that falls due, because the exercise or a round of the block with this name has ended.
-pub data Ending { name: Text, seconds: Rest }
+pub data Ending { name: Text, seconds: Int, is_wait: Bool = false }
 
 // The rests that fall due between two sets, from the outermost block to the exercise itself. A
 // round has ended if the next set isn't in it.
 pub fn endings(bout: Bout, next: Bout) -> List<Ending> {
-  ended = bout.laps.filter(lap => not next.laps.has(lap))
-  rounds = ended.map(lap => Ending { name: lap.name, seconds: lap.rest })
-  rounds + [Ending { name: bout.effort.work.name, seconds: bout.rest }]
+  var found = List<Ending>()
+  for lap in bout.laps {
+    if next.laps.has(lap) { continue }
+    if lap.interval is not none {
+      found.push(Ending { name: lap.name, seconds: wait(bout, lap), is_wait: true })
+    }
+
+    found.push(Ending { name: lap.name, seconds: lap.rest })
+  }
+
+  found + [Ending { name: bout.effort.work.name, seconds: bout.rest }]
 }
 
-pub fn between(bout: Bout, next: Bout) -> Rest {
+// What's left of a round's interval when this set ends.
+pub fn wait(bout: Bout, lap: Lap) -> Int {
+  claim result == if lap.interval is some(interval) {
+    max(lap.start + interval - bout.start - bout.effort.work.seconds, 0)
+  } else {
+    0
+  }
+
+  interval = lap.interval else return 0
+  left_at_start = interval - (bout.start - lap.start)
+  left_at_start - min(left_at_start, bout.effort.work.seconds)
+}
+
+// The rest that a round calls for, if it ends with this set.
+pub fn after(bout: Bout, lap: Lap) -> Int { max(lap.rest, wait(bout, lap)) }
+
+pub fn between(bout: Bout, next: Bout) -> Int {
   // No rest that's due is cut short.
   claim result >= bout.rest
-  claim every lap in bout.laps { next.laps.has(lap) or result >= lap.rest }
+  claim every lap in bout.laps { next.laps.has(lap) or result >= after(bout, lap) }
 
   // The rest is one of those that are due, and never several added together.
   claim result == bout.rest
-    or any lap in bout.laps { not next.laps.has(lap) and result == lap.rest }
+    or any lap in bout.laps { not next.laps.has(lap) and result == after(bout, lap) }
 
-  var longest = bout.rest
+  var longest: Int = bout.rest
   for lap in bout.laps {
-    if lap.rest > longest and not next.laps.has(lap) { longest = lap.rest }
+    due = after(bout, lap)
+    if due > longest and not next.laps.has(lap) { longest = due }
   }
 
   longest
 }
 
 // The rest that a set calls for when its rounds end, from this level inward.
-pub fn longest_from(bout: Bout, level: Int) -> Rest {
+pub fn longest_from(bout: Bout, level: Int) -> Int {
   claim is_longest(result, bout, level)
 
-  var longest = bout.rest
+  var longest: Int = bout.rest
   for lap in bout.laps {
-    if lap.level >= level { longest = max(longest, lap.rest) }
+    if lap.level >= level { longest = max(longest, after(bout, lap)) }
   }
 
   longest
@@ -45,6 +70,6 @@ pub fn longest_from(bout: Bout, level: Int) -> Rest {
 // This is the longest of the set's own rest, and those of its rounds from this level inward.
 pub spec fn is_longest(rest: Int, bout: Bout, level: Int) -> Bool {
   rest >= bout.rest
-    and every lap in bout.laps { lap.level < level or rest >= lap.rest }
-    and (rest == bout.rest or any lap in bout.laps { lap.level >= level and rest == lap.rest })
+    and every lap in bout.laps { lap.level < level or rest >= after(bout, lap) }
+    and (rest == bout.rest or any lap in bout.laps { lap.level >= level and rest == after(bout, lap) })
 }

@@ -1,5 +1,7 @@
-import ./helpers { Line, circuit, hold, outline_of, workout }
+import ./cases
+import ./helpers { Line, circuit, hold, on_clock, outline_of, reps, workout }
 import ./model
+import ./totals
 
 // Each step as text, such as "0 A 10" for ten seconds of A at the start.
 fn steps(children: [Block]) -> List<Text> {
@@ -64,7 +66,7 @@ fn entry_of(step: Step) -> model.Entry {
 test "each rest is the longest of those that are listed as due" (lines: List<Line>) {
   timeline = Timeline.of(outline_of(lines))
   for at, step in timeline.steps {
-    longest = timeline.endings_at(at).map(ending => Int(ending.seconds)).max()
+    longest = timeline.endings_at(at).map(ending => ending.seconds).max()
     expect longest == if step.activity is :rest { some(step.seconds) } else { none }
   }
 }
@@ -77,4 +79,61 @@ test "each set and each round knows the second at which it starts" (lines: List<
     expect bout.laps.all(lap => seen.has(lap) or lap.start == step.start)
     seen = bout.laps
   }
+}
+
+fn set_starts(timeline: Timeline) -> List<Int> {
+  timeline.steps.filter(step => step.activity is :work(_)).map(step => step.start)
+}
+
+fn rests_in(timeline: Timeline) -> List<Int> {
+  timeline.steps.filter(step => step.activity is :rest).map(step => step.seconds)
+}
+
+test "a round waits for what's left of its interval, unless it ends the workout" {
+  root = cases.swings_then_plank()
+  timeline = Timeline.of(root)
+  expect set_starts(timeline) == [0, 60, 120, 180, 240, 300, 360, 420, 480, 540, 600]
+  expect rests_in(timeline) == List.filled(10, 30)
+  expect timeline.seconds == 660 and totals.work(timeline).seconds == 360
+
+  quicker = Timeline.of(Block { ..root, pace: 20 })
+  expect quicker.seconds == 660 and totals.work(quicker).seconds == 260
+  expect Timeline.of(workout([root.children[0]])).seconds == 570
+}
+
+test "after a round that's too long, the next starts late and gets a full interval" {
+  timeline = Timeline.of(cases.climb())
+  expect set_starts(timeline) == [0, 60, 120, 180, 243] and timeline.seconds == 315
+  expect Timeline.of(Block { ..cases.climb(), rest: 10 }).seconds == 329
+
+  falling = Block { ..hold("A", 70), rounds: 3, ladder: outline.Ladder { seconds: -30 } }
+  expect set_starts(Timeline.of(workout([on_clock(60, falling)]))) == [0, 70, 130]
+}
+
+test "a wait is one more rest, and only the longest is taken" {
+  timeline = Timeline.of(workout([resting(45, cases.waves())]))
+  expect rests_in(timeline) == [20, 20, 45, 20, 20] and timeline.seconds == 365
+  expect Timeline.of(workout([resting(15, cases.waves())])).seconds == 340
+
+  nested = Timeline.of(workout([on_clock(240, cases.waves())]))
+  expect set_starts(nested)[3] == 240 and nested.seconds == 400
+  expect Timeline.of(workout([on_clock(150, cases.waves())])).seconds == 340
+}
+
+test "a paired block does both sides in one interval, and a block in a pair has one a side" {
+  snatch = on_clock(60, reps("Snatch", 5))
+  paired = Timeline.of(workout([Block { ..snatch, rounds: 3, is_paired: true }]))
+  expect set_starts(paired) == [0, 15, 60, 75, 120, 135] and paired.seconds == 150
+
+  inside = Timeline.of(workout([Block { ..circuit("Pair", 3, [snatch]), is_paired: true }]))
+  expect set_starts(inside) == [0, 60, 120, 180, 240, 300] and inside.seconds == 315
+  expect inside.steps.filter_map(step => step.bout()).map(bout => bout.effort.side.name)
+    == ["left", "right", "left", "right", "left", "right"]
+}
+
+test "each turn has its own wait, and a round with no set takes no time" {
+  timeline = Timeline.of(cases.three_in_turn())
+  expect rests_in(timeline) == [30, 36, 20, 30, 36, 20, 30, 36, 20, 30, 36]
+  expect timeline.seconds == 880
+  expect Timeline.of(cases.three_in_turn(push_ups: 0)).seconds == 640
 }

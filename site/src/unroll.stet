@@ -3,13 +3,13 @@ import ./breaks
 import ./context { Context, Effort }
 import ./efforts
 import ./laps { are_nested, is_stretch, round_ends, stretches_join, take_rests }
-import ./outline { Block, Id, Rest }
+import ./outline { Block, Id, Interval, Rest }
 import ./rests
 
 // One round of one block, counted from 0, and the rest that follows it. `level` is the number of
 // rounds around it, and `start` the second at which its first set starts, so no two laps that have
 // a set in them are equal.
-pub data Lap { id: Id, level: Int, start: Size, name: Text, round: Int, rounds: Int, rest: Rest }
+pub data Lap { id: Id, level: Int, start: Size, name: Text, round: Int, rounds: Int, rest: Rest, interval: Interval? }
 
 // An effort in its place. `laps` are the rounds that it's inside, from the outermost to the
 // exercise's own, and `rest` is what the exercise inherited.
@@ -43,12 +43,14 @@ fn unroll_block(block: Block, context: Context, laps: [Lap], start: Size) -> Lis
       round,
       rounds: block.rounds,
       rest: block.round_rest,
+      interval: block.interval,
     }
 
     more = unroll_round(block, inner, laps + [lap], lap.start)
     spec more_due = breaks.of_round(block, inner)
-    proof round_ends(more, more_due, laps, lap)
-    proof stretches_join(bouts, due, more, breaks.ended(more_due, lap.rest), laps, start)
+    spec closing = max(lap.rest, breaks.wait(lap.interval, efforts.of_round(block, inner), more_due))
+    proof round_ends(more, more_due, laps, lap, closing)
+    proof stretches_join(bouts, due, more, breaks.ended(more_due, closing), laps, start)
     bouts.append(more)
   }
 
