@@ -31,6 +31,10 @@ const templates: List<(Block, Text)> = [
     Block { id: 0, name: "Alternation", kind: :rotation, rounds: 4 },
     "One thing inside each round, in turn",
   ),
+  (
+    Block { id: 0, name: "Every minute", kind: :circuit, rounds: 10, interval: 60, rest: 0 },
+    "Work, then rest for what's left of the minute",
+  ),
 ]
 
 pub view AddBar(editor: editor) {

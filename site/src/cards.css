@@ -49,6 +49,7 @@ h2 a::after { content: ""; position: absolute; inset: 0; border-radius: 1.1rem; 
 .sections [role="img"] { display: flex; color: var(--muted-foreground); font-size: 0.8em; }
 .name { overflow: hidden; text-overflow: ellipsis; white-space: nowrap; }
 .count { flex: none; margin-left: auto; color: var(--muted-foreground); }
+.interval { flex: none; color: var(--muted-foreground); font-size: 0.85em; }
 .left-out .name { color: var(--muted-foreground); text-decoration: line-through; }
 
 .kit {

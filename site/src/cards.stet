@@ -80,6 +80,7 @@ view Section(root: Block, section: Block, is_done: Bool) {
     if section.priority == :protected {
       <span role="img" aria-label="Protected"><Icon name={icons.lock}/></span>
     }
+    if section.interval is some(seconds) { <span class="interval">{words.interval(seconds)}</span> }
     <span class="count">{digest.count(section, is_done)}</span>
   </li>
 }

@@ -39,8 +39,16 @@ pub fn amounts(timeline: Timeline, id: Id) -> Text? {
   (shown + [words.amount(last)]).join(", ")
 }
 
-// A few words on a block, such as "4 rounds", "+2 reps" and "each side".
+// A few words on a block, such as "4 rounds", "every 1:00", "+2 reps" and "each side".
 pub fn tags(block: Block, timeline: Timeline) -> List<Text> {
+  var found = work_tags(block, timeline)
+
+  // It comes early, since a narrow outline cuts off the last tags.
+  if block.interval is some(seconds) { found.insert(min(found.size, 1), words.interval(seconds)) }
+  found
+}
+
+fn work_tags(block: Block, timeline: Timeline) -> List<Text> {
   if block.rounds == 0 { return ["left out"] }
   var found = List<Text>()
   if block.is_exercise() {

@@ -1,4 +1,5 @@
 import test_tabs { BrowserTab, css, open_tab }
+import ./cases
 import ./pages { block_names, duration, enter, open_workout, small_workout }
 
 with test_tabs
@@ -59,4 +60,16 @@ test "a downloaded workout opens in another browser, and other files are refused
   expect titles(other)[4..] == ["Leg day"]
   other.click("Leg day")
   expect duration(other) == "8:02"
+}
+
+test "an interval is kept in a duplicate and in a file" {
+  tab = open_workout(cases.swings_then_plank())
+  choose(tab, "Duplicate workout")
+  choose(tab, "Download")
+  [file] = tab.downloads() else panic("one file should have been downloaded")
+  tab.click("Catalog")
+  tab.add_file(file.name, "application/json", file.body)
+  tab.type(css("input[type=file]"), file.name)
+  expect tab.texts(css(".hub strong")) == ["11:00", "11:00", "11:00"]
+  expect tab.texts(css(".interval")) == ["every 1:00", "every 1:00", "every 1:00"]
 }

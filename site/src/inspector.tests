@@ -1,4 +1,7 @@
 import test_tabs { css, open_tab }
+import ./cases
+import ./helpers { reps, workout }
+import ./outline { Block }
 import ./pages { block_names, duration, enter, open_workout, row, small_workout }
 
 with test_tabs
@@ -147,7 +150,7 @@ test "a reload asks first if any setting is still being typed, and never otherwi
   tab = open_workout(small_workout())
   for field in [
     "Name", "Sets", "Seconds", "Reps to add each time", "Seconds to add", "Time for a rep",
-    "Rest after a set", "Keep at least",
+    "Rest after a set", "Keep at least", "Start a set every",
   ] {
     asked = tab.browser_messages().size
     tab.click(row("Plank"))
@@ -163,4 +166,46 @@ test "a reload asks first if any setting is still being typed, and never otherwi
   tab.type("Name", "Tuesday")
   tab.click("Catalog")
   expect tab.texts(css(".workout-card h2")) == ["Tuesday"] and tab.browser_messages().size == asked
+}
+
+test "an interval that isn't 5 to 900 whole seconds is refused with a message" {
+  set_time_limit(2m)
+  tab = open_workout(cases.swings_then_plank())
+  tab.click(row("Every minute"))
+  for (text, reason) in [
+    ("4", "greater than or equal to 5"),
+    ("901", "less than or equal to 900"),
+    ("7.5", "nearest valid values are 7 and 8"),
+    ("e", "enter a number"),
+  ] {
+    enter(tab, "Start a round every", text)
+    expect tab.has_text(css("body"), reason)
+    tab.press("tab")
+    expect duration(tab) == "11:00" and tab.is_disabled("Undo")
+    expect tab.value("Start a round every") == "60"
+  }
+}
+
+test "clearing an interval can be undone, and a reload keeps that" {
+  tab = open_workout(cases.swings_then_plank())
+  tab.click(row("Every minute"))
+  enter(tab, "Start a round every", "")
+  expect duration(tab) == "6:00"
+  tab.click("Undo")
+  expect duration(tab) == "11:00"
+  tab.reload()
+  expect duration(tab) == "11:00" and tab.texts(css(".block .tags"))[0] == "10 rounds · every 1:00"
+}
+
+test "an exercise has an interval of its own, and the whole workout has none" {
+  tab = open_workout(workout([Block { ..reps("Snatch", 5), rounds: 3 }]))
+  expect not tab.has_text(css(".inspector"), "every")
+  tab.click(row("Snatch"))
+  for (interval, time) in [("5", "0:45"), ("900", "30:15"), ("60", "2:15")] {
+    enter(tab, "Start a set every", interval)
+    expect duration(tab) == time
+  }
+
+  tab.click("Duplicate block")
+  expect tab.texts(css(".block .tags")) == ["3 × 5 reps · every 1:00", "3 × 5 reps · every 1:00"]
 }

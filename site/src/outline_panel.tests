@@ -1,5 +1,6 @@
 import test_tabs { css, open_tab, role }
 import ./helpers { workout }
+import ./outline { Block }
 import ./pages { block_names, duration, open_workout, row, small_workout }
 
 with test_tabs
@@ -68,4 +69,16 @@ test "two tabs share their edits, and Undo in one can't erase the other's" {
   first.press("enter")
   first.click("Undo")
   expect first.is_disabled("Undo") and block_names(second)[6..] == ["Wall sit", "Burpee"]
+}
+
+test "an Every minute block has ten rounds on the clock, and doesn't inherit a rest" {
+  tab = open_workout(Block { ..workout([]), rest: 45 })
+  tab.click("Add block")
+  tab.click(role(:menuitem, "Every minute"))
+  expect tab.texts(css(".block .tags")) == ["empty · every 1:00"]
+  expect tab.value("Rest after a set") == "0"
+  tab.type("Add an exercise", "Bear crawl")
+  tab.press("enter")
+  expect tab.texts(css(".block .tags")) == ["10 rounds · every 1:00", "10 reps"]
+  expect duration(tab) == "9:30" and tab.value("Start a set every") == ""
 }

@@ -24,12 +24,11 @@ Row is fields.Fields
 fn row_at(root: Block, timeline: Timeline, position: Size) -> Row {
   step = timeline.steps[position]
   (start, time) = (words.clock(step.start), words.clock(step.seconds))
-  :work(bout) = step.activity else return Row {
-    position,
-    start,
-    step: "Rest",
-    time,
-    note: words.reason(timeline.endings_at(position)),
+  :work(bout) = step.activity else {
+    endings = timeline.endings_at(position)
+    is_wait = endings.any(ending => ending.is_wait and ending.seconds == step.seconds)
+    name = if is_wait { "Wait" } else { "Rest" }
+    return Row { position, start, step: name, time, note: words.reason(endings) }
   }
 
   Row {

@@ -1,4 +1,4 @@
-import ./helpers { Line, circuit, outline_of, workout }
+import ./helpers { Line, circuit, on_clock, outline_of, workout }
 import ./outline { Amount, Block, Exercise }
 
 fn exercise(amount: Amount, muscles: [Muscle], equipment: Equipment = :bodyweight) -> Block {
@@ -49,4 +49,9 @@ test "the sides' totals are equal, and make up the whole with the two-sided work
   expect on_side(timeline, :left) == on_side(timeline, :right)
   expect 2 * on_side(timeline, :left).seconds + on_side(timeline, :both).seconds
     == work(timeline).seconds
+}
+
+test "a wait is time in which to change equipment" {
+  timeline = Timeline.of(workout([on_clock(25, using(:band)), using(:barbell)]))
+  expect changes(timeline) == [Change { start: 25, from: :band, to: :barbell, rest: 15 }]
 }

@@ -26,6 +26,8 @@ pub fn reps(count: Int) -> Text { count.with_noun("rep", "reps") }
 
 pub fn sets(count: Int) -> Text { count.with_noun("set", "sets") }
 
+pub fn interval(seconds: Int) -> Text { "every {clock(seconds)}" }
+
 // What's said of an alternating block with this many children.
 pub fn whole_cycles(children: Int) -> Text {
   if children == 0 { return "Trimmed by whole cycles." }
@@ -63,6 +65,10 @@ pub fn place(bout: Bout) -> Text {
 // Why a rest is as long as it is. Of equal rests, the outermost block's is named first.
 pub fn reason(endings: [Ending]) -> Text {
   due = endings.filter(ending => ending.seconds > 0).sorted_by(ending => -ending.seconds)
-  if due is [only] { return "After {only.name}" }
-  "Longest of {due.map(ending => "{ending.name} {clock(ending.seconds)}").join(", ")}"
+  if due is [only] { return "{if only.is_wait { "Wait after" } else { "After" }} {only.name}" }
+  "Longest of {due.map(ending => candidate(ending)).join(", ")}"
+}
+
+fn candidate(ending: Ending) -> Text {
+  "{if ending.is_wait { "wait after " } else { "" }}{ending.name} {clock(ending.seconds)}"
 }

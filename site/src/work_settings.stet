@@ -15,6 +15,20 @@ view RoundsField(editor: editor, label: Str) {
   </Field>
 }
 
+view IntervalField(editor: editor, label: Str) {
+  <Field label={label} unit="s">
+    <input
+      type="number"
+      min="5"
+      max="900"
+      aria-label={label}
+      placeholder="None"
+      value={editor.selected.interval}
+      on.change={editor.change_selected(it => it.interval = value)}
+    />
+  </Field>
+}
+
 view SidesSwitch(editor: editor) {
   <Switch
     label="Left, then right"
@@ -27,6 +41,7 @@ pub view GroupRounds(editor: editor) {
   <div class="fields">
     <RoundsField editor={editor} label="Rounds"/>
     <RoundRest editor={editor} label="Rest after a round"/>
+    <IntervalField editor={editor} label="Start a round every"/>
     <SidesSwitch editor={editor}/>
     <Switch
       label="Alternate what's inside, one each round"
@@ -68,6 +83,7 @@ pub view ExerciseAmount(editor: editor, exercise: Exercise) {
         />
       </Field>
     }
+    <IntervalField editor={editor} label="Start a set every"/>
     <SidesSwitch editor={editor}/>
     <Switch
       label="Timed, not counted"

@@ -1,5 +1,7 @@
 import test_tabs { css, open_tab }
+import ./cases
 import ./helpers { workout }
+import ./outline { Block }
 import ./pages { duration, enter, open_workout, row, small_workout }
 
 with test_tabs
@@ -84,4 +86,24 @@ test "a save that fails is reported" {
   expect tab.count(css(".alert")) == 0
   tab.reload()
   expect duration(tab) == "6:52"
+}
+
+test "the sequence says that a rest is a wait, and whose, and counts it as rest" {
+  tab = open_workout(cases.swings_then_plank())
+  expect tab.texts(css(".sequence .step"))[18..] == ["Swing", "Wait", "Plank"]
+  expect tab.texts(css("[data-field=start]"))[18..] == ["9:00", "9:30", "10:00"]
+  expect tab.texts(css(".sequence .note"))[19] == "Wait after Every minute"
+  expect duration(tab) == "11:00" and tab.texts(css(".figures dd")) == ["6:00", "5:00", "100"]
+}
+
+test "a wait that meets another rest is a wait unless that one is longer" {
+  (round_rest, step, note) = each(
+    (45, "Rest", "Longest of Waves 0:45, wait after Row 0:20"),
+    (20, "Wait", "Longest of Waves 0:20, wait after Row 0:20"),
+    (15, "Wait", "Longest of wait after Row 0:20, Waves 0:15"),
+  )
+
+  tab = open_workout(workout([Block { ..cases.waves(), round_rest }]))
+  expect tab.texts(css(".sequence .step"))[5] == step
+  expect tab.texts(css(".sequence .note"))[5] == note
 }
