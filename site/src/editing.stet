@@ -5,6 +5,7 @@ import ./catalog { Card }
 import ./edits { Place }
 import ./limits
 import ./outline { Block, Exercise, Id }
+import ./overruns
 import ./shelf
 import ./timeline { Timeline }
 
@@ -15,6 +16,7 @@ pub helper editor(card: Card) {
 
   pub live root = card.root
   pub live timeline = Timeline.of(@root)
+  pub live late_rounds = overruns.of(@timeline)
 
   // The selection falls back to the whole workout when its block has gone.
   pub live selected = edits.find(@root, @chosen) else @root

@@ -6,7 +6,16 @@ import ./outline { Block, Exercise, Priority }
 // A rest has no name.
 pub data Entry { name: Text = "", reps: Int? = none, side: Side = :both, seconds: Int }
 
-data Stopwatch { entries: List<Entry> = [], owed: Int = 0, turns: Map<(Int, Side), Int> = Map() }
+// A round on the clock. `left` is what remains of its interval as its last set ends, and `owed` is
+// the rest that it then calls for by itself.
+data Timed { name: Text, round: Int, depth: Int, start: Int, end: Int, left: Int, owed: Int }
+
+data Stopwatch {
+  entries: List<Entry> = [],
+  owed: Int = 0,
+  turns: Map<(Int, Side), Int> = Map(),
+  timed: List<Timed> = [],
+}
 
 pub fn entries(root: Block) -> List<Entry> {
   var watch = Stopwatch {}
@@ -28,6 +37,16 @@ fn Stopwatch.walk(edit self, block: Block, path: [(Block, Int)], side: Side) {
     first_set = if @entries[before].name.is_empty() { before + 1 } else { before }
     taken = @entries[first_set..].sum(entry => entry.seconds)
     @owed = max(@owed, interval - taken)
+    end = @entries.sum(entry => entry.seconds)
+    @timed.push(Timed {
+      name: block.name,
+      round,
+      depth: path.size,
+      start: end - taken,
+      end,
+      left: interval - taken,
+      owed: @owed,
+    })
   }
 }
 
@@ -74,6 +93,17 @@ fn Stopwatch.perform(edit self, name: Str, exercise: Exercise, path: [(Block, In
 }
 
 pub fn seconds(root: Block) -> Int { entries(root).sum(entry => entry.seconds) }
+
+// Each round that runs over, as its block's name, its number, its start and the seconds over.
+pub fn late_rounds(root: Block) -> List<(Text, Int, Int, Int)> {
+  var watch = Stopwatch {}
+  watch.walk(root, [], :both)
+  finish = seconds(root)
+  watch.timed
+    .sorted_by(it => (it.start, it.depth))
+    .map(it => (it.name, it.round, it.start, (if it.end == finish { 0 } else { it.owed }) - it.left))
+    .filter(((_, _, _, over)) => over > 0)
+}
 
 // Every version that the coach allows, from the most trimmed to the one that she wrote.
 pub fn versions(block: Block) -> List<Block> {

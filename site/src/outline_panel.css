@@ -7,7 +7,11 @@
 .tags, .time, .lock { color: var(--muted-foreground); font-size: 0.85rem; }
 .time { flex: none; font-variant-numeric: tabular-nums; }
 .lock { display: flex; }
+.badge { flex: none; }
 .dot { opacity: 0.55; }
+
+/* A row has room for two lines, which keeps the interval in sight on a phone. */
+.on-clock .tags { min-width: 4.7rem; max-height: 2lh; line-height: 1.05; white-space: normal; }
 
 .group .name, .group .time { color: var(--foreground); font-weight: 700; }
 .group .dot { border: 0.17rem solid var(--tint); width: 0.75rem; height: 0.75rem; background: none; opacity: 1; }

@@ -15,6 +15,14 @@ li { display: flex; gap: 0.5rem; align-items: baseline; margin: 0; }
 .changes { gap: 0.2rem; margin-top: 0.75rem; font-size: 0.9rem; }
 .changes .muted { flex: none; min-width: 2.6rem; text-align: right; }
 
+.overruns { border-color: var(--warning); }
+.overruns h2 { display: flex; gap: 0.5rem; align-items: center; }
+.overruns ol { gap: 0.2rem; overflow-wrap: anywhere; }
+
+@media print {
+  .overruns { margin-bottom: 1rem; }
+}
+
 @media screen {
-  .changes { max-height: 11rem; overflow-y: auto; }
+  .changes, .overruns ol { max-height: 11rem; overflow-y: auto; }
 }

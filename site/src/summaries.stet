@@ -1,6 +1,7 @@
 // The panels that show a workout's totals.
 import icons { Icon }
 import ./body_map { BodyMap }
+import ./overruns { Overrun }
 import ./timeline { Timeline }
 import ./totals { Load }
 import ./words
@@ -73,5 +74,19 @@ pub view EquipmentPanel(timeline: Timeline) {
         }
       </ol>
     }
+  </section>
+}
+
+pub view OverrunPanel(late_rounds: [Overrun]) {
+  if late_rounds.is_empty() { return }
+
+  <section class="panel overruns">
+    <div class="panel-title">
+      <h2><Icon name={icons.triangle_alert}/>"Running over"</h2>
+      <p class="muted">"Work is never cut or hurried, so what follows starts late."</p>
+    </div>
+    <ol tabindex="0" aria-label="Rounds that run over">
+      for at, late in late_rounds key at { <li>{words.overrun(late)}</li> }
+    </ol>
   </section>
 }

@@ -1,5 +1,6 @@
 // How times and amounts are written on the page.
 import ./context { Side, Work }
+import ./overruns { Overrun }
 import ./rests { Ending }
 import ./unroll { Bout }
 
@@ -71,4 +72,10 @@ pub fn reason(endings: [Ending]) -> Text {
 
 fn candidate(ending: Ending) -> Text {
   "{if ending.is_wait { "wait after " } else { "" }}{ending.name} {clock(ending.seconds)}"
+}
+
+// Such as "Climb 4/5, at 3:00, runs over by 0:03".
+pub fn overrun(late: Overrun) -> Text {
+  round = "{late.lap.name} {late.lap.round + 1}/{late.lap.rounds}"
+  "{round}, at {clock(late.lap.start)}, runs over by {clock(late.seconds)}"
 }

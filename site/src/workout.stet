@@ -13,7 +13,7 @@ import ./overview { Overview }
 import ./player { Player }
 import ./sequence { Sequence }
 import ./shorten_dialog { ShortenDialog }
-import ./summaries { EquipmentPanel, MusclePanel }
+import ./summaries { EquipmentPanel, MusclePanel, OverrunPanel }
 
 type Overlay = shortener | timer
 type Command = undo | redo
@@ -48,6 +48,7 @@ pub view WorkoutScreen(card: Card) {
       <Inspector key={@editor.selected.id} editor={@editor}/>
       <Overview editor={@editor}/>
     </div>
+    <OverrunPanel late_rounds={@editor.late_rounds}/>
     <div class="results">
       <Sequence root={card.root} timeline={@editor.timeline}/>
       <div class="stack">

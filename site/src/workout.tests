@@ -107,3 +107,18 @@ test "a wait that meets another rest is a wait unless that one is longer" {
   expect tab.texts(css(".sequence .step"))[5] == step
   expect tab.texts(css(".sequence .note"))[5] == note
 }
+
+test "rounds that run over are marked in the outline, and listed on the page and on paper" {
+  tab = open_workout(cases.climb())
+  for is_printing in [true, false] {
+    tab.set_printing(is_printing)
+    expect tab.texts(css(".overruns li"))
+      == ["Climb 4/5, at 3:00, runs over by 0:03", "Climb 5/5, at 4:03, runs over by 0:12"]
+    expect tab.is_visible("Running over")
+    expect tab.texts(css(".block:has(.badge) .name")) == ["Climb"] and tab.is_visible("runs over")
+  }
+
+  tab.click(row("Climb"))
+  enter(tab, "Start a round every", "72")
+  expect not tab.is_visible("Running over") and tab.count(css(".block .badge")) == 0
+}
