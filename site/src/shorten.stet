@@ -65,7 +65,7 @@ pub fn to_fit(root: Block, limit: Int) -> Shortened {
   if shortest > limit { knobs = start_over(root, knobs, limit, shortest) }
 
   // A round that goes back can change whose turn it is in a rotation, and so make room for another.
-  while give_back(root, edit knobs, limit) {
+  while give_back(root, edit knobs, limit) or undo_idle_cut(root, edit knobs) {
     invariant if edits.has_distinct_ids(root) and breaks.duration(root) > 0 {
       duration(root, knobs) > 0
     }
@@ -257,6 +257,34 @@ fn give_back(root: Block, edit knobs: List<Knob>, limit: Int) -> Bool {
       waiting.retain(at => at != next)
     }
   }
+}
+
+// A cut that a wait has filled usually goes back a round at a time. But where blocks alternate, one
+// more round can run over though several more wouldn't. Returns whether such a cut was undone.
+fn undo_idle_cut(root: Block, edit knobs: List<Knob>) -> Bool {
+  claim identical(knobs, old knobs) or 0 < duration(root, knobs) <= duration(root, old knobs)
+  claim if are_knobs_of(old knobs, root) { are_knobs_of(knobs, root) }
+  claim every spared: Priority {
+    if are_whole_from(old knobs, spared) { are_whole_from(knobs, spared) }
+  }
+
+  if not has_interval(root) or not has_rotation(root) { return false }
+  seconds = duration(root, knobs)
+  for at in positions(knobs).sorted_by(it => -Int(knobs[it].priority)) {
+    before = knobs[at].kept
+    while knobs[at].kept < knobs[at].written {
+      knobs[at].kept = knobs[at].with_more()
+      if 0 < duration(root, knobs) <= seconds { return true }
+    }
+
+    knobs[at].kept = before
+  }
+
+  false
+}
+
+fn has_interval(block: Block) -> Bool {
+  block.interval is not none or block.children.any(child => has_interval(child))
 }
 
 fn positions(knobs: [Knob]) -> List<Int> { List.filled_by(knobs.size, at => Int(at)) }

@@ -1,4 +1,6 @@
-import ./helpers { Line, circuit, hold, outline_of, reps, rotation, single_turns, workout }
+import ./helpers {
+  Line, circuit, hold, on_clock, outline_of, reps, rotation, single_turns, workout,
+}
 import ./inheritance
 import ./model
 import ./outline { Ladder, Rounds }
@@ -151,6 +153,23 @@ test "an optional exercise can be all that's left, if its turn comes first" {
   expect refusal_for(workout([cycle]), 2) == 5
 }
 
+test "a cut that a wait fills isn't kept, even if the rounds on the way back would run over" {
+  // With one or three turns, each round of Main fits its interval. With two, C and D share one.
+  turns = single_turns("Turns", 3, [hold("A", 10), hold("B", 10), hold("C", 70), hold("D", 70)])
+  main = on_clock(120, circuit("Main", 2, [Block { ..turns, priority: :low }]))
+  short = to_fit(workout([Block { ..main, fewest_rounds: 2 }, minutes("E", 2, none)]), 300)
+  expect short.timeline.seconds == 300 and short.root.children[0].children[0].rounds == 3
+}
+
+test "a cut inside a round on the clock is kept where it does save time" {
+  curl = Block { ..hold("Curl", 20), rounds: 3, priority: :low }
+  root = workout([on_clock(120, circuit("Main", 6, [hold("Squat", 30), curl]))])
+
+  // The last round has no wait to grow.
+  short = to_fit(root, 670)
+  expect short.timeline.seconds == 670 and short.root.children[0].children[1].rounds == 2
+}
+
 // The duration that the refusal names, or none if there's no refusal.
 fn refusal_for(root: Block, limit: Int) -> Int? {
   _ = to_fit(root, limit) catch refusal { return refusal.shortest }
@@ -209,6 +228,24 @@ test "a short version fits, wastes no round and keeps the rules" (
     plan[knob.id] += 1
     seconds = Timeline.of(trim.apply(root, plan)).seconds
     expect seconds > limit or seconds == 0
+  }
+}
+
+test "on the clock, no block stays cut if it could have more rounds in no more time" (
+  lines: List<Line>,
+  share: Percent,
+) {
+  inside = outline_of(lines).children
+  root = workout([on_clock(300, circuit("Main", 2, inside)), minutes("Last", 9, :high)])
+  asked = model.seconds(root) * share / 100
+  short = to_fit(root, refusal_for(root, asked) else asked)
+  kept = rounds_by_id(short.root)
+  for id, written in rounds_by_id(root) {
+    for rounds in kept[id] + 1..=written {
+      var plan = copy kept
+      plan[id] = rounds
+      expect model.seconds(trim.apply(root, plan)) > short.timeline.seconds
+    }
   }
 }
 

@@ -1,5 +1,6 @@
 import test_tabs { BrowserTab, css, open_tab }
-import ./helpers { circuit, hold, rotation, single_turns, workout }
+import ./cases
+import ./helpers { circuit, hold, on_clock, rotation, single_turns, workout }
 import ./outline { Block, Ladder }
 import ./pages { duration, open_workout, small_workout }
 
@@ -229,4 +230,24 @@ test "the slider stays under the pointer when exercises come to be named" {
   before = tab.bounding_box("Session length")
   tab.type("Session length", "23")
   expect losses(tab).size == 1 and tab.bounding_box("Session length") == before
+}
+
+test "an alternation on the clock loses whole cycles, and its new card keeps the interval" {
+  tab = shorten_to(open_workout(cases.three_in_turn()), "12")
+  expect preview(tab) == ["11:40", "keeps 9 of 12"]
+  tab.type("Minutes", "11")
+  expect preview(tab) == ["8:40", "keeps 6 of 12"]
+  tab.click("Add to catalog")
+  expect tab.texts(css(".workout-card:nth-child(2) .interval")) == ["every 1:00"]
+  tab.click("Workout in 11")
+  expect duration(tab) == "8:40"
+  expect tab.texts(css(".block .tags"))[1] == "6 rounds · every 1:00 · alternating"
+}
+
+test "sets whose time a wait would fill aren't trimmed, even if they're to go first" {
+  curl = Block { ..hold("Curl", 20), rounds: 3, priority: :low, fewest_rounds: 0 }
+  main = on_clock(120, circuit("Main", 6, [hold("Squat", 30), curl]))
+  tab = shorten_to(open_workout(workout([main, hold("Stretch", 60)])), "11")
+  expect preview(tab) == ["11:00", "keeps 5 of 6", "keeps 3 of 3"] and losses(tab) == []
+  expect tab.is_visible("was 13:00")
 }
