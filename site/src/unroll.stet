@@ -17,6 +17,18 @@ pub data Bout { effort: Effort, start: Size, rest: Rest, laps: List<Lap> }
 
 pub fn Bout.end(self) -> Int { @start + @effort.work.seconds }
 
+// The innermost round on the clock that the set is in.
+pub fn Bout.clocked_lap(self) -> Lap? {
+  claim (result is none) == every lap in @laps { lap.interval is none }
+  claim if result is some(found) {
+    found.interval is not none and any at in 0..@laps.size {
+      @laps[at] == found and every inner in at + 1..@laps.size { @laps[inner].interval is none }
+    }
+  }
+
+  @laps.last_where(lap => lap.interval is not none)
+}
+
 pub fn unroll(root: Block) -> List<Bout> {
   claim identical(result.map(bout => bout.effort), efforts.of_block(root, Context {}))
   claim take_rests(result, breaks.of_block(root, Context {}))
