@@ -19,6 +19,21 @@ h2 { margin-right: auto; overflow: hidden; font-size: 1.4rem; text-overflow: ell
 
 .player .face { place-self: center; width: min(100%, 100dvh - 8rem); }
 .face .countdown { font-size: 15cqw; }
+
+/* On the clock, the dial makes way for the round, and fades so that its figures can stay large. */
+.player .face.on-clock {
+  display: grid;
+  grid-template: auto minmax(0, 1fr) / minmax(0, min(36%, 30dvh)) minmax(0, 1fr);
+  gap: 0.75rem 5%;
+  place-self: stretch;
+  width: auto;
+}
+
+.on-clock :global(svg) { opacity: 0.3; }
+.face.on-clock :global(.hub) { inset: 0; }
+.face.on-clock .countdown { font-size: 30cqw; }
+.face.on-clock .to-go { color: inherit; font-size: max(0.75rem, 9cqw); }
+
 .side { display: grid; gap: 2rem; align-content: center; }
 
 .cue { display: flex; flex-direction: column; gap: 0.5rem; min-height: min(19rem, 38dvh); overflow-wrap: anywhere; }

@@ -1,10 +1,12 @@
 // A timer that fills the window, for leading a class through the sequence.
 import icons { Icon }
 import widgets/dialog
+import ./clocked
 import ./device { Device }
 import ./dial { Dial }
 import ./icon_button { IconButton }
 import ./outline { Block }
+import ./round_clock { RoundClock }
 import ./signals
 import ./stopwatch { Stopwatch }
 import ./timeline { Timeline }
@@ -23,6 +25,7 @@ pub view Player(workout: Block, on.close) {
   live timeline = Timeline.of(@root)
   live second = (@watch.elapsed(@now) / 1000).clamp(0, @timeline.seconds)
   live position = @timeline.position_at(@second)
+  live round = if @position is some(at) { clocked.round_at(@timeline, at) } else { none }
 
   task keep_time {
     run while @watch.is_running() and @position is not none
@@ -63,13 +66,14 @@ pub view Player(workout: Block, on.close) {
       </IconButton>
       <IconButton label="Close the timer" on.click={on.close()}><Icon name={icons.x}/></IconButton>
     </header>
-    <div class="face">
+    <div class="face" class.on-clock={@round is not none}>
       <Dial root={@root} timeline={@timeline} second={@second}>
         <strong class="countdown">
           {words.clock((@position.map(at => @timeline.steps[at].end()) else @second) - @second)}
         </strong>
         <small class="to-go">"{words.clock(@timeline.seconds - @second)} to go"</small>
       </Dial>
+      if @round is some(round) { <RoundClock round={round} second={@second}/> }
     </div>
     <div class="side">
       <Cue timeline={@timeline} position={@position}/>

@@ -1,5 +1,7 @@
 import test_tabs { BrowserTab, css, wait }
-import ./helpers { hold, workout }
+import ./cases
+import ./helpers { circuit, hold, on_clock, reps, workout }
+import ./outline { Ladder }
 import ./pages { open_workout, small_workout }
 import ./signals { Signal }
 
@@ -135,4 +137,67 @@ test "after a skip, the beeps follow the step that it landed on" with Device = Q
   tab.click("Next step")
   wait(500ms)
   expect listen(5) == "_...-"
+}
+
+fn board(tab: BrowserTab) -> Text { tab.texts(css(".round-clock p, .round-sets li")).join(" | ") }
+
+fn start_timer(root: Block) -> BrowserTab {
+  tab = open_workout(root)
+  tab.click("Start timer")
+  tab.click("Go")
+  wait(500ms)
+  tab
+}
+
+test "a round on the clock shows its number, its time and its sets, and beeps only for the next"
+    with Device = QuietDevice {} {
+  set_time_limit(2m)
+  tab = start_timer(cases.swings_then_plank())
+  expect board(tab) == "Round 1 of 10 | 1:00 left on the clock | Swing, 10 reps"
+  expect listen(45) == "_".repeat(45)
+  expect board(tab) == "Round 1 of 10 | 0:15 left on the clock | Swing, 10 reps"
+  expect listen(15) == "___________...-"
+  expect board(tab) == "Round 2 of 10 | 1:00 left on the clock | Swing, 10 reps"
+  for _ in 0..18 { tab.click("Next step") }
+  expect reading(tab) == "1:00 | 1:00 to go | Plank" and board(tab) == ""
+}
+
+test "the innermost round is shown, and its time stops at 0:00" with Device = QuietDevice {} {
+  set_time_limit(2m)
+  snatch = Block { ..reps("Snatch", 2), is_paired: true }
+  rows = on_clock(5, Block { ..hold("Row", 3), rounds: 2 })
+  tab = start_timer(workout([on_clock(30, circuit("Outer", 2, [snatch, rows]))]))
+  expect board(tab)
+    == "Round 1 of 2 | 0:30 left on the clock | Snatch, 2 reps · Left | Snatch, 2 reps · Right | Row, 2 × 3 s"
+  wait(18s)
+  expect board(tab) == "Round 2 of 2 | 0:04 left on the clock | Row, 3 s"
+  wait(6s)
+  expect board(tab) == "Round 2 of 2 | 0:00 left on the clock | Row, 3 s"
+  expect reading(tab) == "0:06 | 0:26 to go | Rest"
+}
+
+test "the board fits a phone and a wall, and a long round follows its sets" {
+  set_time_limit(2m)
+  (width, height, least_digits) = each((360, 740, 50.0), (740, 360, 50.0), (1920, 1080, 150.0))
+  ladder = Block {
+    ..reps("Single-arm kettlebell snatch", 1),
+    rounds: 20,
+    ladder: Ladder { reps: 1 },
+  }
+
+  tab = open_workout(workout([on_clock(900, circuit("Long", 10, [ladder]))]))
+  tab.resize(width, height)
+  tab.click("Start timer")
+  for _ in 0..19 { tab.click("Next step") }
+  for part in [".player", ".round-clock", ".round-sets ol"] {
+    expect not tab.overflows_horizontally(css(part))
+  }
+
+  expect tab.texts(css(".round-sets [aria-current=true] b")) == ["20 reps"]
+  list = tab.bounding_box(css(".round-sets"))
+  current = tab.bounding_box(css(".round-sets [aria-current=true]"))
+  expect list.y <= current.y and current.y + current.height <= list.y + list.height + 1.0
+  expect list.y + list.height <= F64(height)
+  expect tab.bounding_box(css(".round-clock strong")).height >= least_digits
+  expect tab.bounding_box(css(".countdown")).height >= least_digits / 2.0
 }
