@@ -11,7 +11,8 @@ pub data Round { lap: Lap, closes_at: Int, runs: List<Run> }
 
 // The innermost round on the clock that this step is in. A rest goes with the set before it.
 pub fn round_at(timeline: Timeline, position: Size) -> Round? {
-  bout = timeline.steps[position].bout() else timeline.steps[position - 1].bout()
+  bout = timeline.steps[position].bout()
+    else timeline.steps[position - 1].bout()
     else panic("a rest always follows a set")
   lap = try bout.clocked_lap()
   Round { lap, closes_at: lap.start + try lap.interval, runs: runs_in(timeline, lap) }

@@ -101,7 +101,9 @@ pub fn late_rounds(root: Block) -> List<(Text, Int, Int, Int)> {
   finish = seconds(root)
   watch.timed
     .sorted_by(it => (it.start, it.depth))
-    .map(it => (it.name, it.round, it.start, (if it.end == finish { 0 } else { it.owed }) - it.left))
+    .map(
+      it => (it.name, it.round, it.start, (if it.end == finish { 0 } else { it.owed }) - it.left)
+    )
     .filter(((_, _, _, over)) => over > 0)
 }
 

@@ -23,11 +23,12 @@ pub fn endings(bout: Bout, next: Bout) -> List<Ending> {
 
 // What's left of a round's interval when this set ends.
 pub fn wait(bout: Bout, lap: Lap) -> Int {
-  claim result == if lap.interval is some(interval) {
-    max(lap.start + interval - bout.start - bout.effort.work.seconds, 0)
-  } else {
-    0
-  }
+  claim result
+    == if lap.interval is some(interval) {
+      max(lap.start + interval - bout.start - bout.effort.work.seconds, 0)
+    } else {
+      0
+    }
 
   interval = lap.interval else return 0
   left_at_start = interval - (bout.start - lap.start)
@@ -71,5 +72,6 @@ pub fn longest_from(bout: Bout, level: Int) -> Int {
 pub spec fn is_longest(rest: Int, bout: Bout, level: Int) -> Bool {
   rest >= bout.rest
     and every lap in bout.laps { lap.level < level or rest >= after(bout, lap) }
-    and (rest == bout.rest or any lap in bout.laps { lap.level >= level and rest == after(bout, lap) })
+    and (rest == bout.rest
+      or any lap in bout.laps { lap.level >= level and rest == after(bout, lap) })
 }

@@ -5,7 +5,8 @@ import ./words
 pub view RoundClock(round: Round, second: Int) {
   // The sets that are under way, or else next. There are none in the rest after the round.
   live current = round.runs.find_where(run => second < run.end)
-  live letters = round.runs.map(run => run.effort.work.name.size + amount(run).size + 2).max() else 1
+  live letters =
+    round.runs.map(run => run.effort.work.name.size + amount(run).size + 2).max() else 1
 
   // A round can have more sets than fit, and nobody is near enough to scroll.
   task follow_the_sets {
@@ -17,7 +18,9 @@ pub view RoundClock(round: Round, second: Int) {
 
   <div class="round-clock">
     <p class="round">"Round {round.lap.round + 1} of {round.lap.rounds}"</p>
-    <p class="left"><strong>{words.clock(round.seconds_left(second))}</strong> " left on the clock"</p>
+    <p class="left">
+      <strong>{words.clock(round.seconds_left(second))}</strong> " left on the clock"
+    </p>
   </div>
   <div class="round-sets" style.--lines="{round.runs.size}" style.--letters="{@letters}">
     <ol tabindex="0" aria-label="Sets in this round">

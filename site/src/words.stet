@@ -66,7 +66,10 @@ pub fn place(bout: Bout) -> Text {
 // Why a rest is as long as it is. Of equal rests, the outermost block's is named first.
 pub fn reason(endings: [Ending]) -> Text {
   due = endings.filter(ending => ending.seconds > 0).sorted_by(ending => -ending.seconds)
-  if due is [only] { return "{if only.is_wait { "Wait after" } else { "After" }} {only.name}" }
+  if due is [only] {
+    return "{if only.is_wait { "Wait after" } else { "After" }} {only.name}"
+  }
+
   "Longest of {due.map(ending => candidate(ending)).join(", ")}"
 }
 
