@@ -11,6 +11,33 @@ pub spec fn take_rests(bouts: [Bout], due: [Int]) -> Bool {
   }
 }
 
+// Each set starts when the rest before it ends, and each round is one unbroken run of sets.
+pub spec fn are_in_time(bouts: [Bout]) -> Bool {
+  opaque
+
+  every at in 1..bouts.size { hands_over(bouts[at - 1], bouts[at]) } and are_unbroken(bouts)
+}
+
+// A round that has ended never comes back.
+spec fn are_unbroken(bouts: [Bout]) -> Bool {
+  every at in 1..bouts.size {
+    every later in at..bouts.size {
+      every lap in bouts[at - 1].laps { bouts[at].laps.has(lap) or not bouts[later].laps.has(lap) }
+    }
+  }
+}
+
+// A round starts with its first set, and can't go on once one around it has ended.
+spec fn hands_over(bout: Bout, next: Bout) -> Bool {
+  next.start == end_of(bout) + rests.between(bout, next)
+    and every lap in next.laps { bout.laps.has(lap) or lap.start == next.start }
+    and every outer in bout.laps {
+      every inner in bout.laps {
+        inner.level < outer.level or next.laps.has(outer) or not next.laps.has(inner)
+      }
+    }
+}
+
 pub spec fn end_of(bout: Bout) -> Int { bout.start + bout.effort.work.seconds }
 
 // What's known of a stretch of sets that's inside the rounds `around`, and starts at `start`. The
@@ -19,9 +46,11 @@ pub spec fn is_stretch(bouts: [Bout], due: [Int], around: [Lap], start: Int) -> 
   opaque
 
   take_rests(bouts, due)
+    and are_in_time(bouts)
     and every bout in bouts { is_within(bout, around, start) }
     and if bouts.last() is some(last) {
       bouts[0].start == start
+        and every lap in bouts[0].laps { lap.level < around.size or lap.start == start }
         and end_of(last) == start + breaks.span(bouts.map(bout => bout.effort), due)
         and rests.is_longest(due[due.size - 1], last, around.size)
     }
@@ -56,7 +85,40 @@ pub proof fn stretches_join(
     prove every lap in early[early.size - 1].laps {
       late[0].laps.has(lap) == (lap.level < around.size)
     }
+
+    starts_rise(early)
+    prove every bout in early {
+      every other in late {
+        every lap in bout.laps { other.laps.has(lap) == (lap.level < around.size) }
+      }
+    }
+
+    prove hands_over(early[early.size - 1], late[0])
+    times_join(early, late, around.size)
   }
+}
+
+proof fn starts_rise(bouts: [Bout]) {
+  require are_in_time(bouts), bouts.size > 0
+  decreases bouts.size
+  claim every bout in bouts { bout.start <= bouts[bouts.size - 1].start }
+
+  if bouts.size > 1 { starts_rise(bouts[..bouts.size - 1]) }
+}
+
+proof fn times_join(early: [Bout], late: [Bout], level: Int) {
+  require early.size > 0, late.size > 0, are_in_time(early), are_in_time(late)
+  require hands_over(early[early.size - 1], late[0])
+  require every bout in early {
+    every lap in bout.laps {
+      every other in late { other.laps.has(lap) == (lap.level < level) }
+        and (lap.level >= level or every other in early { other.laps.has(lap) })
+    }
+  }
+
+  claim are_in_time(early + late)
+
+  prove are_unbroken(early + late)
 }
 
 spec fn resumes_at(bouts: [Bout], due: [Int], start: Int) -> Int {

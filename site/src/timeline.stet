@@ -44,6 +44,7 @@ pub fn Timeline.of(root: Block) -> Timeline {
   claim result.rests_are(breaks.of_block(root, Context {}))
   claim every at in 0..result.steps.size { is_timed_right(result.steps, at) }
   claim result.seconds == breaks.duration(root)
+  claim laps.are_in_time(result.bouts()) and result.has_true_starts()
 
   proof balance.block_is_balanced(root, Context {})
   schedule(unroll(root), proof_only(breaks.of_block(root, Context {})))
@@ -59,6 +60,15 @@ pub spec fn Timeline.rests_are(self, due: [Int]) -> Bool {
   }
 }
 
+pub spec fn Timeline.bouts(self) -> [Bout] { @steps.filter_map(step => step.bout()) }
+
+// Waits are worked out from the start that a set has, which is the one that the sequence gives it.
+pub spec fn Timeline.has_true_starts(self) -> Bool {
+  every step in @steps {
+    if step.activity is :work(bout) { bout.start == step.start }
+  }
+}
+
 pub spec fn Timeline.efforts(self) -> [Effort] {
   @steps.filter_map(step => step.bout()).map(bout => bout.effort)
 }
@@ -66,7 +76,9 @@ pub spec fn Timeline.efforts(self) -> [Effort] {
 // A workout ends with its last set, since a rest after that would only keep people waiting.
 fn schedule(bouts: [Bout], due: ProofOnly<[Int]>) -> Timeline {
   proved require laps.take_rests(bouts, due)
+  proved require if bouts.first() is some(first) { first.start == 0 }
   claim result.rests_are(due)
+  claim result.has_true_starts()
   claim result.seconds
     == bouts.sum(bout => bout.effort.work.seconds) + due[..max(due.size - 1, 0)].sum()
   claim identical(result.steps.filter_map(step => step.bout()), bouts)
@@ -89,6 +101,8 @@ fn schedule(bouts: [Bout], due: ProofOnly<[Int]>) -> Timeline {
 
     invariant every earlier in 0..steps.size { is_timed_right(steps, earlier) }
     invariant timeline.rests_are(due[..at])
+    invariant timeline.has_true_starts()
+    invariant if at > 0 { timeline.seconds == laps.end_of(bouts[at - 1]) }
     invariant timeline.seconds
       == bouts[..at].sum(it => it.effort.work.seconds) + due[..max(at - 1, 0)].sum()
 

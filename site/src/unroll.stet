@@ -2,14 +2,23 @@
 import ./breaks
 import ./context { Context, Effort }
 import ./efforts
-import ./laps { are_nested, is_stretch, round_ends, stretches_join, take_rests }
+import ./laps { are_in_time, are_nested, is_stretch, round_ends, stretches_join, take_rests }
 import ./outline { Block, Id, Interval, Rest }
 import ./rests
 
 // One round of one block, counted from 0, and the rest that follows it. `level` is the number of
 // rounds around it, and `start` the second at which its first set starts, so no two laps that have
 // a set in them are equal.
-pub data Lap { id: Id, level: Int, start: Size, name: Text, round: Int, rounds: Int, rest: Rest, interval: Interval? }
+pub data Lap {
+  id: Id,
+  level: Int,
+  start: Size,
+  name: Text,
+  round: Int,
+  rounds: Int,
+  rest: Rest,
+  interval: Interval?,
+}
 
 // An effort in its place. `laps` are the rounds that it's inside, from the outermost to the
 // exercise's own, and `rest` is what the exercise inherited.
@@ -32,6 +41,8 @@ pub fn Bout.clocked_lap(self) -> Lap? {
 pub fn unroll(root: Block) -> List<Bout> {
   claim identical(result.map(bout => bout.effort), efforts.of_block(root, Context {}))
   claim take_rests(result, breaks.of_block(root, Context {}))
+  claim are_in_time(result)
+  claim if result.first() is some(first) { first.start == 0 }
 
   unroll_block(root, Context {}, [], 0)
 }
@@ -60,7 +71,8 @@ fn unroll_block(block: Block, context: Context, laps: [Lap], start: Size) -> Lis
 
     more = unroll_round(block, inner, laps + [lap], lap.start)
     spec more_due = breaks.of_round(block, inner)
-    spec closing = max(lap.rest, breaks.wait(lap.interval, efforts.of_round(block, inner), more_due))
+    spec closing =
+      max(lap.rest, breaks.wait(lap.interval, efforts.of_round(block, inner), more_due))
     proof round_ends(more, more_due, laps, lap, closing)
     proof stretches_join(bouts, due, more, breaks.ended(more_due, closing), laps, start)
     bouts.append(more)
@@ -77,6 +89,15 @@ fn unroll_round(block: Block, context: Context, laps: [Lap], start: Size) -> Lis
   if not context.splits(block) { return unroll_pass(block, context, laps, start) }
   left = unroll_pass(block, context.on(:left), laps, start)
   right = unroll_pass(block, context.on(:right), laps, next_start(left, laps, start))
+  spec left_due = breaks.of_pass(block, context.on(:left))
+  proof stretches_join(
+    left,
+    left_due,
+    right,
+    breaks.of_pass(block, context.on(:right)),
+    laps,
+    start,
+  )
   left + right
 }
 
