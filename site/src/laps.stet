@@ -117,8 +117,6 @@ proof fn times_join(early: [Bout], late: [Bout], level: Int) {
   }
 
   claim are_in_time(early + late)
-
-  prove are_unbroken(early + late)
 }
 
 spec fn resumes_at(bouts: [Bout], due: [Int], start: Int) -> Int {

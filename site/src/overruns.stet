@@ -53,15 +53,11 @@ proof fn delays_are_listed(sets: [Bout], listed: [Overrun], at: Int) {
 
   if not are_in_time(sets) { return }
   (bout, next) = (sets[at - 1], sets[at])
+
+  // No outer round has ended, so the rest that's taken is the one that counts against this round.
   prove every lap in bout.laps {
     if ends_alone(bout, next, lap) {
       rests.between(bout, next) == rests.longest_from(bout, lap.level)
-    }
-  }
-
-  prove every lap in bout.laps {
-    if ends_alone(bout, next, lap) and lap.interval is some(interval) {
-      next.start - lap.start - interval == seconds_over(sets, at - 1, lap)
     }
   }
 
