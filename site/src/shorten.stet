@@ -268,9 +268,11 @@ fn undo_idle_cut(root: Block, edit knobs: List<Knob>) -> Bool {
     if are_whole_from(old knobs, spared) { are_whole_from(knobs, spared) }
   }
 
-  if not has_interval(root) or not has_rotation(root) { return false }
+  if not has_interval(root) { return false }
   seconds = duration(root, knobs)
   for at in positions(knobs).sorted_by(it => -Int(knobs[it].priority)) {
+    block = edits.find(root, knobs[at].id) else panic("a knob is a block's")
+    if not has_rotation(block) { continue }
     before = knobs[at].kept
     while knobs[at].kept < knobs[at].written {
       knobs[at].kept = knobs[at].with_more()
