@@ -42,7 +42,9 @@ pub fn unroll(root: Block) -> List<Bout> {
   claim identical(result.map(bout => bout.effort), efforts.of_block(root, Context {}))
   claim take_rests(result, breaks.of_block(root, Context {}))
   claim are_in_time(result)
-  claim if result.first() is some(first) { first.start == 0 }
+  claim if result.first() is some(first) {
+    first.start == 0 and every lap in first.laps { lap.start == 0 }
+  }
 
   unroll_block(root, Context {}, [], 0)
 }
