@@ -1,6 +1,6 @@
 # Rounds Within Rounds
 
-A page for a fitness coach. You outline a workout as blocks within blocks, with rounds, ladders, left-right pairs, alternating exercises and rounds on the clock. It unrolls into a sequence that's timed to the second, totals the work for each muscle group and the equipment changes, and trims itself to fit a shorter session.
+A page for a fitness coach. You outline a workout as blocks within blocks, with rounds, ladders, left-right pairs, sides that switch each round, alternating exercises and rounds on the clock. It unrolls into a sequence that's timed to the second, totals the work for each muscle group and the equipment changes, and trims itself to fit a shorter session.
 
 It's written in Stet and has no server. Stet's pages are experimental, and this one has been tried only in Chromium.
 
@@ -30,16 +30,20 @@ Beyond those, the page does this:
 
 - **Pace and rest.** The time for a rep and the rest after a set pass down the outline until a block sets its own. The rest after a round belongs to its block alone. A set's time is rounded up to a whole second. A workout ends with its last set, with no rest after it.
 - **Ladders** add reps or seconds each round, and nested ones add up. One that goes down stops at 1.
-- **A pair** does each round on the left and then on the right, on the same rung. A pair inside a pair stays on the outer one's side. "Left, then right" is the way to make a pair. An exercise has no side of its own, and the page can't tell one from its name.
+- **A pair** does each round on the left and then on the right, on the same rung. "Left, then right" is the way to make a pair. An exercise has no side of its own, and the page can't tell one from its name.
+- **Switching sides** ("Switch sides each round", or "each set") does rounds 1, 3, 5 on the left and 2, 4, 6 on the right. Each has its own number, rest and interval. The block's ladder climbs every second round, and alternation in it or inside it takes its turns on each side separately. Turning this on turns "Left, then right" off, and the other way around.
+- **An odd number of rounds** would leave the sides unequal, and shortening couldn't mend that in a protected block. So a block that switches sides always ends on the right: 5 rounds are done as 6. The setting stays as it was typed, with a note under it, and everything else counts the rounds that are done.
+- **The outermost block that sets a side** decides it. Inside that block neither switch has any effect, on ladders, odd rounds or shortening either.
 - **An alternating block** does one of its children each round, and carries on where it stopped when an outer round comes back to it. A child that's left out leaves its turn empty.
 - **An interval** ("Start a round every", or "Start a set every") puts a block on the clock. It's 5 to 900 whole seconds, belongs to its block alone, and can't be set for the whole workout. It counts from the start of a round's first set, and what's left when the last set ends is the round's wait. A paired block does both sides in one interval, a block inside a pair has its own intervals on each side, and a round with no set takes no time.
 - **A wait** is one more rest that falls due as its round ends, even a block's last round, so only the longest is taken. It counts as rest in the totals and for equipment changes. The sequence calls a step a wait if no rest that's due there is longer, and says whose it is.
 - **Running over.** Work is never cut or hurried. A round runs over if, with the rest that's due after it, it takes longer than its interval. That counts only the rests and waits of its own block and those inside it, including an exercise's inherited rest, and none after the workout's last set. The next round starts late, and gets a full interval. So from one round of a block to its next is exactly the interval, plus any time that's listed. After its last round, a longer rest from a block around it may add more, and that isn't listed. The outline marks the block, and the page and the printout list each such round by its start, outer first on a tie.
 - **Shortening** changes only numbers of rounds. It takes them from "Trim first" blocks, then "Trim next" and then "Trim last", never below a block's "Keep at least", and spreads the cuts among equals. Then it gives back any round or cycle that still fits, starting with the highest priority. So a low-priority round can survive in time that a longer, more important one couldn't use. It never trims a workout to nothing. If those cuts don't fit, it tries keeping each block in turn, with the others at their minimums, starting with the highest priority.
 - **Shortening on the clock** never changes an interval, and uses the true times with their waits. A block doesn't stay cut if it could have more rounds in no more time, as when a wait has grown to fill the cut. Each block is judged with the others as they end up. A workout's last round has no wait, so a cut there does save time.
-- **Whole cycles.** A cycle is one round for each child of an alternating block, counting children that are left out. Such a block keeps either all of its written rounds or a whole number of cycles. Its minimum is the smallest such number that isn't below "Keep at least", so it keeps none only if that's 0. The setting stays as it was typed.
+- **Whole cycles.** A cycle is one round for each child of an alternating block, counting children that are left out. Such a block keeps either all of its written rounds or a whole number of cycles. Its minimum is the smallest such number that isn't below "Keep at least", so it keeps none only if that's 0. The setting stays as it was typed. A block that switches sides is trimmed in the same way, and its cycle covers both sides: 2 rounds, or 2 for each child if it alternates.
 - **A block's own priority and minimum** govern its rounds, and what's inside goes with them, even an exercise marked "Trim last". The dialog names the loss.
 - **A refusal** names the shortest version that was found. It doesn't try every combination, so where blocks alternate, a shorter one can be missed. That's because taking out a round there can move an exercise to a higher rung, or change whose turn comes. So it says "as far as you allow" only where nothing alternates.
+- **The outline's words** about a block, such as "6 rounds · every 1:00 · switching sides", are never cut off. A row grows to hold them. A catalog card also says "switching sides" of a top-level block.
 - **Left out.** The Shorten dialog and the cards say this of a block that has no set in the sequence, whatever its rounds.
 - **No longer done.** The Shorten dialog names the exercises that have a set in the original and none in the shorter version. It gives each name once, in outline order, and skips one that's still done elsewhere under exactly that name. There's no such line if nothing is lost, or there's no shorter version.
 - **Protection** covers everything inside a block, and the blocks around it keep their rounds too.
