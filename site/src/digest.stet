@@ -42,8 +42,6 @@ pub fn amounts(timeline: Timeline, id: Id) -> Text? {
 // A few words on a block, such as "4 rounds", "every 1:00", "+2 reps" and "each side".
 pub fn tags(block: Block, timeline: Timeline) -> List<Text> {
   var found = work_tags(block, timeline)
-
-  // It comes early, since a narrow outline cuts off the last tags.
   if block.interval is some(seconds) { found.insert(min(found.size, 1), words.interval(seconds)) }
   found
 }

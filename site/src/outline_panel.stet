@@ -79,25 +79,35 @@ pub view OutlinePanel(editor: editor) {
 view BlockRow(editor: editor, id: Id, seconds: Int) {
   path = edits.path_to(editor.root, id)
   block = path.last() else return
+  tags = digest.tags(block, editor.timeline)
 
   <span
     class="block tint-{rings.hue(editor.root, path.map(it => it.id))}"
     class.group={not block.is_exercise()}
-    class.on-clock={block.interval is not none}
     class.left-out={block.rounds == 0}
   >
     <span class="dot"></span>
-    <span class="name">{block.name}</span>
-    if block.priority == :protected {
-      <span class="lock" role="img" aria-label="Protected"><Icon name={icons.lock}/></span>
-    }
-    if editor.late_rounds.any(late => late.lap.id == id) {
-      <span class="badge warning" role="img" aria-label="Runs over">
-        <Icon name={icons.triangle_alert}/><span class="wide-only">"runs over"</span>
+    <span class="words">
+      <span class="title">
+        <span class="name">{block.name}</span>
+        if block.priority == :protected {
+          <span class="lock" role="img" aria-label="Protected"><Icon name={icons.lock}/></span>
+        }
+        if editor.late_rounds.any(late => late.lap.id == id) {
+          <span class="badge warning" role="img" aria-label="Runs over">
+            <Icon name={icons.triangle_alert}/><span class="wide-only">"runs over"</span>
+          </span>
+        }
       </span>
-    }
-    " "
-    <span class="tags">{digest.tags(block, editor.timeline).join(" · ")}</span>
+      " "
+      <span class="tags">
+        for at, tag in tags key at {
+          <span>
+            {tag} if at + 1 < tags.size { " ·" }
+          </span> " "
+        }
+      </span>
+    </span>
     " "
     <span class="time">{words.clock(seconds)}</span>
   </span>

@@ -1,6 +1,6 @@
-import test_tabs { css, open_tab, role }
-import ./helpers { workout }
-import ./outline { Block }
+import test_tabs { BrowserTab, css, open_blank_tab, open_tab, role }
+import ./helpers { circuit, on_clock, reps, rotation, workout }
+import ./outline { Block, Ladder }
 import ./pages { block_names, duration, open_workout, row, small_workout }
 
 with test_tabs
@@ -81,4 +81,70 @@ test "an Every minute block has ten rounds on the clock, and doesn't inherit a r
   tab.press("enter")
   expect tab.texts(css(".block .tags")) == ["10 rounds · every 1:00", "10 reps"]
   expect duration(tab) == "9:30" and tab.value("Start a set every") == ""
+}
+
+// Each row's tags are inside it, clear of its time, and no wider than the room that they have.
+fn expect_tags_in_full(tab: BrowserTab) {
+  expect not tab.overflows_horizontally(css(".blocks, .block, .block .tags"))
+  rows = tab.bounding_boxes(role(:treeitem))
+  times = tab.bounding_boxes(css(".block .time"))
+  all_tags = tab.bounding_boxes(css(".block .tags"))
+  expect all_tags.size == rows.size
+  for at, tags in all_tags {
+    expect rows[at].y <= tags.y and tags.y + tags.height <= rows[at].y + rows[at].height
+    expect tags.x + tags.width <= times[at].x
+    if at > 0 { expect not rows[at].overlaps(rows[at - 1]) }
+  }
+}
+
+// It runs over, and has every tag that a block can.
+fn wordy(name: Str, children: [Block]) -> Block {
+  Block {
+    ..on_clock(5, rotation(name, 2, children)),
+    ladder: Ladder { reps: -60, seconds: 60, is_pyramid: true },
+    is_paired: true,
+    priority: :protected,
+  }
+}
+
+test "no tag is cut off, however deep its block is and however long its name" {
+  set_time_limit(2m)
+  var block = reps("Burpee", 200)
+  for _ in 0..5 { block = wordy("W".repeat(60), [block]) }
+  tab = open_workout(workout([block]))
+  for width in [320, 390, 740, 1130] {
+    tab.resize(width, 800)
+    expect_tags_in_full(tab)
+
+    // The deepest block's tags take several lines, which all count toward its height.
+    expect tab.bounding_boxes(css(".block .tags"))[4].height > 30.0
+  }
+
+  tab.set_printing(true)
+  expect_tags_in_full(tab)
+}
+
+test "rows that have grown can be dragged, and a long outline of them scrolls to its end" {
+  set_time_limit(2m)
+  blocks = List.filled_by(60, at => wordy("Block {at}", [reps("Move {at}", 5)]))
+  tab = open_workout(workout(blocks))
+  tab.resize(390, 1600)
+
+  // The middle of a row takes a block in, and its top, where the name is, puts one before it.
+  tab.drag(row("Move 0"), css(".block", text: tab.texts(css(".block"))[6]))
+  tab.drag(row("Move 1"), row("Block 3"))
+  expect block_names(tab)[..8]
+    == ["Block 0", "Block 1", "Block 2", "Move 2", "Move 1", "Block 3", "Move 3", "Move 0"]
+
+  tab.press_in(css(".blocks"), "end")
+  (tree, last) = (tab.bounding_box(css(".blocks")), tab.bounding_box(row("Move 59")))
+  expect tree.y <= last.y and last.y + last.height <= tree.y + tree.height
+  expect_tags_in_full(tab)
+}
+
+test "a row is still tall enough for a finger" {
+  tab = open_blank_tab()
+  tab.add_touch_screen()
+  tab.visit("/?card=1")
+  expect tab.bounding_boxes(role(:treeitem)).all(box => box.height >= 40.0)
 }
