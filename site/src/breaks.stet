@@ -29,12 +29,12 @@ pub spec fn of_block(block: Block, context: Context) -> [Int] {
   decreases (weight(block), 4, 0)
   claim every rest in result { rest >= 0 }
 
-  of_rounds(block, context, block.rounds)
+  of_rounds(block, context, context.rounds_of(block))
 }
 
 // The rests in a block's first `count` rounds.
 pub spec fn of_rounds(block: Block, context: Context, count: Int) -> [Int] {
-  require 0 <= count <= block.rounds
+  require 0 <= count <= context.rounds_of(block)
   decreases (weight(block), 3, count)
   claim every rest in result { rest >= 0 }
 

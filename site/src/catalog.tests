@@ -1,4 +1,4 @@
-import ./helpers { Line, circuit, outline_of, reps, workout }
+import ./helpers { Line, circuit, outline_of, reps, switching, workout }
 import ./timeline { Timeline }
 
 test "a card goes after the one that it came from, and an id is never used twice" {
@@ -34,10 +34,21 @@ test "a saved card that's over the limits isn't read" {
   expect json.try_decode<Card>(saved.replace(`"rounds":7`, `"rounds":30`)) is none
 }
 
+test "a saved card that has both switches for sides on isn't read" {
+  saved = to_text(Card { id: 1, root: workout([switching(reps("A", 1))]) })
+  both = saved.replace(
+    `"is_paired":false,"switches_sides":true`,
+    `"is_paired":true,"switches_sides":true`,
+  )
+  expect json.try_decode<Card>(saved) is not none and json.try_decode<Card>(both) is none
+}
+
+// The samples were saved as these same bytes until sides could switch.
 const saved_before_intervals: [u8] = embed "catalog_before_intervals.json"
 
 test "a catalog that was saved before there were intervals opens, and takes as long as it did" {
   cards = json.decode<Catalog>(saved_before_intervals).cards
   expect cards.map(card => Timeline.of(card.root).seconds)
     == [31 * 60 + 52, 27 * 60 + 25, 47 * 60 + 17, 16 * 60]
+  expect not to_text(Catalog { cards, next_id: 5 }).contains(`"switches_sides":true`)
 }

@@ -1,5 +1,5 @@
 // What a block inherits from the blocks around it, and the effort that this makes of an exercise.
-import ./outline { Block, Exercise, Hold, Id, Pace, Rest }
+import ./outline { Block, Exercise, Hold, Id, Pace, Rest, Rounds }
 
 pub const usual_pace = 30
 
@@ -18,8 +18,8 @@ pub data Context {
   extra_seconds: Climb = 0,
   is_protected: Bool = false,
 
-  // How many times this point in the outline has been reached before. It lets a rotation carry on
-  // from where it stopped in the previous round of the block around it.
+  // How many times this point in the outline has been reached before on this side. It lets a
+  // rotation carry on from where it stopped in the previous round of the block around it.
   turn: Turn = 0,
 }
 
@@ -28,38 +28,49 @@ pub data Work { id: Id, name: Text, exercise: Exercise, reps: Int?, seconds: Int
 
 pub data Effort { work: Work, side: Side, is_protected: Bool }
 
+pub fn Context.has_side(self) -> Bool { @side != :both }
+
+pub fn Context.rounds_of(self, block: Block) -> Rounds { block.rounds_done(@has_side()) }
+
 // The context inside one round of a block. Rounds are counted from 0.
 pub fn Context.inside(self, block: Block, round: Int) -> Context {
-  require 0 <= round < block.rounds
-  claim result.pace == (block.pace else @pace) and result.rest == (block.rest else @rest)
-  claim result.side == @side
-  claim result.is_protected == (@is_protected or block.priority == :protected)
-  claim has_climbed(@extra_reps, result.extra_reps, block.ladder.reps * rung_of(block, round))
-  claim has_climbed(
-    @extra_seconds,
-    result.extra_seconds,
-    block.ladder.seconds * rung_of(block, round),
-  )
+  require 0 <= round < @rounds_of(block)
+  spec switches = block.switches_sides and @side == :both
+  spec rungs = if switches {
+    rung_of(block, round / 2, (block.rounds + 1) / 2)
+  } else {
+    rung_of(block, round, block.rounds)
+  }
 
-  rung = if block.ladder.is_pyramid { min(round, block.rounds - 1 - round) } else { round }
+  claim result.pace == (block.pace else @pace) and result.rest == (block.rest else @rest)
+  claim result.side == if not switches { @side } else if round % 2 == 0 { :left } else { :right }
+  claim result.is_protected == (@is_protected or block.priority == :protected)
+  claim has_climbed(@extra_reps, result.extra_reps, block.ladder.reps * rungs)
+  claim has_climbed(@extra_seconds, result.extra_seconds, block.ladder.seconds * rungs)
+
+  // Ladders and turns count each side's rounds separately.
+  (side, nth, count) = if block.is_switching(@has_side()) {
+    (if round % 2 == 0 { Side.left } else { Side.right }, round / 2, Int(@rounds_of(block)) / 2)
+  } else {
+    (@side, round, Int(block.rounds))
+  }
+
+  rung = if block.ladder.is_pyramid { min(nth, count - 1 - nth) } else { nth }
   Context {
     pace: block.pace else @pace,
     rest: block.rest else @rest,
-    side: @side,
+    side,
     extra_reps: (@extra_reps + rung * block.ladder.reps).clamp(-far, far),
     extra_seconds: (@extra_seconds + rung * block.ladder.seconds).clamp(-far, far),
     is_protected: @is_protected or block.priority == :protected,
-    turn: min(@turn * block.rounds + round, far),
+    turn: min(@turn * count + nth, far),
   }
 }
 
-// A ladder goes up a rung each round, and in its second half a pyramid retraces the first.
-spec fn rung_of(block: Block, round: Int) -> Int {
-  if block.ladder.is_pyramid and 2 * round >= block.rounds {
-    block.rounds - 1 - round
-  } else {
-    round
-  }
+// A ladder goes up a rung for each of a side's rounds, and in its second half a pyramid retraces
+// the first.
+spec fn rung_of(block: Block, round: Int, rounds: Int) -> Int {
+  if block.ladder.is_pyramid and 2 * round >= rounds { rounds - 1 - round } else { round }
 }
 
 // Nested ladders add up.
@@ -81,7 +92,7 @@ pub fn Context.shared_among(self, count: Size) -> Context {
   Context { ..self, turn: @turn / count }
 }
 
-// A pair inside another pair stays on the side that the outer one is on.
+// A pair stays on the side that a block around it has set.
 pub fn Context.splits(self, block: Block) -> Bool { block.is_paired and @side == :both }
 
 pub fn Context.effort(self, id: Id, name: Str, exercise: Exercise) -> Effort {

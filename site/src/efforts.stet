@@ -6,12 +6,12 @@ import ./outline { Block }
 pub spec fn of_block(block: Block, context: Context) -> [Effort] {
   decreases (weight(block), 4, 0)
 
-  of_rounds(block, context, block.rounds)
+  of_rounds(block, context, context.rounds_of(block))
 }
 
 // The efforts of a block's first `count` rounds.
 pub spec fn of_rounds(block: Block, context: Context, count: Int) -> [Effort] {
-  require 0 <= count <= block.rounds
+  require 0 <= count <= context.rounds_of(block)
   decreases (weight(block), 3, count)
 
   if count == 0 { return [] }

@@ -25,7 +25,7 @@ pub fn problem(root: Block) -> Problem? {
     return :malformed
   }
 
-  if most_sets(root, is_in_pair: false) > max_sets { return :too_many_sets }
+  if most_sets(root, has_side: false) > max_sets { return :too_many_sets }
   none
 }
 
@@ -44,9 +44,9 @@ fn has_stray_children(block: Block) -> Bool {
 
 // This counts a rotation by its largest child, and an empty round as a set, so taking rounds out
 // never raises it.
-fn most_sets(block: Block, is_in_pair: Bool = false) -> Int {
-  inside = block.children.map(child => most_sets(child, is_in_pair: is_in_pair or block.is_paired))
+fn most_sets(block: Block, has_side: Bool = false) -> Int {
+  inside = block.children.map(child => most_sets(child, has_side: has_side or block.sets_side()))
   per_pass = if block.kind == :rotation { inside.max() else 0 } else { inside.sum() }
-  sides = if block.is_paired and not is_in_pair { 2 } else { 1 }
-  block.rounds * sides * max(per_pass, 1)
+  sides = if block.is_paired and not has_side { 2 } else { 1 }
+  block.rounds_done(has_side) * sides * max(per_pass, 1)
 }

@@ -1,4 +1,4 @@
-import ./helpers { Line, circuit, outline_of, reps, workout }
+import ./helpers { Line, circuit, outline_of, reps, switching, workout }
 import ./unroll { unroll }
 
 fn nested(levels: Int) -> Block {
@@ -11,11 +11,19 @@ expect problem(workout(List.filled(120, reps("A", 1)))) is none
 expect problem(workout(List.filled(121, reps("A", 1)))) == :too_many_blocks
 expect problem(Block { ..workout([]), rounds: 2 }) == :malformed
 expect problem(Block { ..workout([]), interval: 60 }) == :malformed
+expect problem(switching(workout([]))) == :malformed
 expect problem(circuit("Same ids", 1, [reps("A", 1)])) == :malformed
 expect problem(workout([Block { ..reps("A", 1), children: [reps("B", 1)] }])) == :malformed
 
 test "a thousand sets are allowed, and no more" {
   thousand = circuit("Outer", 25, [Block { ..reps("A", 1), rounds: 20, is_paired: true }])
+  expect problem(workout([thousand])) is none
+  expect problem(workout([thousand, reps("B", 1)])) == :too_many_sets
+}
+
+test "where sides switch, the limit counts the rounds that are done, and a pair inside counts once" {
+  lunges = Block { ..reps("A", 1), rounds: 25, is_paired: true }
+  thousand = switching(circuit("Outer", 19, [lunges, lunges]))
   expect problem(workout([thousand])) is none
   expect problem(workout([thousand, reps("B", 1)])) == :too_many_sets
 }

@@ -23,12 +23,33 @@ pub fn entries(root: Block) -> List<Entry> {
   watch.entries
 }
 
-// `path` has each block from the root down, with the round that it's in, counted from 1.
-fn Stopwatch.walk(edit self, block: Block, path: [(Block, Int)], side: Side) {
-  for round in 1..=block.rounds {
+// The sides that each of a block's rounds is done on. One that switches goes on until the right has
+// had its turn.
+fn sides_by_round(block: Block, side: Side) -> List<List<Side>> {
+  var rounds = List<List<Side>>()
+  while rounds.size < block.rounds {
+    if side == :both and block.switches_sides {
+      rounds.push([:left])
+      rounds.push([:right])
+    } else if side == :both and block.is_paired {
+      rounds.push([:left, :right])
+    } else {
+      rounds.push([side])
+    }
+  }
+
+  rounds
+}
+
+// `path` has each block from the root down, with the round that it's in, counted from 1, and its
+// number of rounds. Both count only the rounds on the same side.
+fn Stopwatch.walk(edit self, block: Block, path: [(Block, Int, Int)], side: Side) {
+  rounds = sides_by_round(block, side)
+  for round in 1..=rounds.size {
     before = @entries.size
-    sides: List<Side> = if block.is_paired and side == :both { [:left, :right] } else { [side] }
-    for each_side in sides { @pass(block, path + [(block, round)], each_side) }
+    sides = rounds[round - 1]
+    place = (block, Int(rounds[..round].count(it => it == sides)), Int(rounds.count(it => it == sides)))
+    for each_side in sides { @pass(block, path + [place], each_side) }
     if @entries.size == before { continue }
     @owed = max(@owed, block.round_rest)
     interval = block.interval else continue
@@ -50,7 +71,7 @@ fn Stopwatch.walk(edit self, block: Block, path: [(Block, Int)], side: Side) {
   }
 }
 
-fn Stopwatch.pass(edit self, block: Block, path: [(Block, Int)], side: Side) {
+fn Stopwatch.pass(edit self, block: Block, path: [(Block, Int, Int)], side: Side) {
   match block.kind {
     :exercise(exercise) => @perform(block.name, exercise, path, side)
     :circuit => for child in block.children { @walk(child, path, side) }
@@ -63,16 +84,16 @@ fn Stopwatch.pass(edit self, block: Block, path: [(Block, Int)], side: Side) {
   }
 }
 
-fn Stopwatch.perform(edit self, name: Str, exercise: Exercise, path: [(Block, Int)], side: Side) {
+fn Stopwatch.perform(edit self, name: Str, exercise: Exercise, path: [(Block, Int, Int)], side: Side) {
   var pace = 30, rest = 0, reps = 0, seconds = 0
-  for (block, round) in path {
+  for (block, round, rounds) in path {
     pace = block.pace else pace
     rest = block.rest else rest
-    is_descending = block.ladder.is_pyramid and round * 2 > block.rounds
+    is_descending = block.ladder.is_pyramid and round * 2 > rounds
     rungs = if not exercise.follows_ladders {
       0
     } else if is_descending {
-      block.rounds - round
+      rounds - round
     } else {
       round - 1
     }

@@ -73,6 +73,9 @@ pub data Block {
   // Each round of a pair is done on the left and then on the right.
   is_paired: Bool = false,
 
+  // Its first round is done on the left, its second on the right, and so on.
+  switches_sides: Bool = false,
+
   // These two pass down the outline until another block sets its own.
   pace: Pace? = none,
   rest: Rest? = none,
@@ -87,5 +90,23 @@ pub data Block {
   priority: Priority? = none,
   fewest_rounds: Rounds = 1,
 }
+  where not (is_paired and switches_sides)
 
 pub fn Block.is_exercise(self) -> Bool { @kind is :exercise(_) }
+
+pub fn Block.sets_side(self) -> Bool { @is_paired or @switches_sides }
+
+// The outermost block that sets a side decides it. So wherever `has_side` is a parameter, it says
+// that a block around this one has done that.
+pub fn Block.is_switching(self, has_side: Bool) -> Bool { @switches_sides and not has_side }
+
+// The sides always do equal work, so a block that would end on the left gets one more round.
+pub fn Block.rounds_done(self, has_side: Bool) -> Rounds {
+  claim if @switches_sides and not has_side {
+    result % 2 == 0 and @rounds <= result <= @rounds + 1
+  } else {
+    result == @rounds
+  }
+
+  if @is_switching(has_side) { @rounds + @rounds % 2 } else { @rounds }
+}

@@ -1,5 +1,5 @@
 import ./cases
-import ./helpers { Line, circuit, hold, on_clock, outline_of, reps, workout }
+import ./helpers { Line, circuit, hold, on_clock, outline_of, pair, reps, switching, workout }
 import ./model
 import ./totals
 
@@ -136,4 +136,33 @@ test "each turn has its own wait, and a round with no set takes no time" {
   expect rests_in(timeline) == [30, 36, 20, 30, 36, 20, 30, 36, 20, 30, 36]
   expect timeline.seconds == 880
   expect Timeline.of(cases.three_in_turn(push_ups: 0)).seconds == 640
+}
+
+fn starts_on(timeline: Timeline, side: context.Side) -> List<Int> {
+  timeline.steps.filter(step => step.bout()?.effort.side == side).map(step => step.start)
+}
+
+test "where sides switch, each round has its own interval" {
+  timeline = Timeline.of(cases.snatches_then_plank())
+  expect starts_on(timeline, :left) == [0, 120, 240, 360, 480]
+  expect starts_on(timeline, :right) == [60, 180, 300, 420, 540]
+  expect rests_in(timeline) == List.filled(10, 45) and timeline.seconds == 660
+}
+
+test "where sides switch, each set or round has its own rest" {
+  planks = Timeline.of(workout([cases.side_plank()]))
+  expect starts_on(planks, :left) == [0, 80] and starts_on(planks, :right) == [40, 120]
+  expect planks.seconds == 150
+  expect Timeline.of(workout([cases.presses()])).seconds == 3 * 60 + 28
+  expect Timeline.of(workout([cases.presses(is_pyramid: true)])).seconds == 3 * 60 + 4
+  expect Timeline.of(workout([cases.clean_and_carry()])).seconds == 3 * 60
+}
+
+test "the outermost block that sets a side decides it" {
+  planks = Timeline.of(workout([pair([cases.side_plank()])]))
+  expect starts_on(planks, :left) == [0, 40, 80, 120]
+  expect starts_on(planks, :right) == [160, 200, 240, 280] and planks.seconds == 5 * 60 + 10
+
+  lunges = Block { ..reps("Lunge", 5), is_paired: true }
+  expect Timeline.of(workout([switching(circuit("Sides", 2, [lunges]))])).seconds == 30
 }

@@ -56,7 +56,8 @@ fn unroll_block(block: Block, context: Context, laps: [Lap], start: Size) -> Lis
   claim is_stretch(result, breaks.of_block(block, context), laps, start)
 
   var bouts = List<Bout>()
-  for round in 0..block.rounds {
+  rounds = context.rounds_of(block)
+  for round in 0..rounds {
     spec due = breaks.of_rounds(block, context, round)
 
     inner = context.inside(block, round)
@@ -66,7 +67,7 @@ fn unroll_block(block: Block, context: Context, laps: [Lap], start: Size) -> Lis
       start: next_start(bouts, laps, start),
       name: block.name,
       round,
-      rounds: block.rounds,
+      rounds,
       rest: block.round_rest,
       interval: block.interval,
     }

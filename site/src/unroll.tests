@@ -1,4 +1,5 @@
-import ./helpers { circuit, hold, reps, rotation, workout }
+import ./cases
+import ./helpers { circuit, hold, pair, reps, rotation, switching, workout }
 import ./outline { Exercise, Ladder }
 
 // Each set as text, such as "Squat 8 L".
@@ -62,13 +63,13 @@ test "an exercise can stay off the ladder" {
 }
 
 test "both sides of a pair do each rung" {
-  pair = Block {
+  both = Block {
     ..circuit("Pair", 2, [reps("A", 4), hold("B", 9)]),
     is_paired: true,
     ladder: Ladder { reps: 2 },
   }
 
-  expect sets([pair])
+  expect sets([both])
     == ["A 4 L", "B 9s L", "A 4 R", "B 9s R", "A 6 L", "B 9s L", "A 6 R", "B 9s R"]
 }
 
@@ -95,4 +96,38 @@ test "pace passes down until a block sets its own, and a set's time rounds up" {
   }
 
   expect seconds([reps("A", 5), quick, reps("D", 5)]) == [15, 8, 20, 15]
+}
+
+test "where sides switch, a ladder climbs every second round" {
+  expect sets([cases.presses()])
+    == ["Press 4 L", "Press 4 R", "Press 6 L", "Press 6 R", "Press 8 L", "Press 8 R"]
+  expect sets([cases.presses(is_pyramid: true)])
+    == ["Press 4 L", "Press 4 R", "Press 6 L", "Press 6 R", "Press 4 L", "Press 4 R"]
+}
+
+test "where sides switch, each side takes its own turns, in the block or inside it" {
+  cycle: List<Text> = ["Clean 5 L", "Clean 5 R", "Carry 30s L", "Carry 30s R"]
+  expect sets([cases.clean_and_carry()]) == cycle + cycle
+
+  one_turn = rotation("Turn", 1, cases.clean_and_carry().children)
+  expect sets([switching(circuit("Sides", 4, [one_turn]))]) == cycle
+  expect sets([circuit("Outer", 2, [switching(Block { ..one_turn, rounds: 2 })])]) == cycle
+}
+
+test "an odd number of rounds that switch sides gets one more, on the right" {
+  expect sets([switching(reps("A", 4))]) == ["A 4 L", "A 4 R"]
+  for is_pyramid in [false, true] {
+    six = cases.presses(is_pyramid: is_pyramid)
+    expect unroll(workout([Block { ..six, rounds: 5 }])) == unroll(workout([six]))
+  }
+}
+
+test "inside a block that sets a side, neither switch has any effect" {
+  inner = switching(Block { ..reps("A", 4), rounds: 3, ladder: Ladder { reps: 1 } })
+  expected: List<Text> = ["A 4 L", "A 5 L", "A 6 L", "A 4 R", "A 5 R", "A 6 R"]
+  expect sets([pair([inner])]) == expected
+  expect sets([switching(circuit("Sides", 2, [inner]))]) == expected
+
+  lunges = Block { ..reps("Lunge", 5), is_paired: true }
+  expect sets([switching(circuit("Sides", 2, [lunges]))]) == ["Lunge 5 L", "Lunge 5 R"]
 }
