@@ -129,20 +129,20 @@ pub fn late_rounds(root: Block) -> List<(Text, Int, Int, Int)> {
 }
 
 // Every version that the coach allows, from the most trimmed to the one that she wrote.
-pub fn versions(block: Block) -> List<Block> {
+pub fn versions(block: Block, side: Side = :both) -> List<Block> {
   if block.priority == :protected { return [block] }
   var found = List<Block>()
   for rounds in 0..=block.rounds {
     may_stop_here = rounds >= block.fewest_rounds
       and not guards_something(block)
-      and has_even_turns(block, rounds)
+      and has_even_turns(block, rounds, side)
     if may_stop_here or rounds == block.rounds {
       found.push(Block { ..block, rounds, children: [] })
     }
   }
 
   for child in block.children {
-    choices = versions(child)
+    choices = versions(child, side: side_inside(block, side))
     found = found.flat_map(outer => {
       choices.map(choice => Block { ..outer, children: outer.children + [choice] })
     })
@@ -151,11 +151,22 @@ pub fn versions(block: Block) -> List<Block> {
   found
 }
 
-// Whether each child of an alternating block gets as many of these rounds as the first does.
-fn has_even_turns(block: Block, rounds: Int) -> Bool {
+// The side that a block's contents are first done on.
+fn side_inside(block: Block, side: Side) -> Side {
+  sides_by_round(Block { ..block, rounds: 1 }, side)[0][0]
+}
+
+// Whether these rounds are as many on the right as on the left, and each child of an alternating
+// block gets as many of a side's as the first does.
+fn has_even_turns(block: Block, rounds: Int, side: Side) -> Bool {
+  kept = sides_by_round(block, side)[..rounds].flat_map(sides => sides)
+  if side == :both and kept.count(it => it == :left) != kept.count(it => it == :right) {
+    return false
+  }
+
   if block.kind != :rotation or block.children.is_empty() { return true }
   var turns = List.filled(block.children.size, 0)
-  for round in 0..rounds { turns[round % turns.size] += 1 }
+  for round in 0..kept.count(it => it == kept[0]) { turns[round % turns.size] += 1 }
   turns.all(count => count == turns[0])
 }
 

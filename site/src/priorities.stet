@@ -7,22 +7,22 @@ import ./efforts { weight }
 import ./outline { Block, Id, Priority }
 import ./protection
 import ./shorten { Knob }
-import ./trim { Plan, cycle_of, has_protected, is_trim_of, minimum, obeys }
+import ./trim { Plan, cycle_of, has_protected, is_branch_trim, is_trim_of, minimum, obeys }
 
 // The version in which each block below this priority is at its minimum, and the others are whole.
-pub spec fn trimmed_below(block: Block, spared: Priority, inherited: Priority) -> Block {
+pub spec fn trimmed_below(block: Block, spared: Priority, inherited: Priority, has_side: Bool) -> Block {
   priority = block.priority else inherited
   if priority == :protected { return block }
   is_trimmed = Int(priority) < Int(spared) and not has_protected(block)
   Block {
     ..block,
-    rounds: if is_trimmed { minimum(block) } else { block.rounds },
-    children: block.children.map(child => trimmed_below(child, spared, priority)),
+    rounds: if is_trimmed { minimum(block, has_side) } else { block.rounds },
+    children: block.children.map(child => trimmed_below(child, spared, priority, has_side or block.sets_side())),
   }
 }
 
 pub spec fn seconds_below(root: Block, spared: Priority) -> Int {
-  breaks.duration(trimmed_below(root, spared, :normal))
+  breaks.duration(trimmed_below(root, spared, :normal, false))
 }
 
 // Each block of this priority or a higher one has all of its rounds.
@@ -53,12 +53,12 @@ pub proof fn protected_work_is_a_core(root: Block) {
   prove every short: Block {
     if is_trim_of(short, root) { breaks.duration(short) > 0 }
   } by {
-    protection.block_is_kept(short, root, Context {})
+    protection.block_is_kept(short, root, Context {}, false)
   }
 }
 
 // The knobs that a search starts with.
-pub spec fn knobs_in(block: Block, inherited: Priority) -> [Knob] {
+pub spec fn knobs_in(block: Block, inherited: Priority, has_side: Bool) -> [Knob] {
   claim every knob in result {
     knob.fewest < knob.kept == knob.written and knob.priority != :protected
   }
@@ -67,16 +67,16 @@ pub spec fn knobs_in(block: Block, inherited: Priority) -> [Knob] {
 
   priority = block.priority else inherited
   if priority == :protected { return [] }
-  inside = block.children.flat_map(child => knobs_in(child, priority))
-  if has_protected(block) or minimum(block) >= block.rounds { return inside }
+  inside = block.children.flat_map(child => knobs_in(child, priority, has_side or block.sets_side()))
+  if has_protected(block) or minimum(block, has_side) >= block.rounds { return inside }
   [
     Knob {
       id: block.id,
       name: block.name,
       priority,
       written: block.rounds,
-      cycle: cycle_of(block),
-      fewest: minimum(block),
+      cycle: cycle_of(block, has_side),
+      fewest: minimum(block, has_side),
       kept: block.rounds,
     },
   ] + inside
@@ -84,7 +84,7 @@ pub spec fn knobs_in(block: Block, inherited: Priority) -> [Knob] {
 
 // These are the knobs that the search started with, each turned no further than it may be.
 pub spec fn are_knobs_of(knobs: [Knob], root: Block) -> Bool {
-  start = knobs_in(root, :normal)
+  start = knobs_in(root, :normal, false)
   knobs.all_distinct(knob => knob.id) and knobs.size == start.size and every at, knob in knobs {
     identical(knob, Knob { ..start[at], kept: knob.kept })
       and knob.fewest <= knob.kept <= knob.written
@@ -108,26 +108,26 @@ pub spec fn are_among(knobs: [Knob], ids: [Id]) -> Bool {
   knobs.all_distinct(knob => knob.id) and every knob in knobs { ids.has(knob.id) }
 }
 
-pub proof fn knobs_are_distinct(block: Block, inherited: Priority) {
+pub proof fn knobs_are_distinct(block: Block, inherited: Priority, has_side: Bool) {
   require has_distinct_ids(block)
   decreases (weight(block), 1, 0)
-  claim are_among(knobs_in(block, inherited), all_ids(block))
+  claim are_among(knobs_in(block, inherited, has_side), all_ids(block))
 
-  children_have_distinct_knobs(block, block.priority else inherited, block.children.size)
+  children_have_distinct_knobs(block, block.priority else inherited, has_side or block.sets_side(), block.children.size)
 }
 
-proof fn children_have_distinct_knobs(block: Block, priority: Priority, count: Int) {
+proof fn children_have_distinct_knobs(block: Block, priority: Priority, has_side: Bool, count: Int) {
   require 0 <= count <= block.children.size
   require block.children[..count].flat_map(child => all_ids(child)).all_distinct(id => id)
   decreases (weight(block), 0, count)
   claim are_among(
-    block.children[..count].flat_map(child => knobs_in(child, priority)),
+    block.children[..count].flat_map(child => knobs_in(child, priority, has_side)),
     block.children[..count].flat_map(child => all_ids(child)),
   )
 
   if count == 0 { return }
-  children_have_distinct_knobs(block, priority, count - 1)
-  knobs_are_distinct(block.children[count - 1], priority)
+  children_have_distinct_knobs(block, priority, has_side, count - 1)
+  knobs_are_distinct(block.children[count - 1], priority, has_side)
 }
 
 pub proof fn plan_trims_below(
@@ -136,21 +136,24 @@ pub proof fn plan_trims_below(
   plan: Plan,
   spared: Priority,
   inherited: Priority,
+  has_side: Bool,
 ) {
-  require is_trim_of(short, full), obeys(short, full, plan), inherited != :protected
-  require every knob in knobs_in(full, inherited) {
+  require is_branch_trim(short, full, has_side), obeys(short, full, plan, has_side)
+  require inherited != :protected
+  require every knob in knobs_in(full, inherited, has_side) {
     plan.get(knob.id) == if Int(knob.priority) < Int(spared) { knob.fewest } else { knob.written }
   }
 
   decreases weight(full)
-  claim identical(short, trimmed_below(full, spared, inherited))
+  claim identical(short, trimmed_below(full, spared, inherited, has_side))
 
   priority = full.priority else inherited
   if priority == :protected { return }
+  sided = has_side or full.sets_side()
   prove every at in 0..full.children.size {
-    identical(short.children[at], trimmed_below(full.children[at], spared, priority))
+    identical(short.children[at], trimmed_below(full.children[at], spared, priority, sided))
   } by {
-    plan_trims_below(short.children[at], full.children[at], plan, spared, priority)
+    plan_trims_below(short.children[at], full.children[at], plan, spared, priority, sided)
   }
 }
 
@@ -160,9 +163,11 @@ pub proof fn plan_spares(
   plan: Plan,
   spared: Priority,
   inherited: Priority,
+  has_side: Bool,
 ) {
-  require is_trim_of(short, full), obeys(short, full, plan), inherited != :protected
-  require every knob in knobs_in(full, inherited) {
+  require is_branch_trim(short, full, has_side), obeys(short, full, plan, has_side)
+  require inherited != :protected
+  require every knob in knobs_in(full, inherited, has_side) {
     Int(knob.priority) < Int(spared) or plan.get(knob.id) == knob.written
   }
 
@@ -174,18 +179,19 @@ pub proof fn plan_spares(
   prove every at in 0..full.children.size {
     spares(short.children[at], full.children[at], spared, priority)
   } by {
-    plan_spares(short.children[at], full.children[at], plan, spared, priority)
+    plan_spares(short.children[at], full.children[at], plan, spared, priority, has_side or full.sets_side())
   }
 }
 
-pub proof fn nothing_is_below_the_lowest(block: Block, inherited: Priority) {
+pub proof fn nothing_is_below_the_lowest(block: Block, inherited: Priority, has_side: Bool) {
   decreases weight(block)
-  claim identical(trimmed_below(block, :low, inherited), block)
+  claim identical(trimmed_below(block, :low, inherited, has_side), block)
 
   priority = block.priority else inherited
+  sided = has_side or block.sets_side()
   prove every child in block.children {
-    identical(trimmed_below(child, :low, priority), child)
+    identical(trimmed_below(child, :low, priority, sided), child)
   } by {
-    nothing_is_below_the_lowest(child, priority)
+    nothing_is_below_the_lowest(child, priority, sided)
   }
 }

@@ -2,7 +2,7 @@
 import ./context { Context, Effort }
 import ./efforts { of_block, of_children, of_pass, of_rounds, weight }
 import ./outline { Block }
-import ./trim { has_protected, is_trim_of }
+import ./trim { has_protected, is_branch_trim }
 
 // Both have the same protected exercises, for the same reps and time, in the same order.
 pub spec fn is_kept(short: [Effort], full: [Effort]) -> Bool {
@@ -11,74 +11,74 @@ pub spec fn is_kept(short: [Effort], full: [Effort]) -> Bool {
 
 spec fn protected(all: [Effort]) -> [Effort] { all.filter(effort => effort.is_protected) }
 
-pub proof fn block_is_kept(short: Block, full: Block, context: Context) {
-  require is_trim_of(short, full), not context.is_protected
+pub proof fn block_is_kept(short: Block, full: Block, context: Context, has_side: Bool) {
+  require is_branch_trim(short, full, has_side), not context.is_protected
   decreases (weight(full), 3, 0)
   claim is_kept(of_block(short, context), of_block(full, context))
 
   if full.priority == :protected { return }
   if has_protected(full) {
-    rounds_are_kept(short, full, context, full.rounds)
+    rounds_are_kept(short, full, context, has_side, context.rounds_of(full))
   } else {
-    trim_adds_no_protection(short, full)
-    rounds_have_none(short, context, short.rounds)
+    trim_adds_no_protection(short, full, has_side)
+    rounds_have_none(short, context, context.rounds_of(short))
 
     // The full branch has no protected effort either, so there was none to lose.
-    rounds_have_none(full, context, full.rounds)
+    rounds_have_none(full, context, context.rounds_of(full))
   }
 }
 
-proof fn rounds_are_kept(short: Block, full: Block, context: Context, count: Int) {
-  require is_trim_of(short, full), not context.is_protected, full.priority != :protected
-  require short.rounds == full.rounds, 0 <= count <= full.rounds
+proof fn rounds_are_kept(short: Block, full: Block, context: Context, has_side: Bool, count: Int) {
+  require is_branch_trim(short, full, has_side), not context.is_protected, full.priority != :protected
+  require short.rounds == full.rounds, 0 <= count <= context.rounds_of(full)
   decreases (weight(full), 2, count)
   claim is_kept(of_rounds(short, context, count), of_rounds(full, context, count))
 
   if count == 0 { return }
-  rounds_are_kept(short, full, context, count - 1)
+  rounds_are_kept(short, full, context, has_side, count - 1)
   inner = context.inside(full, count - 1)
-  pass_is_kept(short, full, inner)
-  pass_is_kept(short, full, inner.on(:left))
-  pass_is_kept(short, full, inner.on(:right))
+  pass_is_kept(short, full, inner, has_side)
+  pass_is_kept(short, full, inner.on(:left), has_side)
+  pass_is_kept(short, full, inner.on(:right), has_side)
 }
 
-proof fn pass_is_kept(short: Block, full: Block, context: Context) {
-  require is_trim_of(short, full), not context.is_protected, full.priority != :protected
+proof fn pass_is_kept(short: Block, full: Block, context: Context, has_side: Bool) {
+  require is_branch_trim(short, full, has_side), not context.is_protected, full.priority != :protected
   decreases (weight(full), 1, 0)
   claim is_kept(of_pass(short, context), of_pass(full, context))
 
   count = full.children.size
-  children_are_kept(short, full, context, count)
+  children_are_kept(short, full, context, has_side, count)
   if count > 0 {
     at = context.turn % count
-    block_is_kept(short.children[at], full.children[at], context.shared_among(count))
+    block_is_kept(short.children[at], full.children[at], context.shared_among(count), has_side or full.sets_side())
   }
 }
 
-proof fn children_are_kept(short: Block, full: Block, context: Context, count: Int) {
-  require is_trim_of(short, full), not context.is_protected, full.priority != :protected
+proof fn children_are_kept(short: Block, full: Block, context: Context, has_side: Bool, count: Int) {
+  require is_branch_trim(short, full, has_side), not context.is_protected, full.priority != :protected
   require 0 <= count <= full.children.size
   decreases (weight(full), 0, count)
   claim is_kept(of_children(short, context, count), of_children(full, context, count))
 
   if count == 0 { return }
-  children_are_kept(short, full, context, count - 1)
-  block_is_kept(short.children[count - 1], full.children[count - 1], context)
+  children_are_kept(short, full, context, has_side, count - 1)
+  block_is_kept(short.children[count - 1], full.children[count - 1], context, has_side or full.sets_side())
 }
 
 // The rest of the proof shows that a branch with no protected block gives no protected effort.
-proof fn trim_adds_no_protection(short: Block, full: Block) {
-  require is_trim_of(short, full), not has_protected(full)
+proof fn trim_adds_no_protection(short: Block, full: Block, has_side: Bool) {
+  require is_branch_trim(short, full, has_side), not has_protected(full)
   decreases weight(full)
   claim not has_protected(short)
 
   prove every at in 0..full.children.size { not has_protected(short.children[at]) } by {
-    trim_adds_no_protection(short.children[at], full.children[at])
+    trim_adds_no_protection(short.children[at], full.children[at], has_side or full.sets_side())
   }
 }
 
 proof fn rounds_have_none(block: Block, context: Context, count: Int) {
-  require not has_protected(block), not context.is_protected, 0 <= count <= block.rounds
+  require not has_protected(block), not context.is_protected, 0 <= count <= context.rounds_of(block)
   decreases (weight(block), 2, count)
   claim protected(of_rounds(block, context, count)).is_empty()
 
@@ -99,7 +99,7 @@ proof fn pass_has_none(block: Block, context: Context) {
   children_have_none(block, context, count)
   if count > 0 {
     child = block.children[context.turn % count]
-    rounds_have_none(child, context.shared_among(count), child.rounds)
+    rounds_have_none(child, context.shared_among(count), context.rounds_of(child))
   }
 }
 
@@ -111,5 +111,5 @@ proof fn children_have_none(block: Block, context: Context, count: Int) {
   if count == 0 { return }
   children_have_none(block, context, count - 1)
   child = block.children[count - 1]
-  rounds_have_none(child, context, child.rounds)
+  rounds_have_none(child, context, context.rounds_of(child))
 }

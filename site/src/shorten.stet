@@ -57,10 +57,10 @@ pub fn to_fit(root: Block, limit: Int) -> Shortened {
 
   var knobs = knobs_of(root)
   prove if edits.has_distinct_ids(root) { are_knobs_of(knobs, root) } by {
-    priorities.knobs_are_distinct(root, :normal)
+    priorities.knobs_are_distinct(root, :normal, false)
   }
 
-  proof priorities.nothing_is_below_the_lowest(root, :normal)
+  proof priorities.nothing_is_below_the_lowest(root, :normal, false)
   shortest = cut_until_it_fits(root, edit knobs, limit)
   if shortest > limit { knobs = start_over(root, knobs, limit, shortest) }
 
@@ -79,7 +79,7 @@ pub fn to_fit(root: Block, limit: Int) -> Shortened {
   }
 
   short = version(root, knobs)
-  proof protection.block_is_kept(short, root, Context {})
+  proof protection.block_is_kept(short, root, Context {}, false)
   Shortened { root: short, timeline: Timeline.of(short) }
 }
 
@@ -104,13 +104,15 @@ fn Knob.with_less(self) -> Int {
 fn Knob.with_more(self) -> Int { min(@kept + @cycle, @written) }
 
 // The blocks that may lose rounds, in reading order.
-pub fn knobs_of(block: Block, inherited: Priority = :normal) -> List<Knob> {
-  claim identical(result, priorities.knobs_in(block, inherited))
+pub fn knobs_of(block: Block, inherited: Priority = :normal, has_side: Bool = false) -> List<Knob> {
+  claim identical(result, priorities.knobs_in(block, inherited, has_side))
 
   priority = block.priority else inherited
   if priority == :protected { return [] }
-  inside = block.children.flat_map(child => knobs_of(child, inherited: priority))
-  fewest = trim.fewest_allowed(block)
+  inside = block.children.flat_map(
+    child => knobs_of(child, inherited: priority, has_side: has_side or block.sets_side())
+  )
+  fewest = trim.fewest_allowed(block, has_side)
   if fewest == block.rounds { return inside }
   [
     Knob {
@@ -118,7 +120,7 @@ pub fn knobs_of(block: Block, inherited: Priority = :normal) -> List<Knob> {
       name: block.name,
       priority,
       written: block.rounds,
-      cycle: trim.cycle_of(block),
+      cycle: trim.cycle_of(block, has_side),
       fewest,
       kept: block.rounds,
     },
@@ -298,7 +300,7 @@ fn version(root: Block, knobs: [Knob]) -> Block {
     if are_knobs_of(knobs, root) and are_whole_from(knobs, spared) {
       spares(result, root, spared, :normal)
         and if are_spent_below(knobs, spared) {
-          identical(result, trimmed_below(root, spared, :normal))
+          identical(result, trimmed_below(root, spared, :normal, false))
         }
     }
   }
@@ -311,17 +313,17 @@ fn version(root: Block, knobs: [Knob]) -> Block {
       spares(short, root, spared, :normal)
     }
   } by {
-    priorities.plan_spares(short, root, plan, spared, :normal)
+    priorities.plan_spares(short, root, plan, spared, :normal, false)
   }
 
   prove every spared: Priority {
     if are_knobs_of(knobs, root)
         and are_whole_from(knobs, spared)
         and are_spent_below(knobs, spared) {
-      identical(short, trimmed_below(root, spared, :normal))
+      identical(short, trimmed_below(root, spared, :normal, false))
     }
   } by {
-    priorities.plan_trims_below(short, root, plan, spared, :normal)
+    priorities.plan_trims_below(short, root, plan, spared, :normal, false)
   }
 
   short

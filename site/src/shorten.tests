@@ -1,5 +1,6 @@
+import ./cases
 import ./helpers {
-  Line, circuit, hold, on_clock, outline_of, reps, rotation, single_turns, workout,
+  Line, circuit, hold, on_clock, outline_of, pair, reps, rotation, single_turns, switching, workout,
 }
 import ./inheritance
 import ./model
@@ -170,6 +171,46 @@ test "a cut inside a round on the clock is kept where it does save time" {
   expect short.timeline.seconds == 670 and short.root.children[0].children[1].rounds == 2
 }
 
+test "a block that switches sides loses a left round and a right one together" {
+  blocks = cases.snatches_then_plank().children
+  expect rounds_kept(blocks, 7 * 60) == [6, 1]
+
+  // There would be time for a seventh round, on the left.
+  expect rounds_kept(blocks, 8 * 60) == [6, 1]
+  expect rounds_kept(blocks, 9 * 60) == [8, 1]
+}
+
+test "the minimum of a block that switches sides covers both sides" {
+  sides = switching(minutes("A", 8, none))
+  expect rounds_kept([sides], 60) fails OutOfReach { shortest: 120 }
+  expect rounds_kept([Block { ..sides, fewest_rounds: 3 }], 3 * 60) fails OutOfReach {
+    shortest: 240,
+  }
+
+  expect rounds_kept([Block { ..sides, fewest_rounds: 0 }, minutes("B", 1, none)], 2 * 60) == [0, 1]
+}
+
+test "an alternating block that switches sides keeps each child on each side" {
+  expect rounds_kept([cases.clean_and_carry()], 179) == [4]
+  expect rounds_kept([cases.clean_and_carry()], 89) fails OutOfReach { shortest: 90 }
+}
+
+test "an odd number of rounds leaves the sides equal, whether or not it may be trimmed" {
+  for (priority, seconds_a_side) in [(Priority.low, 120), (:high, 180), (:protected, 180)] {
+    root = workout([switching(minutes("A", 5, priority)), minutes("B", 3, :normal)])
+    timeline = to_fit(root, 7 * 60).timeline
+    expect totals.on_side(timeline, :left).seconds == seconds_a_side
+    expect totals.on_side(timeline, :right).seconds == seconds_a_side
+  }
+}
+
+test "inside a block that sets a side, one that would switch loses a round at a time" {
+  inner = circuit("Between", 1, [switching(minutes("A", 4, :low))])
+  for outer in [pair([inner]), switching(circuit("Sides", 2, [inner]))] {
+    expect rounds_by_id(to_fit(workout([outer]), 6 * 60).root)[3] == 3
+  }
+}
+
 // The duration that the refusal names, or none if there's no refusal.
 fn refusal_for(root: Block, limit: Int) -> Int? {
   _ = to_fit(root, limit) catch refusal { return refusal.shortest }
@@ -257,9 +298,10 @@ test "an alternating block keeps the most whole cycles that fit, whatever its nu
   others: Several,
   left_out: Several,
   session: Rounds,
+  switches_sides: Bool,
 ) {
   children = List.filled(others + 1, hold("A", 60)) + List.filled(left_out, minutes("B", 0, none))
-  root = workout([Block { ..rotation("Turns", rounds, children), fewest_rounds }])
+  root = workout([Block { ..rotation("Turns", rounds, children), fewest_rounds, switches_sides }])
   allowed = model.versions(root).filter(it => model.seconds(it) > 0)
   if allowed.last_where(it => model.seconds(it) <= session * 60) is some(best) {
     expect to_fit(root, session * 60).root == best

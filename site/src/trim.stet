@@ -21,81 +21,102 @@ pub spec fn has_protected(block: Block) -> Bool {
 }
 
 // Rounds go this many at a time. A rotation's cycle has one for each child, even one that's left
-// out.
-pub fn cycle_of(block: Block) -> Cycle {
-  if block.kind == :rotation and not block.children.is_empty() { block.children.size } else { 1 }
+// out, and a block that switches sides has those on each side.
+pub fn cycle_of(block: Block, has_side: Bool) -> Cycle {
+  turns = if block.kind == :rotation { max(block.children.size, 1) } else { 1 }
+  if block.is_switching(has_side) { 2 * turns } else { turns }
 }
 
 // Goes on to the end of the cycle, or to the block's last round if that comes first.
-fn rounded_up(block: Block, rounds: Rounds) -> Rounds {
+fn rounded_up(block: Block, rounds: Rounds, has_side: Bool) -> Rounds {
   claim result == block.rounds
-    or (rounds <= result < block.rounds and not stops_in_mid_cycle(block, result))
-  claim every fewer in rounds..result { stops_in_mid_cycle(block, fewer) }
+    or (rounds <= result < block.rounds and not stops_in_mid_cycle(block, result, has_side))
+  claim every fewer in rounds..result { stops_in_mid_cycle(block, fewer, has_side) }
 
-  cycle = cycle_of(block)
+  cycle = cycle_of(block, has_side)
   min(rounds.ceil_div(cycle) * cycle, block.rounds)
 }
 
-pub fn fewest_allowed(block: Block) -> Rounds {
-  claim result == if has_protected(block) { block.rounds } else { minimum(block) }
+pub fn fewest_allowed(block: Block, has_side: Bool) -> Rounds {
+  claim result == if has_protected(block) { block.rounds } else { minimum(block, has_side) }
 
-  if holds_protected(block) { block.rounds } else { rounded_up(block, block.fewest_rounds) }
+  if holds_protected(block) {
+    block.rounds
+  } else {
+    rounded_up(block, block.fewest_rounds, has_side)
+  }
 }
 
-pub fn apply(block: Block, plan: Plan) -> Block {
-  claim is_trim_of(result, block)
-  claim obeys(result, block, plan)
+pub fn apply(block: Block, plan: Plan, has_side: Bool = false) -> Block {
+  claim is_branch_trim(result, block, has_side)
+  claim obeys(result, block, plan, has_side)
 
   if block.priority == :protected { return block }
-  asked = (plan.get(block.id) else block.rounds).clamp(fewest_allowed(block), block.rounds)
-  rounds = rounded_up(block, asked)
-  Block { ..block, rounds, children: block.children.map(child => apply(child, plan)) }
+  asked =
+    (plan.get(block.id) else block.rounds).clamp(fewest_allowed(block, has_side), block.rounds)
+  rounds = rounded_up(block, asked, has_side)
+  children =
+    block.children.map(child => apply(child, plan, has_side: has_side or block.sets_side()))
+  Block { ..block, rounds, children }
 }
 
 // Only numbers of rounds differ, and each is one that its block may keep.
-pub spec fn is_trim_of(short: Block, full: Block) -> Bool {
+pub spec fn is_trim_of(short: Block, full: Block) -> Bool { is_branch_trim(short, full, false) }
+
+pub spec fn is_branch_trim(short: Block, full: Block, has_side: Bool) -> Bool {
   decreases weight(full)
 
   if full.priority == :protected { return identical(short, full) }
   identical(short, Block { ..full, rounds: short.rounds, children: short.children })
-    and may_keep(full, short.rounds)
+    and may_keep(full, short.rounds, has_side)
     and (short.rounds == full.rounds or not has_protected(full))
     and short.children.size == full.children.size
-    and every at in 0..full.children.size { is_trim_of(short.children[at], full.children[at]) }
+    and every at in 0..full.children.size {
+      is_branch_trim(short.children[at], full.children[at], has_side or full.sets_side())
+    }
 }
 
 // A block may keep all that the coach wrote, or fewer if that's whole cycles and no less than her
 // "Keep at least".
-pub spec fn may_keep(block: Block, rounds: Int) -> Bool {
+pub spec fn may_keep(block: Block, rounds: Int, has_side: Bool) -> Bool {
   rounds == block.rounds
-    or (block.fewest_rounds <= rounds < block.rounds and not stops_in_mid_cycle(block, rounds))
+    or (block.fewest_rounds <= rounds < block.rounds
+      and not stops_in_mid_cycle(block, rounds, has_side))
 }
 
-spec fn stops_in_mid_cycle(block: Block, rounds: Int) -> Bool {
-  block.kind == :rotation and block.children.size > 0 and rounds % block.children.size != 0
+spec fn stops_in_mid_cycle(block: Block, rounds: Int, has_side: Bool) -> Bool {
+  sides = if block.switches_sides and not has_side { 2 } else { 1 }
+  if block.kind == :rotation and block.children.size > 0 {
+    rounds % (sides * block.children.size) != 0
+  } else {
+    rounds % sides != 0
+  }
 }
 
 // The fewest rounds that a block may keep.
-pub spec fn minimum(block: Block) -> Rounds { first_allowed(block, 0) }
+pub spec fn minimum(block: Block, has_side: Bool) -> Rounds { first_allowed(block, 0, has_side) }
 
-spec fn first_allowed(block: Block, from: Rounds) -> Rounds {
+spec fn first_allowed(block: Block, from: Rounds, has_side: Bool) -> Rounds {
   require from <= block.rounds
   decreases block.rounds - from
-  claim may_keep(block, result) and every fewer in from..result { not may_keep(block, fewer) }
+  claim may_keep(block, result, has_side)
+    and every fewer in from..result { not may_keep(block, fewer, has_side) }
 
-  if may_keep(block, from) { from } else { first_allowed(block, from + 1) }
+  if may_keep(block, from, has_side) { from } else { first_allowed(block, from + 1, has_side) }
 }
 
 // Each block has the rounds that the plan asks for, if the coach allows that many.
-pub spec fn obeys(short: Block, full: Block, plan: Plan) -> Bool {
+pub spec fn obeys(short: Block, full: Block, plan: Plan, has_side: Bool) -> Bool {
   decreases weight(full)
 
   if full.priority == :protected { return true }
-  (if plan.get(full.id) is some(asked) and may_keep(full, asked) {
+  (if plan.get(full.id) is some(asked) and may_keep(full, asked, has_side) {
     short.rounds == asked or has_protected(full)
   })
     and short.children.size == full.children.size
-    and every at in 0..full.children.size { obeys(short.children[at], full.children[at], plan) }
+    and every at in 0..full.children.size {
+      obeys(short.children[at], full.children[at], plan, has_side or full.sets_side())
+    }
 }
 
 // One of the versions that the coach allows takes just this long.
