@@ -49,8 +49,13 @@ h2 a::after { content: ""; position: absolute; inset: 0; border-radius: 1.1rem; 
 .sections [role="img"] { display: flex; color: var(--muted-foreground); font-size: 0.8em; }
 .name { overflow: hidden; text-overflow: ellipsis; white-space: nowrap; }
 .count { flex: none; margin-left: auto; color: var(--muted-foreground); }
-.interval { flex: none; color: var(--muted-foreground); font-size: 0.85em; }
+.interval, .switching { flex: none; color: var(--muted-foreground); font-size: 0.85em; }
 .left-out .name { color: var(--muted-foreground); text-decoration: line-through; }
+
+/* These words have a line of their own, so that they don't squeeze the name. */
+.switching { width: 100%; padding-inline-start: 1.1rem; }
+.sections li:has(.switching) { flex-wrap: wrap; row-gap: 0; }
+.sections li:has(.switching) .name { flex: 1 1 0; max-width: max-content; }
 
 .kit {
   display: flex;

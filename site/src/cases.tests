@@ -32,7 +32,9 @@ pub fn snatches() -> Block { switching(every_minute([reps("Snatch", 5)])) }
 
 pub fn snatches_then_plank() -> Block { workout([snatches(), hold("Plank", 60)]) }
 
-pub fn side_plank() -> Block { switching(Block { ..hold("Side plank", 30), rounds: 4, rest: 10 }) }
+pub fn side_plank() -> Block {
+  switching(Block { ..hold("Side plank", 30), rounds: 4, rest: 10 })
+}
 
 pub fn presses(is_pyramid: Bool = false) -> Block {
   rounds = switching(circuit("Presses", 6, [reps("Press", 4)]))

@@ -2,6 +2,7 @@
 import ./context { Work }
 import ./outline { Block, Id, Ladder }
 import ./timeline { Timeline }
+import ./trim
 import ./words
 
 const most_listed = 15
@@ -18,11 +19,13 @@ pub fn seconds_by_block(timeline: Timeline) -> Map<Id, Int> {
   seconds
 }
 
-// Every set of one exercise. Only the left of a pair is given, since the right is the same.
-fn sets_of(timeline: Timeline, id: Id) -> List<Work> {
+// Every set of one exercise. The right is the same as the left, and is given only if it's asked
+// for.
+fn sets_of(timeline: Timeline, id: Id, lists_right: Bool = false) -> List<Work> {
   var found = List<Work>()
   for step in timeline.steps {
-    if step.activity is :work(bout) and bout.effort.work.id == id and bout.effort.side != :right {
+    :work(bout) = step.activity else continue
+    if bout.effort.work.id == id and (lists_right or bout.effort.side != :right) {
       found.push(bout.effort.work)
     }
   }
@@ -30,9 +33,10 @@ fn sets_of(timeline: Timeline, id: Id) -> List<Work> {
   found
 }
 
-// What an exercise unrolls to, such as "6, 8, 10 reps". A long list is cut short.
-pub fn amounts(timeline: Timeline, id: Id) -> Text? {
-  sets = sets_of(timeline, id)
+// What an exercise unrolls to, such as "6, 8, 10 reps". A long list is cut short. A pair's two
+// sides are listed once, but where sides switch, each is a round of its own.
+pub fn amounts(timeline: Timeline, id: Id, is_switching: Bool = false) -> Text? {
+  sets = sets_of(timeline, id, lists_right: is_switching)
   last = try sets.last()
   var shown = sets[..min(sets.size - 1, most_listed)].map(work => "{work.reps else work.seconds}")
   if sets.size - 1 > most_listed { shown.push("…") }
@@ -40,33 +44,45 @@ pub fn amounts(timeline: Timeline, id: Id) -> Text? {
 }
 
 // A few words on a block, such as "4 rounds", "every 1:00", "+2 reps" and "each side".
-pub fn tags(block: Block, timeline: Timeline) -> List<Text> {
-  var found = work_tags(block, timeline)
+pub fn tags(block: Block, has_side: Bool, timeline: Timeline) -> List<Text> {
+  var found = work_tags(block, block.rounds_done(has_side), timeline)
   if block.interval is some(seconds) { found.insert(min(found.size, 1), words.interval(seconds)) }
   found
 }
 
-fn work_tags(block: Block, timeline: Timeline) -> List<Text> {
-  if block.rounds == 0 { return ["left out"] }
+fn work_tags(block: Block, rounds: Int, timeline: Timeline) -> List<Text> {
+  if rounds == 0 { return ["left out"] }
   var found = List<Text>()
   if block.is_exercise() {
     amount = amount_range(sets_of(timeline, block.id)) else return ["not reached"]
-    found.push(if block.rounds > 1 { "{block.rounds} × {amount}" } else { amount })
+    found.push(if rounds > 1 { "{rounds} × {amount}" } else { amount })
   } else {
     if block.children.is_empty() { return ["empty"] }
-    if block.rounds > 1 { found.push(words.rounds(block.rounds)) }
+    if rounds > 1 { found.push(words.rounds(rounds)) }
     if block.rounds > 1 { found.append(ladder_tags(block.ladder)) }
     if block.kind == :rotation { found.push("alternating") }
   }
 
   if block.is_paired { found.push("each side") }
+  if block.switches_sides { found.push(words.switching) }
   found
 }
 
-// What a card says of a block, such as "× 4". It's done if it has a set in the sequence.
+// What a card says of a top-level block, such as "× 4". It's done if it has a set in the sequence.
 pub fn count(block: Block, is_done: Bool) -> Text {
-  if is_done { return "× {block.rounds}" }
+  if is_done { return "× {block.rounds_done(false)}" }
   if block.rounds > 0 and block.children.is_empty() { "empty" } else { "left out" }
+}
+
+// How a block is trimmed, unless that's a round at a time.
+pub fn trimming(block: Block, has_side: Bool) -> Text? {
+  if block.kind == :rotation {
+    return words.whole_cycles(
+      if block.children.is_empty() { 0 } else { trim.cycle_of(block, has_side) }
+    )
+  }
+
+  if block.is_switching(has_side) { "Trimmed two at a time, a left and a right." } else { none }
 }
 
 fn amount_range(sets: [Work]) -> Text? {

@@ -5,7 +5,7 @@ fn tags_of_each(children: [Block]) -> List<Text> {
   root = workout(children)
   timeline = Timeline.of(root)
   first = root.children[0]
-  ([first] + first.children).map(block => tags(block, timeline).join(", "))
+  ([first] + first.children).map(block => tags(block, false, timeline).join(", "))
 }
 
 test "a ladder's tags give its direction, and its exercises give their range" {

@@ -73,3 +73,14 @@ test "an interval is kept in a duplicate and in a file" {
   expect tab.texts(css(".hub strong")) == ["11:00", "11:00", "11:00"]
   expect tab.texts(css(".interval")) == ["every 1:00", "every 1:00", "every 1:00"]
 }
+
+test "switching sides is kept in a duplicate and in a file" {
+  tab = open_workout(cases.snatches_then_plank())
+  choose(tab, "Duplicate workout")
+  choose(tab, "Download")
+  [file] = tab.downloads() else panic("one file should have been downloaded")
+  tab.click("Catalog")
+  tab.add_file(file.name, "application/json", file.body)
+  tab.type(css("input[type=file]"), file.name)
+  expect tab.texts(css(".switching")) == ["switching sides", "switching sides", "switching sides"]
+}

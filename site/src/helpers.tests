@@ -24,7 +24,9 @@ pub fn on_clock(interval: Interval, block: Block) -> Block { Block { ..block, in
 
 pub fn switching(block: Block) -> Block { Block { ..block, switches_sides: true } }
 
-pub fn pair(children: [Block]) -> Block { Block { ..circuit("Pair", 1, children), is_paired: true } }
+pub fn pair(children: [Block]) -> Block {
+  Block { ..circuit("Pair", 1, children), is_paired: true }
+}
 
 // The turns come from a circuit's rounds, so shortening can take them out one at a time.
 pub fn single_turns(name: Str, rounds: Rounds, children: [Block]) -> Block {

@@ -21,3 +21,9 @@ pub fn priority(around: [Block]) -> Inherited<Priority> {
   giver: read Block? = protector else around.last_where(block => block.priority is not none)
   Inherited { value: giver?.priority else :normal, from: giver?.name }
 }
+
+// The outermost block that sets a side decides it.
+pub fn side_giver(around: [Block]) -> read Block? { around.first_where(block => block.sets_side()) }
+
+// Whether a block around the last one on this path has set the side.
+pub fn has_side(path: [Block]) -> Bool { side_giver(path[..path.size - 1]) is not none }

@@ -1,10 +1,10 @@
 // The settings that pass down the outline: pace, rest and priority.
 import ./controls { Field }
+import ./digest
 import ./editing { editor }
 import ./inheritance
 import ./outline { Block, Priority }
 import ./trim
-import ./words
 
 type Tempo = Decimal(1) where 0.1 <= it <= 30.0, "Use 0.1 to 30 seconds."
 
@@ -86,8 +86,8 @@ pub view Trimming(editor: editor, around: [Block]) {
           on.change={editor.change_selected(it => it.fewest_rounds = value)}
         />
       </Field>
-      if @block.kind == :rotation {
-        <p class="whole aside">{words.whole_cycles(@block.children.size)}</p>
+      if digest.trimming(@block, inheritance.side_giver(around) is not none) is some(note) {
+        <p class="whole aside">{note}</p>
       }
     }
   </fieldset>

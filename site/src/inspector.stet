@@ -47,9 +47,9 @@ pub view Inspector(editor: editor) {
     } else {
       <BlockTools editor={editor}/>
       if @block.kind is :exercise(exercise) {
-        <ExerciseAmount editor={editor} exercise={exercise}/>
+        <ExerciseAmount editor={editor} around={@around} exercise={exercise}/>
       } else {
-        <GroupRounds editor={editor}/>
+        <GroupRounds editor={editor} around={@around}/>
       }
       if @block.rounds > 1 { <LadderFields editor={editor}/> }
       <Timing editor={editor} around={@around}/>

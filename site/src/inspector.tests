@@ -1,6 +1,6 @@
 import test_tabs { css, open_tab }
 import ./cases
-import ./helpers { reps, workout }
+import ./helpers { pair, reps, workout }
 import ./outline { Block }
 import ./pages { block_names, duration, enter, open_workout, row, small_workout }
 
@@ -208,4 +208,54 @@ test "an exercise has an interval of its own, and the whole workout has none" {
 
   tab.click("Duplicate block")
   expect tab.texts(css(".block .tags")) == ["3 × 5 reps · every 1:00", "3 × 5 reps · every 1:00"]
+}
+
+test "either switch for sides turns the other off, in one step that can be undone" {
+  set_time_limit(2m)
+  tab = open_workout(workout([Block { ..cases.side_plank(), switches_sides: false }]))
+  expect not tab.has_text(css(".inspector"), "Switch sides")
+  tab.click(row("Side plank"))
+  tab.click("Switch sides each set")
+  expect duration(tab) == "2:30" and tab.texts(css(".sides")) == ["Left 1:00, right 1:00"]
+  tab.click("Left, then right")
+  expect not tab.is_checked("Switch sides each set")
+  expect duration(tab) == "5:10" and tab.texts(css(".overview .hub small")) == ["8 sets"]
+  tab.click("Undo")
+  expect duration(tab) == "2:30" and tab.is_checked("Switch sides each set")
+  tab.reload()
+  expect duration(tab) == "2:30"
+    and tab.texts(css(".block .tags")) == ["4 × 30 s · switching sides"]
+
+  tab.click(row("Side plank"))
+  for label in ["Left, then right", "Switch sides each set"] { tab.click(label) }
+  expect duration(tab) == "2:30" and not tab.is_checked("Left, then right")
+  tab.click("Switch sides each set")
+  expect tab.texts(css(".block .tags")) == ["4 × 30 s"] and tab.count(css(".sides")) == 0
+}
+
+test "an odd number of rounds stays as it's typed, and the page says how many are done" {
+  set_time_limit(2m)
+  tab = open_workout(workout([cases.presses()]))
+  tab.click(row("Presses"))
+  expect not tab.has_text(css(".inspector"), "both sides")
+  enter(tab, "Rounds", "5")
+  expect tab.is_visible("It's done as 6 rounds, not 5, so that both sides do the same work.")
+  expect tab.is_visible("Trimmed two at a time, a left and a right.")
+  expect tab.value("Rounds") == "5" and duration(tab) == "3:28"
+  expect tab.texts(css(".block .tags")) == ["6 rounds · +2 reps · switching sides", "4–8 reps"]
+  tab.click(row("Press"))
+  expect tab.texts(css(".legend")) == ["Press unrolls to 4, 4, 6, 6, 8, 8 reps."]
+
+  tab.click(row("Presses"))
+  tab.click("Switch sides each round")
+  expect tab.texts(css(".block .tags")) == ["5 rounds · +2 reps", "4–12 reps"]
+}
+
+test "inside a pair, the switch says that it has no effect" {
+  tab = open_workout(workout([pair([Block { ..cases.side_plank(), rounds: 3 }])]))
+  tab.click(row("Side plank"))
+  expect tab.is_visible("It has no effect here, because Pair sets the side.")
+  expect not tab.has_text(css(".inspector"), "two at a time")
+  expect tab.texts(css(".block .tags"))[1] == "3 × 30 s · switching sides"
+  expect tab.texts(css(".legend")) == ["Side plank unrolls to 30, 30, 30 s."]
 }

@@ -48,7 +48,8 @@ fn Stopwatch.walk(edit self, block: Block, path: [(Block, Int, Int)], side: Side
   for round in 1..=rounds.size {
     before = @entries.size
     sides = rounds[round - 1]
-    place = (block, Int(rounds[..round].count(it => it == sides)), Int(rounds.count(it => it == sides)))
+    place =
+      (block, Int(rounds[..round].count(it => it == sides)), Int(rounds.count(it => it == sides)))
     for each_side in sides { @pass(block, path + [place], each_side) }
     if @entries.size == before { continue }
     @owed = max(@owed, block.round_rest)
@@ -84,7 +85,13 @@ fn Stopwatch.pass(edit self, block: Block, path: [(Block, Int, Int)], side: Side
   }
 }
 
-fn Stopwatch.perform(edit self, name: Str, exercise: Exercise, path: [(Block, Int, Int)], side: Side) {
+fn Stopwatch.perform(
+  edit self,
+  name: Str,
+  exercise: Exercise,
+  path: [(Block, Int, Int)],
+  side: Side,
+) {
   var pace = 30, rest = 0, reps = 0, seconds = 0
   for (block, round, rounds) in path {
     pace = block.pace else pace
@@ -186,7 +193,14 @@ pub fn priorities(block: Block, above: [Priority] = []) -> List<(Int, Priority)>
 // to have different names, as generated ones do.
 pub fn rounds_done(root: Block, block: Block) -> Int {
   names = exercises_in(block)
-  if entries(root).any(entry => names.has(entry.name)) { block.rounds } else { 0 }
+  if not entries(root).any(entry => names.has(entry.name)) { return 0 }
+  sides_by_round(block, side_around(root, block, :both) else panic("it's in the workout")).size
+}
+
+// The side that the blocks around `inner` have set, or none if it isn't in `outer`.
+fn side_around(outer: Block, inner: Block, side: Side) -> Side? {
+  if outer.id == inner.id { return side }
+  outer.children.filter_map(child => side_around(child, inner, side_inside(outer, side))).first()
 }
 
 // The exercises that have a set in this workout, in outline order. They need different names too.

@@ -4,8 +4,9 @@ import ./breaks
 import ./context { Context }
 import ./edits
 import ./efforts
+import ./inheritance
 import ./losses
-import ./outline { Block, Priority }
+import ./outline { Block, Id, Priority, Rounds }
 import ./priorities { has_core, seconds_below, spares }
 import ./protection
 import ./shorten { Knob, Shortened }
@@ -83,15 +84,24 @@ pub fn first_minutes(root: Block) -> Minutes {
   if Offer.of(root, rounded) is :out_of_reach(shortest) { minutes_for(shortest) } else { rounded }
 }
 
-// Each block that may lose rounds, with those that it keeps in this offer.
+// Each block that may lose rounds, with those that are done in the original and in this offer.
 pub fn Offer.knobs(self, root: Block) -> List<Knob> {
-  knobs = shorten.knobs_of(root)
+  knobs = shorten.knobs_of(root).map(knob => {
+    written = rounds_done(root, knob.id)
+    Knob { ..knob, written, kept: written }
+  })
+
   :shorter(short) = self else return knobs
   done = short.timeline.blocks_done()
   knobs.map(knob => {
-    block = edits.find(short.root, knob.id) else panic("trimming keeps every block")
-    Knob { ..knob, kept: if done.has(knob.id) { block.rounds } else { 0 } }
+    Knob { ..knob, kept: if done.has(knob.id) { rounds_done(short.root, knob.id) } else { 0 } }
   })
+}
+
+fn rounds_done(root: Block, id: Id) -> Rounds {
+  path = edits.path_to(root, id)
+  block = path.last() else panic("trimming keeps every block")
+  block.rounds_done(inheritance.has_side(path))
 }
 
 // The names of the exercises that this offer drops altogether.

@@ -89,8 +89,7 @@ pub data Block {
   // A block with no priority has that of the block around it.
   priority: Priority? = none,
   fewest_rounds: Rounds = 1,
-}
-  where not (is_paired and switches_sides)
+} where not (is_paired and switches_sides)
 
 pub fn Block.is_exercise(self) -> Bool { @kind is :exercise(_) }
 

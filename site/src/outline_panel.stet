@@ -7,6 +7,7 @@ import ./add_bar { AddBar }
 import ./digest
 import ./editing { editor }
 import ./edits { Place }
+import ./inheritance
 import ./outline { Block, Id }
 import ./rings
 import ./words
@@ -79,7 +80,7 @@ pub view OutlinePanel(editor: editor) {
 view BlockRow(editor: editor, id: Id, seconds: Int) {
   path = edits.path_to(editor.root, id)
   block = path.last() else return
-  tags = digest.tags(block, editor.timeline)
+  tags = digest.tags(block, inheritance.has_side(path), editor.timeline)
 
   <span
     class="block tint-{rings.hue(editor.root, path.map(it => it.id))}"

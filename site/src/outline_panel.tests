@@ -1,5 +1,5 @@
 import test_tabs { BrowserTab, css, open_blank_tab, open_tab, role }
-import ./helpers { circuit, on_clock, reps, rotation, workout }
+import ./helpers { circuit, on_clock, reps, rotation, switching, workout }
 import ./outline { Block, Ladder }
 import ./pages { block_names, duration, open_workout, row, small_workout }
 
@@ -102,7 +102,7 @@ fn wordy(name: Str, children: [Block]) -> Block {
   Block {
     ..on_clock(5, rotation(name, 2, children)),
     ladder: Ladder { reps: -60, seconds: 60, is_pyramid: true },
-    is_paired: true,
+    switches_sides: true,
     priority: :protected,
   }
 }
@@ -147,4 +147,13 @@ test "a row is still tall enough for a finger" {
   tab.add_touch_screen()
   tab.visit("/?card=1")
   expect tab.bounding_boxes(role(:treeitem)).all(box => box.height >= 40.0)
+}
+
+test "on a phone, a block that runs over and switches sides shows all of its tags" {
+  burpees = on_clock(60, circuit("Death by burpees", 6, [reps("Burpee", 20)]))
+  tab = open_workout(workout([Block { ..switching(burpees), ladder: Ladder { reps: 2 } }]))
+  tab.resize(390, 800)
+  expect tab.texts(css(".block:has(.badge) .tags"))
+    == ["6 rounds · every 1:00 · +2 reps · switching sides"]
+  expect_tags_in_full(tab)
 }

@@ -201,3 +201,12 @@ test "the board fits a phone and a wall, and a long round follows its sets" {
   expect tab.bounding_box(css(".round-clock strong")).height >= least_digits
   expect tab.bounding_box(css(".countdown")).height >= least_digits / 2.0
 }
+
+test "where sides switch, each round has its own number and side" with Device = QuietDevice {} {
+  set_time_limit(2m)
+  tab = start_timer(cases.snatches_then_plank())
+  wait(70s)
+  expect board(tab) == "Round 2 of 10 | 0:50 left on the clock | Snatch, 5 reps · Right"
+  expect tab.texts(css(".cue h3, .cue .amount, .cue .next"))
+    == ["Snatch", "5 reps · Right", "Next: Snatch, 5 reps · Left"]
+}

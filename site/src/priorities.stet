@@ -10,14 +10,21 @@ import ./shorten { Knob }
 import ./trim { Plan, cycle_of, has_protected, is_branch_trim, is_trim_of, minimum, obeys }
 
 // The version in which each block below this priority is at its minimum, and the others are whole.
-pub spec fn trimmed_below(block: Block, spared: Priority, inherited: Priority, has_side: Bool) -> Block {
+pub spec fn trimmed_below(
+  block: Block,
+  spared: Priority,
+  inherited: Priority,
+  has_side: Bool,
+) -> Block {
   priority = block.priority else inherited
   if priority == :protected { return block }
   is_trimmed = Int(priority) < Int(spared) and not has_protected(block)
   Block {
     ..block,
     rounds: if is_trimmed { minimum(block, has_side) } else { block.rounds },
-    children: block.children.map(child => trimmed_below(child, spared, priority, has_side or block.sets_side())),
+    children: block.children.map(
+      child => trimmed_below(child, spared, priority, has_side or block.sets_side())
+    ),
   }
 }
 
@@ -67,7 +74,8 @@ pub spec fn knobs_in(block: Block, inherited: Priority, has_side: Bool) -> [Knob
 
   priority = block.priority else inherited
   if priority == :protected { return [] }
-  inside = block.children.flat_map(child => knobs_in(child, priority, has_side or block.sets_side()))
+  inside =
+    block.children.flat_map(child => knobs_in(child, priority, has_side or block.sets_side()))
   if has_protected(block) or minimum(block, has_side) >= block.rounds { return inside }
   [
     Knob {
@@ -113,10 +121,20 @@ pub proof fn knobs_are_distinct(block: Block, inherited: Priority, has_side: Boo
   decreases (weight(block), 1, 0)
   claim are_among(knobs_in(block, inherited, has_side), all_ids(block))
 
-  children_have_distinct_knobs(block, block.priority else inherited, has_side or block.sets_side(), block.children.size)
+  children_have_distinct_knobs(
+    block,
+    block.priority else inherited,
+    has_side or block.sets_side(),
+    block.children.size,
+  )
 }
 
-proof fn children_have_distinct_knobs(block: Block, priority: Priority, has_side: Bool, count: Int) {
+proof fn children_have_distinct_knobs(
+  block: Block,
+  priority: Priority,
+  has_side: Bool,
+  count: Int,
+) {
   require 0 <= count <= block.children.size
   require block.children[..count].flat_map(child => all_ids(child)).all_distinct(id => id)
   decreases (weight(block), 0, count)
@@ -179,7 +197,14 @@ pub proof fn plan_spares(
   prove every at in 0..full.children.size {
     spares(short.children[at], full.children[at], spared, priority)
   } by {
-    plan_spares(short.children[at], full.children[at], plan, spared, priority, has_side or full.sets_side())
+    plan_spares(
+      short.children[at],
+      full.children[at],
+      plan,
+      spared,
+      priority,
+      has_side or full.sets_side(),
+    )
   }
 }
 

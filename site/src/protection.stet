@@ -29,7 +29,9 @@ pub proof fn block_is_kept(short: Block, full: Block, context: Context, has_side
 }
 
 proof fn rounds_are_kept(short: Block, full: Block, context: Context, has_side: Bool, count: Int) {
-  require is_branch_trim(short, full, has_side), not context.is_protected, full.priority != :protected
+  require is_branch_trim(short, full, has_side),
+    not context.is_protected,
+    full.priority != :protected
   require short.rounds == full.rounds, 0 <= count <= context.rounds_of(full)
   decreases (weight(full), 2, count)
   claim is_kept(of_rounds(short, context, count), of_rounds(full, context, count))
@@ -43,7 +45,9 @@ proof fn rounds_are_kept(short: Block, full: Block, context: Context, has_side: 
 }
 
 proof fn pass_is_kept(short: Block, full: Block, context: Context, has_side: Bool) {
-  require is_branch_trim(short, full, has_side), not context.is_protected, full.priority != :protected
+  require is_branch_trim(short, full, has_side),
+    not context.is_protected,
+    full.priority != :protected
   decreases (weight(full), 1, 0)
   claim is_kept(of_pass(short, context), of_pass(full, context))
 
@@ -51,19 +55,37 @@ proof fn pass_is_kept(short: Block, full: Block, context: Context, has_side: Boo
   children_are_kept(short, full, context, has_side, count)
   if count > 0 {
     at = context.turn % count
-    block_is_kept(short.children[at], full.children[at], context.shared_among(count), has_side or full.sets_side())
+    block_is_kept(
+      short.children[at],
+      full.children[at],
+      context.shared_among(count),
+      has_side or full.sets_side(),
+    )
   }
 }
 
-proof fn children_are_kept(short: Block, full: Block, context: Context, has_side: Bool, count: Int) {
-  require is_branch_trim(short, full, has_side), not context.is_protected, full.priority != :protected
+proof fn children_are_kept(
+  short: Block,
+  full: Block,
+  context: Context,
+  has_side: Bool,
+  count: Int,
+) {
+  require is_branch_trim(short, full, has_side),
+    not context.is_protected,
+    full.priority != :protected
   require 0 <= count <= full.children.size
   decreases (weight(full), 0, count)
   claim is_kept(of_children(short, context, count), of_children(full, context, count))
 
   if count == 0 { return }
   children_are_kept(short, full, context, has_side, count - 1)
-  block_is_kept(short.children[count - 1], full.children[count - 1], context, has_side or full.sets_side())
+  block_is_kept(
+    short.children[count - 1],
+    full.children[count - 1],
+    context,
+    has_side or full.sets_side(),
+  )
 }
 
 // The rest of the proof shows that a branch with no protected block gives no protected effort.

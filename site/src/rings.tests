@@ -1,4 +1,4 @@
-import ./helpers { circuit, hold, workout }
+import ./helpers { circuit, hold, switching, workout }
 
 test "each round has an arc that spans its sets, and the rests are gaps" {
   inner = circuit("Inner", 1, [hold("B", 20)])
@@ -24,4 +24,10 @@ test "the left side is drawn inside the right" {
   [left, right] = rings.arcs.map(arc => rings.path(arc)) else panic("a pair has two sets")
   expect left.contains("A45.00") and left.contains("A71.00")
   expect right.contains("A71.00") and right.contains("A97.00")
+}
+
+test "where sides switch, each round has its own arc, and its sets are drawn on their side" {
+  rings = Rings.of(Timeline.of(workout([switching(circuit("Sides", 2, [hold("A", 10)]))])))
+  expect rings.arcs.map(arc => (arc.is_set, arc.start, arc.side))
+    == [(false, 0, :both), (true, 0, :left), (false, 10, :both), (true, 10, :right)]
 }

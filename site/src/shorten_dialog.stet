@@ -5,8 +5,10 @@ import widgets/dialog
 import widgets/toasts
 import ./catalog { Source }
 import ./dial { Dial }
+import ./digest
 import ./editing { editor }
 import ./edits
+import ./inheritance
 import ./offer { Minutes, Offer }
 import ./outline { Block, Priority }
 import ./rings
@@ -151,8 +153,9 @@ view Cut(editor: editor, knob: Knob) {
         <option value={priority.name}>{priority.label}</option>
       }
     </select>
-    if @path.last() is some(block) and block.kind == :rotation {
-      <small class="cycles">{words.whole_cycles(block.children.size)}</small>
+    if @path.last() is some(block)
+        and digest.trimming(block, inheritance.has_side(@path)) is some(note) {
+      <small class="cycles">{note}</small>
     }
   </li>
 }

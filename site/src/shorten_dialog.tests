@@ -251,3 +251,25 @@ test "sets whose time a wait would fill aren't trimmed, even if they're to go fi
   expect preview(tab) == ["11:00", "keeps 5 of 6", "keeps 3 of 3"] and losses(tab) == []
   expect tab.is_visible("was 13:00")
 }
+
+test "a block that switches sides keeps them equal, and its new card keeps the setting" {
+  tab = shorten_to(open_workout(cases.snatches_then_plank()), "8")
+  expect preview(tab) == ["7:00", "keeps 6 of 10"]
+  expect tab.texts(css(".shorten .sides")) == ["Left 0:45, right 0:45"]
+  expect tab.texts(css(".cycles")) == ["Trimmed two at a time, a left and a right."]
+  tab.type("Minutes", "7")
+  expect preview(tab) == ["7:00", "keeps 6 of 10"]
+  tab.click("Add to catalog")
+  expect tab.texts(css(".workout-card:nth-child(2) .switching")) == ["switching sides"]
+  tab.click("Workout in 7")
+  expect duration(tab) == "7:00"
+  expect tab.texts(css(".block .tags"))[0] == "6 rounds · every 1:00 · switching sides"
+}
+
+test "an odd number of rounds that switch sides is counted as it's done" {
+  tab = shorten_to(open_workout(workout([Block { ..cases.clean_and_carry(), rounds: 7 }])), "3")
+  expect preview(tab) == ["keeps 8 of 8"]
+  tab.type("Minutes", "2")
+  expect preview(tab) == ["1:30", "keeps 4 of 8"]
+  expect tab.texts(css(".cycles")) == ["Trimmed by whole cycles of 4 rounds."]
+}

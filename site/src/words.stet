@@ -29,10 +29,12 @@ pub fn sets(count: Int) -> Text { count.with_noun("set", "sets") }
 
 pub fn interval(seconds: Int) -> Text { "every {clock(seconds)}" }
 
-// What's said of an alternating block with this many children.
-pub fn whole_cycles(children: Int) -> Text {
-  if children == 0 { return "Trimmed by whole cycles." }
-  "Trimmed by whole cycles of {rounds(children)}."
+pub const switching = "switching sides"
+
+// What's said of an alternating block whose cycle has this many rounds.
+pub fn whole_cycles(cycle: Int) -> Text {
+  if cycle == 0 { return "Trimmed by whole cycles." }
+  "Trimmed by whole cycles of {rounds(cycle)}."
 }
 
 expect whole_cycles(0) == "Trimmed by whole cycles."

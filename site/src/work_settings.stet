@@ -1,7 +1,8 @@
 // The settings that say what work a block is: its rounds, amounts, ladder, muscles and equipment.
 import ./controls { Field, Switch }
 import ./editing { editor }
-import ./outline { Amount, Equipment, Exercise, Muscle }
+import ./inheritance
+import ./outline { Amount, Block, Equipment, Exercise, Muscle }
 
 view RoundsField(editor: editor, label: Str) {
   <Field label={label}>
@@ -29,20 +30,44 @@ view IntervalField(editor: editor, label: Str) {
   </Field>
 }
 
-view SidesSwitch(editor: editor) {
+// Turning either switch on turns the other off. `noun` is "round" or "set".
+view SideSwitches(editor: editor, around: [Block], noun: Str) {
+  block = editor.selected
+  done = block.rounds_done(false)
+
   <Switch
     label="Left, then right"
-    is_on={editor.selected.is_paired}
-    on.flip={editor.change_selected(it => it.is_paired = value)}
+    is_on={block.is_paired}
+    on.flip={editor.change_selected(it => it = Block {
+      ..it,
+      is_paired: value,
+      switches_sides: false,
+    })}
   />
+  <Switch
+    label="Switch sides each {noun}"
+    is_on={block.switches_sides}
+    on.flip={editor.change_selected(it => it = Block {
+      ..it,
+      is_paired: false,
+      switches_sides: value,
+    })}
+  />
+  if block.switches_sides and inheritance.side_giver(around) is some(giver) {
+    <p class="whole aside">"It has no effect here, because {giver.name} sets the side."</p>
+  } else if done > block.rounds {
+    <p class="whole aside" role="status">
+      "It's done as {done} {noun}s, not {block.rounds}, so that both sides do the same work."
+    </p>
+  }
 }
 
-pub view GroupRounds(editor: editor) {
+pub view GroupRounds(editor: editor, around: [Block]) {
   <div class="fields">
     <RoundsField editor={editor} label="Rounds"/>
     <RoundRest editor={editor} label="Rest after a round"/>
     <IntervalField editor={editor} label="Start a round every"/>
-    <SidesSwitch editor={editor}/>
+    <SideSwitches editor={editor} around={around} noun="round"/>
     <Switch
       label="Alternate what's inside, one each round"
       is_on={editor.selected.kind == :rotation}
@@ -64,7 +89,7 @@ view RoundRest(editor: editor, label: Str) {
   </Field>
 }
 
-pub view ExerciseAmount(editor: editor, exercise: Exercise) {
+pub view ExerciseAmount(editor: editor, around: [Block], exercise: Exercise) {
   fn set_amount(amount: Amount) { editor.change_exercise(it => it.amount = amount) }
 
   <div class="fields">
@@ -84,7 +109,7 @@ pub view ExerciseAmount(editor: editor, exercise: Exercise) {
       </Field>
     }
     <IntervalField editor={editor} label="Start a set every"/>
-    <SidesSwitch editor={editor}/>
+    <SideSwitches editor={editor} around={around} noun="set"/>
     <Switch
       label="Timed, not counted"
       is_on={exercise.amount is :seconds(_)}

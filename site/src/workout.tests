@@ -122,3 +122,11 @@ test "rounds that run over are marked in the outline, and listed on the page and
   enter(tab, "Start a round every", "72")
   expect not tab.is_visible("Running over") and tab.count(css(".block .badge")) == 0
 }
+
+test "where sides switch, the sequence and the totals show each round's side" {
+  tab = open_workout(cases.snatches_then_plank())
+  expect tab.texts(css(".sequence .step"))[..5]
+    == ["Snatch Left", "Wait", "Snatch Right", "Wait", "Snatch Left"]
+  expect tab.texts(css(".sequence .note"))[2] == "Every minute 2/10"
+  expect duration(tab) == "11:00" and tab.texts(css(".sides")) == ["Left 1:15, right 1:15"]
+}
