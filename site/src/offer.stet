@@ -4,9 +4,8 @@ import ./breaks
 import ./context { Context }
 import ./edits
 import ./efforts
-import ./inheritance
 import ./losses
-import ./outline { Block, Id, Priority, Rounds }
+import ./outline { Block, Priority }
 import ./priorities { has_core, seconds_below, spares }
 import ./protection
 import ./shorten { Knob, Shortened }
@@ -84,24 +83,16 @@ pub fn first_minutes(root: Block) -> Minutes {
   if Offer.of(root, rounded) is :out_of_reach(shortest) { minutes_for(shortest) } else { rounded }
 }
 
-// Each block that may lose rounds, with those that are done in the original and in this offer.
+// Each block that may lose rounds, with those that are done in this offer.
 pub fn Offer.knobs(self, root: Block) -> List<Knob> {
-  knobs = shorten.knobs_of(root).map(knob => {
-    written = rounds_done(root, knob.id)
-    Knob { ..knob, written, kept: written }
-  })
-
-  :shorter(short) = self else return knobs
+  knobs = shorten.knobs_of(root)
+  :shorter(short) = self else return knobs.map(knob => Knob { ..knob, kept: knob.in_full })
   done = short.timeline.blocks_done()
   knobs.map(knob => {
-    Knob { ..knob, kept: if done.has(knob.id) { rounds_done(short.root, knob.id) } else { 0 } }
+    block = edits.find(short.root, knob.id) else panic("trimming keeps every block")
+    kept = if block.rounds == knob.written { knob.in_full } else { block.rounds }
+    Knob { ..knob, kept: if done.has(knob.id) { kept } else { 0 } }
   })
-}
-
-fn rounds_done(root: Block, id: Id) -> Rounds {
-  path = edits.path_to(root, id)
-  block = path.last() else panic("trimming keeps every block")
-  block.rounds_done(inheritance.has_side(path))
 }
 
 // The names of the exercises that this offer drops altogether.

@@ -83,6 +83,7 @@ pub spec fn knobs_in(block: Block, inherited: Priority, has_side: Bool) -> [Knob
       name: block.name,
       priority,
       written: block.rounds,
+      in_full: block.rounds_done(has_side),
       cycle: cycle_of(block, has_side),
       fewest: minimum(block, has_side),
       kept: block.rounds,

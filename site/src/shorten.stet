@@ -89,6 +89,10 @@ pub data Knob {
   name: Text,
   priority: Priority,
   written: Rounds,
+
+  // The rounds that are done if none is cut, which is one more than written if that evens the
+  // sides.
+  in_full: Rounds,
   cycle: trim.Cycle,
   fewest: Rounds,
   kept: Rounds,
@@ -120,6 +124,7 @@ pub fn knobs_of(block: Block, inherited: Priority = :normal, has_side: Bool = fa
       name: block.name,
       priority,
       written: block.rounds,
+      in_full: block.rounds_done(has_side),
       cycle: trim.cycle_of(block, has_side),
       fewest,
       kept: block.rounds,
@@ -130,7 +135,7 @@ pub fn knobs_of(block: Block, inherited: Priority = :normal, has_side: Bool = fa
 // Rounds are taken from the lowest priority first. Among equals, the cut falls on the block that
 // will keep the largest share of its rounds, and then on the later one.
 fn Knob.rank(self, rounds_after_cut: Int, position: Int) -> (Int, Int, Int) {
-  (Int(@priority), -1000 * rounds_after_cut / @written, -position)
+  (Int(@priority), -1000 * rounds_after_cut / @in_full, -position)
 }
 
 // Returns the shortest duration on the way, which is over the limit if the cuts ran out.

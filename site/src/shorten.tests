@@ -204,6 +204,16 @@ test "an odd number of rounds leaves the sides equal, whether or not it may be t
   }
 }
 
+test "an odd number of rounds that switch sides shares the cuts as the next even number does" {
+  for limit in 3..=10 {
+    short = [5, 6].map(rounds => {
+      to_fit(workout([switching(minutes("A", rounds, none)), minutes("B", 4, none)]), limit * 60)
+    })
+
+    expect short[0].timeline == short[1].timeline
+  }
+}
+
 test "inside a block that sets a side, one that would switch loses a round at a time" {
   inner = circuit("Between", 1, [switching(minutes("A", 4, :low))])
   for outer in [pair([inner]), switching(circuit("Sides", 2, [inner]))] {

@@ -141,9 +141,9 @@ view Cut(editor: editor, knob: Knob) {
   <li class="tint-{rings.hue(editor.root, @path.map(block => block.id))}">
     <b>{knob.name}</b>
     <span class="pips" aria-hidden="true">
-      for round in 0..knob.written { <i class.gone={round >= knob.kept}></i> }
+      for round in 0..knob.in_full { <i class.gone={round >= knob.kept}></i> }
     </span>
-    <span class="verdict" class.trimmed={knob.kept < knob.written}>{verdict(knob)}</span>
+    <span class="verdict" class.trimmed={knob.kept < knob.in_full}>{verdict(knob)}</span>
     <select
       aria-label="Priority of {knob.name}"
       value={knob.priority}
@@ -161,5 +161,5 @@ view Cut(editor: editor, knob: Knob) {
 }
 
 fn verdict(knob: Knob) -> Text {
-  if knob.kept == 0 { "left out" } else { "keeps {knob.kept} of {knob.written}" }
+  if knob.kept == 0 { "left out" } else { "keeps {knob.kept} of {knob.in_full}" }
 }
