@@ -1,7 +1,8 @@
 // The proof that no outline gives the two sides unequal work. A shortened outline is an outline
-// like any other, so this covers those too.
+// like any other, so this covers those too. It also shows that a round that switches sides is
+// wholly on one of them.
 import ./context { Context, Effort, Side, Work }
-import ./efforts { of_block, of_children, of_pass, of_rounds, weight }
+import ./efforts { of_block, of_children, of_pass, of_round, of_rounds, weight }
 import ./outline { Block }
 
 // The left does the same exercises as the right, for the same reps and time, in the same order.
@@ -18,18 +19,31 @@ pub proof fn block_is_balanced(block: Block, context: Context) {
   decreases (weight(block), 3, 0)
   claim is_balanced(of_block(block, context))
 
-  rounds_are_balanced(block, context, block.rounds)
+  rounds_are_balanced(block, context, context.rounds_of(block))
 }
 
 proof fn rounds_are_balanced(block: Block, context: Context, count: Int) {
-  require context.side == :both, 0 <= count <= block.rounds
+  require context.side == :both, 0 <= count <= context.rounds_of(block)
+  require not block.switches_sides or count % 2 == 0
   decreases (weight(block), 2, count)
   claim is_balanced(of_rounds(block, context, count))
 
   if count == 0 { return }
-  rounds_are_balanced(block, context, count - 1)
   inner = context.inside(block, count - 1)
-  if block.is_paired { pass_mirrors(block, inner) } else { pass_is_balanced(block, inner) }
+  if block.switches_sides {
+    // The last two rounds differ only in their sides, as the two halves of a pair's round do.
+    prove identical(context.inside(block, count - 2), inner.on(:left))
+    prove identical(inner, inner.on(:right))
+    rounds_are_balanced(block, context, count - 2)
+    pass_mirrors(block, inner)
+    prove identical(
+      of_rounds(block, context, count - 1),
+      of_rounds(block, context, count - 2) + of_pass(block, inner.on(:left)),
+    )
+  } else {
+    rounds_are_balanced(block, context, count - 1)
+    if block.is_paired { pass_mirrors(block, inner) } else { pass_is_balanced(block, inner) }
+  }
 }
 
 proof fn pass_is_balanced(block: Block, context: Context) {
@@ -54,11 +68,25 @@ proof fn children_are_balanced(block: Block, context: Context, count: Int) {
   block_is_balanced(block.children[count - 1], context)
 }
 
-// Inside a pair, whatever is done on the left is done again on the right.
+// Where a block switches sides, all of its first round is on the left, all of the next on the
+// right, and so on, whatever the blocks inside it say.
+pub proof fn rounds_switch_sides(block: Block, context: Context, round: Int) {
+  require block.switches_sides, context.side == :both, 0 <= round < context.rounds_of(block)
+  claim every effort in of_round(block, context.inside(block, round)) {
+    effort.side == if round % 2 == 0 { :left } else { :right }
+  }
+
+  pass_mirrors(block, context.inside(block, round))
+}
+
+// Once a block has set the side, whatever is done on the left is done again on the right, and
+// nothing inside it is on any other side.
 spec fn mirrors(left: [Effort], right: [Effort]) -> Bool {
   identical(work_on(left, :left), work_on(right, :right))
     and work_on(left, :right).is_empty()
     and work_on(right, :left).is_empty()
+    and every effort in left { effort.side == :left }
+    and every effort in right { effort.side == :right }
 }
 
 proof fn rounds_mirror(block: Block, context: Context, count: Int) {
@@ -71,7 +99,7 @@ proof fn rounds_mirror(block: Block, context: Context, count: Int) {
 
   if count == 0 { return }
   rounds_mirror(block, context, count - 1)
-  pass_mirrors(block, context.inside(block, count - 1))
+  pass_mirrors(block, context.on(:left).inside(block, count - 1))
 }
 
 proof fn pass_mirrors(block: Block, context: Context) {
