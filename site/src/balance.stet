@@ -19,31 +19,46 @@ pub proof fn block_is_balanced(block: Block, context: Context) {
   decreases (weight(block), 3, 0)
   claim is_balanced(of_block(block, context))
 
-  rounds_are_balanced(block, context, context.rounds_of(block))
+  if block.switches_sides {
+    switches_are_balanced(block, context, context.rounds_of(block))
+  } else {
+    rounds_are_balanced(block, context, block.rounds)
+  }
 }
 
 proof fn rounds_are_balanced(block: Block, context: Context, count: Int) {
-  require context.side == :both, 0 <= count <= context.rounds_of(block)
-  require not block.switches_sides or count % 2 == 0
+  require context.side == :both, not block.switches_sides, 0 <= count <= block.rounds
   decreases (weight(block), 2, count)
   claim is_balanced(of_rounds(block, context, count))
 
   if count == 0 { return }
+  rounds_are_balanced(block, context, count - 1)
   inner = context.inside(block, count - 1)
-  if block.switches_sides {
-    // The last two rounds differ only in their sides, as the two halves of a pair's round do.
-    prove identical(context.inside(block, count - 2), inner.on(:left))
-    prove identical(inner, inner.on(:right))
-    rounds_are_balanced(block, context, count - 2)
-    pass_mirrors(block, inner)
-    prove identical(
-      of_rounds(block, context, count - 1),
-      of_rounds(block, context, count - 2) + of_pass(block, inner.on(:left)),
-    )
-  } else {
-    rounds_are_balanced(block, context, count - 1)
-    if block.is_paired { pass_mirrors(block, inner) } else { pass_is_balanced(block, inner) }
-  }
+  if block.is_paired { pass_mirrors(block, inner) } else { pass_is_balanced(block, inner) }
+}
+
+proof fn switches_are_balanced(block: Block, context: Context, count: Int) {
+  require context.side == :both, block.switches_sides
+  require 0 <= count <= context.rounds_of(block), count % 2 == 0
+  decreases count
+  claim is_balanced(of_rounds(block, context, count))
+
+  if count == 0 { return }
+  switches_are_balanced(block, context, count - 2)
+
+  // The last two rounds differ only in their sides, as the two halves of a pair's round do.
+  inner = context.inside(block, count - 1)
+  prove identical(context.inside(block, count - 2), inner.on(:left))
+  prove identical(inner, inner.on(:right))
+  pass_mirrors(block, inner)
+  prove identical(
+    of_rounds(block, context, count - 1),
+    of_rounds(block, context, count - 2) + of_pass(block, inner.on(:left)),
+  )
+  prove identical(
+    of_rounds(block, context, count),
+    of_rounds(block, context, count - 1) + of_pass(block, inner.on(:right)),
+  )
 }
 
 proof fn pass_is_balanced(block: Block, context: Context) {
