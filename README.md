@@ -14,6 +14,7 @@ It's written in Stet and has no server. Stet's pages are experimental, and this 
 - **Open a card** in the catalog, or start a new workout. Its dial shows time clockwise: rings are rounds, rays are sets and gaps are rest.
 - **Select a block** in the outline or on the dial to change it. Add exercises and blocks below the outline, and move them by dragging or with the arrow buttons. Ctrl+Z undoes an edit.
 - **Put a block on the clock** with "Start a round every", or add an "Every minute" block. Any rounds that won't fit their interval are listed under "Running over".
+- **Work one side at a time** with "Left, then right", which does both sides in each round, or "Switch sides each round", which does one.
 - **Shorten** asks how long the session is, shows which rounds and exercises would go, and adds the result to the catalog as a second card. That card is a copy, so later edits to the first don't reach it.
 - **Start timer** leads a class through the sequence, with a countdown and beeps.
 - The catalog is saved in this browser. The "More" menu prints a workout, or downloads it as a file that the catalog can open elsewhere.
@@ -29,11 +30,11 @@ The brief has three:
 Beyond those, the page does this:
 
 - **Pace and rest.** The time for a rep and the rest after a set pass down the outline until a block sets its own. The rest after a round belongs to its block alone. A set's time is rounded up to a whole second. A workout ends with its last set, with no rest after it.
-- **Ladders** add reps or seconds each round, and nested ones add up. One that goes down stops at 1.
+- **Ladders** add reps or seconds each round, or every second round where a block switches sides, and nested ones add up. One that goes down stops at 1.
 - **A pair** does each round on the left and then on the right, on the same rung. "Left, then right" is the way to make a pair. An exercise has no side of its own, and the page can't tell one from its name.
 - **Switching sides** ("Switch sides each round", or "each set") does rounds 1, 3, 5 on the left and 2, 4, 6 on the right. Each has its own number, rest and interval. The block's ladder climbs every second round, and alternation in it or inside it takes its turns on each side separately. Turning this on turns "Left, then right" off, and the other way around.
-- **An odd number of rounds** would leave the sides unequal, and shortening couldn't mend that in a protected block. So a block that switches sides always ends on the right: 5 rounds are done as 6. The setting stays as it was typed, with a note under it, and everything else counts the rounds that are done.
-- **The outermost block that sets a side** decides it. Inside that block neither switch has any effect, on ladders, odd rounds or shortening either.
+- **An odd number of rounds** would leave the sides unequal, and shortening couldn't mend that in a protected block. So a block that switches sides always ends on the right: 5 rounds are done as 6. The setting stays as it was typed, with a note under the switch, and everything else counts the rounds that are done.
+- **The outermost block that sets a side** decides it. Inside that block neither switch has any effect, on ladders, odd rounds or shortening either. The outline still names the setting, and the settings say that it has no effect.
 - **An alternating block** does one of its children each round, and carries on where it stopped when an outer round comes back to it. A child that's left out leaves its turn empty.
 - **An interval** ("Start a round every", or "Start a set every") puts a block on the clock. It's 5 to 900 whole seconds, belongs to its block alone, and can't be set for the whole workout. It counts from the start of a round's first set, and what's left when the last set ends is the round's wait. A paired block does both sides in one interval, a block inside a pair has its own intervals on each side, and a round with no set takes no time.
 - **A wait** is one more rest that falls due as its round ends, even a block's last round, so only the longest is taken. It counts as rest in the totals and for equipment changes. The sequence calls a step a wait if no rest that's due there is longer, and says whose it is.
@@ -55,7 +56,7 @@ Beyond those, the page does this:
 ## Limits
 
 - A workout has up to 120 blocks, 6 deep, and 1,000 sets. An alternating block is counted there as if it always did its largest child.
-- Turns that come from an outer block's rounds aren't evened out, so a three-round circuit may still do push, pull, push. To keep two sides equal, make them a pair with "Left, then right".
+- Turns that come from an outer block's rounds aren't evened out, so a three-round circuit may still do push, pull, push. To keep two sides equal, make them a pair with "Left, then right", or switch sides each round.
 - The page waits while it shortens. That takes about half a second for 40 exercises and 800 sets, and can take some seconds for a contrived outline at the limits.
 - The catalog is saved as one text. If any card in it can't be read, the page warns and shows the samples, and the next save moves the text to the storage key "catalog.unread", which the page can't open. A browser that's killed can also lose its last minute of saves.
 
@@ -69,11 +70,12 @@ These hold for every outline.
 | Between two sets there's at most one rest. It's the longest of the one that the exercise inherits, and the rests and waits of the outline's rounds that end there. A wait is what's left of the interval, counted from the round's first set. No rest follows the last set. | breaks.stet, laps.stet, timeline.stet |
 | When a round on the clock ends and those around it go on, as before its block's next round, the next set starts exactly one interval after that round did, plus just the time that's listed for it. | overruns.stet, laps.stet, timeline.stet |
 | The rounds that are listed are just those that run over, each with how far, by their starts and outer first on a tie. | overruns.stet, rests.stet |
-| Pace and rest pass down, and each round adds its ladder's rung, up to a million in all. A set has at least 1 rep or second, and its reps take their time at the pace, rounded up. | context.stet |
-| The left and the right do the same exercises, for the same reps and time, in the same order. That's true before and after shortening. | balance.stet |
+| Pace and rest pass down, and each round adds its ladder's rung, up to a million in all. Where a block switches sides, two rounds share a rung. A set has at least 1 rep or second, and its reps take their time at the pace, rounded up. | context.stet |
+| The left and the right do the same exercises, for the same reps and time, in the same order. That's true before and after shortening, and for any number of rounds that switch sides. | balance.stet |
+| Where a block switches sides, and none around it has set one, every set of its odd rounds is on the left, and every set of its even rounds on the right. It does the rounds that are written, and one more only if those are odd. | balance.stet, context.stet, outline.stet |
 | A shorter version fits its session, and has every protected set of the original, unchanged and in order. | protection.stet, shorten.stet, offer.stet |
 | Apart from its title, a shorter version differs only in its numbers of rounds, so it has the same intervals. No number is raised or goes below "Keep at least". | trim.stet, shorten.stet |
-| A shorter version gives each alternating block all of its rounds, or a whole number of cycles. The minimum that it's trimmed toward is the least such number that "Keep at least" allows. | trim.stet, shorten.stet, offer.stet |
+| A shorter version gives each block that alternates or switches sides all of its rounds, or a whole number of cycles. The minimum that it's trimmed toward is the least such number that "Keep at least" allows. | trim.stet, shorten.stet, offer.stet |
 | "No longer done" has just the names that have a set in the original and none in the shorter version, each once. It has none if there's no shorter version. | losses.stet, offer.stet |
 | The time that a refusal names is that of a version that you allow, and is too long for the session. | shorten.stet, offer.stet |
 | Each muscle group that gets any work is listed once, longest first, with the sets, reps and time of just the sets that work it. The totals for each side and for protected work count just their own sets too. | totals.stet |
@@ -96,7 +98,7 @@ The proofs are about calls that return, and don't show that shortening ends or h
 
 ## What's only tested
 
-- That a pair is done on both sides, and whose turn it is in an alternating block. Generated outlines are compared, step by step, with a second timing written another way (model.tests).
+- That a pair is done on both sides, and whose turn it is in an alternating block, on each side. Generated outlines are compared, step by step, with a second timing written another way (model.tests).
 - That a refusal names the very shortest version, where no block alternates. Small generated outlines are compared with every version that they allow.
 - The priorities and refusals of a workout in which everything may be left out.
 - That cuts are spread among equals, that spare time goes to the higher priority first, and that no round or cycle is left out that would still fit.
@@ -104,9 +106,9 @@ The proofs are about calls that return, and don't show that shortening ends or h
 - That a round which runs over is listed only once, with the right name and number. The list is compared with the second timing's.
 - That the session which a refusal suggests is then accepted.
 - Which blocks are shown as left out, and the order of the names that are no longer done.
-- The edits, the other limits, files and the rest of saving, including two tabs, the warnings and a catalog from before there were intervals.
+- The edits, the other limits, files and the rest of saving, including two tabs, the warnings and a catalog from before there were intervals or sides that switch.
 - That the timer asks for each beep at the right second, and for none while it's paused or closed. Likewise, that it asks for the screen to stay on only while it runs.
-- What the page shows, including the rounds that the dial and the sequence give for each set, which rests are called waits, and the timer's round, time left and sets. The page tests read back its figures and lists and compare them with answers worked out by hand, and check that it fits a phone.
+- What the page shows, including the rounds that the dial and the sequence give for each set, which rests are called waits, and the timer's round, time left and sets. The page tests read back its figures and lists and compare them with answers worked out by hand, and check that it fits a phone, with none of the outline's words about a block cut off.
 - That the countdown's and the next step's tones reach the browser's audio output, at the right seconds and pitches, and that a wake lock is held while the timer runs and let go afterward. A page test can't observe either, so test/timer.mjs runs the built page in Chromium.
 - That the beeps return after the sound is suspended or closed, with silent presses and no late beeps. The same script checks that.
 
