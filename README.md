@@ -62,39 +62,37 @@ Beyond those, the page does this:
 
 ## What's proved
 
-These hold for every outline.
+These hold for every workout that the page accepts. They're about the answers that the page works out. How it shows, sounds and stores those is only tested.
 
 | Rule | Where |
 |-|-|
 | The duration is the sum of the steps, and each step starts as the one before it ends. | timeline.stet |
 | Between two sets there's at most one rest. It's the longest of the one that the exercise inherits, and the rests and waits of the outline's rounds that end there. A wait is what's left of the interval, counted from the round's first set. No rest follows the last set. | breaks.stet, laps.stet, timeline.stet |
-| When a round on the clock ends and those around it go on, as before its block's next round, the next set starts exactly one interval after that round did, plus just the time that's listed for it. | overruns.stet, laps.stet, timeline.stet |
-| The rounds that are listed are just those that run over, each with how far, by their starts and outer first on a tie. | overruns.stet, rests.stet |
-| Pace and rest pass down, and each round adds its ladder's rung, up to a million in all. Where a block switches sides, two rounds share a rung. A set has at least 1 rep or second, and its reps take their time at the pace, rounded up. | context.stet |
-| The left and the right do the same exercises, for the same reps and time, in the same order. That's true before and after shortening, and for any number of rounds that switch sides. | balance.stet |
+| After a round on the clock, the next set starts exactly one interval after that round did, plus any time that's listed under "Running over". That doesn't cover a round that ends together with one around it. | overruns.stet, laps.stet, timeline.stet |
+| "Running over" lists just the rounds that do, and by how much. They're in order of their starts, with the outer one first on a tie. | overruns.stet, rests.stet |
+| Pace and rest pass down, and each round adds its ladder's rung. Where a block switches sides, two rounds share a rung. A set has at least 1 rep or second, and its reps take their time at the pace, rounded up. | context.stet |
+| The left and the right do the same exercises, for the same reps and time, in the same order. That's true before and after shortening. It covers the sides that "Left, then right" or switching sides sets, and not a side that's only in an exercise's name. | balance.stet |
 | Where a block switches sides, and none around it has set one, every set of its odd rounds is on the left, and every set of its even rounds on the right. It does the rounds that are written, and one more only if those are odd. | balance.stet, context.stet, outline.stet |
 | A shorter version fits its session, and has every protected set of the original, unchanged and in order. | protection.stet, shorten.stet, offer.stet |
 | Apart from its title, a shorter version differs only in its numbers of rounds, so it has the same intervals. No number is raised or goes below "Keep at least". | trim.stet, shorten.stet |
-| A shorter version gives each block that alternates or switches sides all of its rounds, or a whole number of cycles. The minimum that it's trimmed toward is the least such number that "Keep at least" allows. | trim.stet, shorten.stet, offer.stet |
+| In a shorter version, a block that alternates, or whose switching of sides takes effect, keeps all of its rounds or a whole number of cycles. Its minimum is the smallest such number that "Keep at least" allows. | trim.stet, shorten.stet, offer.stet |
 | "No longer done" has just the names that have a set in the original and none in the shorter version, each once. It has none if there's no shorter version. | losses.stet, offer.stet |
 | The time that a refusal names is that of a version that you allow, and is too long for the session. | shorten.stet, offer.stet |
 | Each muscle group that gets any work is listed once, longest first, with the sets, reps and time of just the sets that work it. The totals for each side and for protected work count just their own sets too. | totals.stet |
 | An equipment change is listed for just those sets that need a different piece from the last one used, with the set's start and the rest before it. The equipment to lay out has each piece that's used, once. | totals.stet |
-| Which beep is due as the timer moves from one second to another, even if it passes over some. The only endings without beeps are those of a counted set on the clock, before a rest or another counted set of its innermost round. | signals.stet, unroll.stet |
+| The timer picks a short beep for each of a step's last three seconds, a long one once the next step has started, and a longer one at the finish. The only ending without beeps is that of a counted set on the clock, before a rest or another counted set of its innermost round. That a beep comes on time isn't proved, and in a hidden tab it can be missed or come most of a minute late (see REVIEWS.md). | signals.stet, unroll.stet |
 | The timer's clock asks for no beep while the sound is off. | player.stet |
-| Saving an edit replaces only the outline that it was made to, and only if that's still in the catalog. | catalog.stet |
+| The catalog takes an edit only if it still has the version of the workout that was edited, and it loses no other card. That the page gives it the right version, and that the browser keeps the result, are only tested. | catalog.stet |
+| A workout is never trimmed to nothing. | shorten.stet, limits.stet |
 
-The next three need blocks with distinct ids. That's proved of any outline within the limits, which are checked whenever a card is made, changed or read.
+The next two are proved only for a workout that has something left however it's trimmed, such as one with a protected set.
 
 | Rule | Where |
 |-|-|
-| A workout is never trimmed to nothing. | shorten.stet |
-| If it would fit with every block below some priority at its minimum, then it isn't refused, and no block of that priority or a higher one has its own number of rounds lowered. It may still be done less often, or not at all, if a block around it is trimmed. A priority passes down any number of levels. | priorities.stet, shorten.stet, offer.stet |
+| If trimming the lower priorities to their minimums is enough to fit the session, then it isn't refused, and the blocks of higher priority keep their rounds. Such a block may still be done less often, or not at all, if a block around it is trimmed. A priority passes down any number of levels. | priorities.stet, shorten.stet, offer.stet |
 | A workout is refused only if it's too long with every block at its minimum, and the refusal names no more than that takes. | shorten.stet, offer.stet |
 
-The last two are proved only for a workout in which something is left however it's trimmed, as it is in any that has a protected set.
-
-The proofs are about calls that return, and don't show that shortening ends or how long it takes. They stop at the values that the views are given.
+The proofs don't show that shortening ends, how long it takes, or that it cuts no more than it needs to.
 
 ## What's only tested
 
@@ -107,12 +105,12 @@ The proofs are about calls that return, and don't show that shortening ends or h
 - That the session which a refusal suggests is then accepted.
 - Which blocks are shown as left out, and the order of the names that are no longer done.
 - The edits, the other limits, files and the rest of saving, including two tabs, the warnings and a catalog from before there were intervals or sides that switch.
-- That the timer asks for each beep at the right second, and for none while it's paused or closed. Likewise, that it asks for the screen to stay on only while it runs.
+- That the timer asks for each beep at the right second while its tab is in front, and for none while it's paused or closed. Likewise, that it asks for the screen to stay on only while it runs.
 - What the page shows, including the rounds that the dial and the sequence give for each set, which rests are called waits, and the timer's round, time left and sets. The page tests read back its figures and lists and compare them with answers worked out by hand, and check that it fits a phone, with none of the outline's words about a block cut off.
 - That the countdown's and the next step's tones reach the browser's audio output, at the right seconds and pitches, and that a wake lock is held while the timer runs and let go afterward. A page test can't observe either, so test/timer.mjs runs the built page in Chromium.
-- That the beeps return after the sound is suspended or closed, with silent presses and no late beeps. The same script checks that.
+- That the beeps return after the sound is suspended or closed, with silent presses, and that a beep which was missed meanwhile isn't played late. The same script checks that.
 
-Nothing checks that a speaker really sounds or a screen really stays lit, or what any browser but Chromium does. A browser that insists on a press is only acted out by that script.
+Nothing checks the timer in a hidden tab, that a speaker really sounds or a screen really stays lit, or what any browser but Chromium does. A browser that insists on a press is only acted out by that script.
 
 ## The code
 
