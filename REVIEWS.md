@@ -32,3 +32,44 @@ README.md names each of these. I tried them, and each could hurt a coach.
 - **Sides that are only in the names can be left unequal.** A circuit of 4 rounds holds a 1-round alternation of "Left lunge" and "Right lunge", 20 reps each. Shortened to 3 minutes, it does left, right, left, with no warning.
 - **A session that could be met can be refused, where blocks alternate.** Climb (2 rounds, adding 60 seconds) holds Turns (2 rounds), which holds a 1-round alternation of a 600-second Run ("Keep at least" 0) and a 60-second Plank. One minute is refused, naming 2:00, though 1 round of Climb without the Run takes 1:00. None of the random refusals that I compared was like that.
 - **After a failed save, another tab's save blocks this tab's.** Its edits stayed unsaved even once the storage worked again, and a reload dropped them without asking. The warning to download was in sight throughout.
+
+## 2027-01-09, second review, of 21e0ef8
+
+I ran the built page in headless Chromium, and looked where the review above didn't. The code hasn't changed since, so its two bugs are still open.
+
+- **Shortening's rules that are only tested.** 1,625 random outlines were shortened and checked against a separate model, many with intervals or with nothing that has to stay. I checked that spare time goes to the higher priority, that no cut is idle, and which blocks are called left out. For 451 more that were refused, the suggested session was then accepted. Nothing differed. A contrived outline at the limits held the page for 14 seconds, and two large ordinary ones for about 1.
+- **The timer and the totals.** For 114 random workouts, every second's beep, step, side, countdown and round agreed with the model, as did the muscle groups and equipment changes.
+- **Editing.** Through 1,298 random clicks, keys, moves, Undos and Redos, the outline, settings and duration agreed with what was saved. I also tried dragging in the middle of typing, double clicks, entries such as "2,5" and "1:30", broken Unicode, odd file names and addresses, blocked storage, a catalog of 1,000 cards, printing 120 blocks or in dark mode, and small and sideways screens.
+- **Not tried:** a real phone, a real speaker, or another browser.
+
+### Bugs
+
+None gives a wrong duration or breaks a rule of SPEC.md.
+
+**1. After a click on the page's margin or top bar, Ctrl+Z takes back the wrong edit, or none.**
+
+- *Input:* In Kettlebell Ladders, select Goblet squat, type 20 in Reps and press Enter. Turn on "Left, then right", which makes it 40:36. Click a blank spot in the top bar, or in the margin of a wide window. Press Ctrl+Z, and select Plank.
+- *Right answer:* The last edit is undone, which leaves 20 reps, the switch off and 34:40. It does that without the click, and README.md says "Ctrl+Z undoes an edit."
+- *What it did:* The switch stayed on, and Reps went back to 6. That was saved, and after a reload it's "6–12 reps · each side" and 35:00, a version that she never wrote. If nothing had been typed, as after deleting Plank and clicking the margin, Ctrl+Z did nothing.
+- If Reps is typed as above and Ctrl+Z is then pressed in the Shorten dialog, nothing is undone. But after Cancel, "Catalog" asks "Leave without saving what you've typed?", though all of it is saved.
+
+**2. On a phone, every start time from 1:00:00 on is broken in the middle of its seconds.** This one is small.
+
+- *Input:* In Heavy Supersets, give "Press and hinge" 10 rounds, which makes it 1:07:11. At 360, 390 or 430 pixels wide, scroll to the end of the sequence.
+- *Right answer:* "1:05:27" on one line, as on a wide screen. README.md says that the page fits a phone.
+- *What it did:* It showed "1:05:2", with "7" on the line below, and likewise for all 13 steps past the hour.
+
+**3. On a phone held sideways, the timer's button covers part of the "Next:" line.** This one is small too.
+
+- *Input:* A workout starts with 5 reps of "Single-arm kettlebell snatch", marked "Left, then right". Press Start timer in a window of 844 by 340, which leaves room for the browser's bar.
+- *Right answer:* The next set can be read, as it can at 844 by 390.
+- *What it did:* The name took two lines, and Go was drawn over the foot of the next set's name. At 667 by 320, in a round on the clock, the button hid most of that line.
+
+### For the owner to decide
+
+I tried each of these. README.md names the first two.
+
+- **Raising an exercise's priority can remove it.** A protected 5-minute warm-up is followed by Finisher (1 round, "Trim first", "Keep at least" 0), which holds 5 sets of a 60-second Swing. Shortened to 9 minutes, it keeps 4 sets and takes 9:00. With Swing marked "Trim next" or "Trim last", it keeps none and takes 5:00. The dialog does name the loss.
+- **A killed browser loses a recent edit.** An edit made 2 seconds before was gone, with no warning. One made 10 seconds before was kept.
+- **The timer follows the device's clock.** With the page's clock set back 10 minutes just after Go, the timer stood still at its start. Set forward, it skipped 10 minutes of the workout.
+- **Deleting a workout in another tab ends its running timer.** Undo brings the card back, but not the timer or its place. An edit in another tab leaves the timer alone.
