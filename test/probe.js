@@ -39,13 +39,17 @@ window.probe = (() => {
     } while (answers.length > 0);
   }
 
+  // Chromium wakes the timers of a tab that has been hidden for a while only once a minute.
+  let isHidden = false;
+  const wakingTime = (timer) => isHidden ? Math.ceil(timer.due / 60_000) * 60_000 : timer.due;
+
   async function advance(ms) {
     const end = now + ms;
     for (;;) {
       const [id, timer] = [...timers].sort((a, b) => a[1].due - b[1].due)[0] ?? [];
-      if (!timer || timer.due > end) break;
+      if (!timer || wakingTime(timer) > end) break;
       timers.delete(id);
-      now = timer.due;
+      now = Math.max(now, wakingTime(timer));
       timer.call();
       await settle();
     }
@@ -137,6 +141,14 @@ window.probe = (() => {
     close: () => audio.close(),
     cutNextTone() { cutsNextTone = true; },
     setPolicy(name) { policy = name; },
+    setHidden(value) { isHidden = value; },
+
+    // The page does nothing for this long. Returns what's heard as it comes back.
+    async freeze(ms) {
+      now += ms;
+      await advance(0);
+      return hear();
+    },
 
     relent() {
       policy = "allows";

@@ -19,6 +19,8 @@ async function openTimer(t) {
     cutNextTone: () => tab.run("probe.cutNextTone()"),
     setPolicy: (name) => tab.run(`probe.setPolicy("${name}")`),
     relent: () => tab.run("probe.relent()"),
+    setHidden: (isHidden) => tab.run(`probe.setHidden(${isHidden})`),
+    freeze: (ms) => tab.run(`probe.freeze(${ms})`),
     watch: (seconds) => tab.run(`probe.watch(${seconds})`),
     async press(label) {
       assert.equal(await tab.run(`probe.press("${label}")`, true), "_", `${label} made a sound`);
@@ -104,4 +106,20 @@ test("a missed beep isn't played late when the browser lets the sound start agai
   assert.equal((await timer.watch(8)).heard, "________");
   await timer.relent();
   assert.equal((await timer.watch(5)).heard, "____.");
+});
+
+test("a hidden tab gives the beeps that one in front does", async (t) => {
+  const timer = await openTimer(t);
+  await timer.press("Go");
+  await timer.watch(35);
+  await timer.setHidden(true);
+  assert.equal((await timer.watch(27)).heard, "_...-_...-______...-_______");
+});
+
+test("a page that was frozen doesn't make up for the beep that it missed", async (t) => {
+  const timer = await openTimer(t);
+  await timer.press("Go");
+  await timer.watch(30);
+  assert.equal(await timer.freeze(18_000), "_");
+  assert.equal((await timer.watch(7)).heard, "___...-");
 });
