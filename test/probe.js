@@ -110,9 +110,11 @@ window.probe = (() => {
     }
   };
 
+  const tones = [];
   const start = OscillatorNode.prototype.start;
   OscillatorNode.prototype.start = function (when) {
     start.call(this, when);
+    tones.push({ ms: now, hertz: this.frequency.value });
     audio.isQuiet = false;
     if (cutsNextTone) awaited(audio.suspend().then(() => audio.forget()));
     cutsNextTone = false;
@@ -137,6 +139,8 @@ window.probe = (() => {
   const labelOf = (button) => button.ariaLabel ?? button.textContent.trim();
 
   return {
+    advance,
+    tones,
     suspend: () => audio.suspend(),
     close: () => audio.close(),
     cutNextTone() { cutsNextTone = true; },
@@ -145,14 +149,20 @@ window.probe = (() => {
 
     // The page does nothing for this long. Returns what's heard as it comes back.
     async freeze(ms) {
+      document.dispatchEvent(new Event("freeze"));
+      await settle();
+      audio.forget();
       now += ms;
       await advance(0);
       return hear();
     },
 
-    relent() {
+    // The browser starts the sound again by itself. Returns what's heard then.
+    async relent() {
       policy = "allows";
-      return audio.resume();
+      await audio.resume();
+      await settle();
+      return hear();
     },
 
     async press(label) {

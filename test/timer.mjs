@@ -21,6 +21,8 @@ async function openTimer(t) {
     relent: () => tab.run("probe.relent()"),
     setHidden: (isHidden) => tab.run(`probe.setHidden(${isHidden})`),
     freeze: (ms) => tab.run(`probe.freeze(${ms})`),
+    advance: (ms) => tab.run(`probe.advance(${ms})`),
+    tones: () => tab.run("probe.tones"),
     watch: (seconds) => tab.run(`probe.watch(${seconds})`),
     async press(label) {
       assert.equal(await tab.run(`probe.press("${label}")`, true), "_", `${label} made a sound`);
@@ -104,7 +106,7 @@ test("a missed beep isn't played late when the browser lets the sound start agai
   await timer.setPolicy("waits");
   await timer.suspend();
   assert.equal((await timer.watch(8)).heard, "________");
-  await timer.relent();
+  assert.equal(await timer.relent(), "_");
   assert.equal((await timer.watch(5)).heard, "____.");
 });
 
@@ -122,4 +124,45 @@ test("a page that was frozen doesn't make up for the beep that it missed", async
   await timer.watch(30);
   assert.equal(await timer.freeze(18_000), "_");
   assert.equal((await timer.watch(7)).heard, "___...-");
+});
+
+test("a tone that's cut short never goes on later", async (t) => {
+  const timer = await openTimer(t);
+  await timer.press("Go");
+  await timer.watch(39);
+  await timer.advance(1000);
+  assert.equal(await timer.freeze(2000), "_", "after the page was frozen");
+
+  await timer.watch(2);
+  await timer.setPolicy("waits");
+  await timer.cutNextTone();
+  await timer.watch(3);
+  assert.equal(await timer.relent(), "_", "after the sound was suspended");
+});
+
+test("however the page and its sound are held up, each tone starts in its own second", async (t) => {
+  const stepEnds = [40, 45, 55, 75, 115, 120, 130, 150];
+  const hertzAt = (second) =>
+    stepEnds.includes(second) ? 990 : stepEnds.some((end) => second < end && end <= second + 3) && 660;
+
+  let seed = 1;
+  const drawBelow = (limit) => (seed = seed * 48271 % 2147483647) % limit;
+
+  const timer = await openTimer(t);
+  await timer.press("Go");
+  for (let ms = 0; ms < 150_000;) {
+    const [running, frozen, soundless] = [drawBelow(1000), drawBelow(2000), drawBelow(1000)];
+    await timer.setHidden(drawBelow(2) === 0);
+    await timer.advance(running);
+    await timer.setPolicy("waits");
+    await timer.suspend();
+    await timer.freeze(frozen);
+    await timer.advance(soundless);
+    await timer.relent();
+    ms += running + frozen + soundless;
+  }
+
+  const tones = await timer.tones();
+  assert.deepEqual(tones.filter(({ ms, hertz }) => hertzAt(Math.floor(ms / 1000)) !== hertz), []);
+  assert.ok(tones.length >= 8, `only ${tones.length} tones were played`);
 });

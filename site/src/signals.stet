@@ -23,6 +23,13 @@ pub fn due(timeline: Timeline, before: Int, second: Int) -> Signal? {
   claim (result == :next_step) == (is_going and has_begun)
   claim (result == :countdown) == (is_going and is_ending and not has_begun)
 
+  // A class goes by the beeps, so each one belongs to the second in which it's given.
+  claim if result == :finish { second == timeline.seconds }
+  claim if result == :next_step { any step in timeline.steps { step.start == second } }
+  claim if result == :countdown {
+    any step in timeline.steps { second < step.start + step.seconds <= second + 3 }
+  }
+
   if second <= before { return none }
   if second >= timeline.seconds { return :finish }
   steps = timeline.steps
