@@ -7,6 +7,7 @@ It's written in Stet and has no server. Stet's pages are experimental, and this 
     stet run --watch      # serves it at http://127.0.0.1:8080 (needs Node 22.15 or later)
     stet test --scripts   # needs Chromium; only the script checks the sound and the screen
     stet prove
+    stet build && SITE=site/tmp/site slow/hidden_tab.mjs   # ten minutes, in a hidden tab
     stet release          # writes the site to site/dist, to be served at the top of a site
 
 ## Using it
@@ -49,7 +50,8 @@ Beyond those, the page does this:
 - **No longer done.** The Shorten dialog names the exercises that have a set in the original and none in the shorter version. It gives each name once, in outline order, and skips one that's still done elsewhere under exactly that name. There's no such line if nothing is lost, or there's no shorter version.
 - **Protection** covers everything inside a block, and the blocks around it keep their rounds too.
 - **Totals.** A set counts in full for each of its muscle groups. An equipment change is a move from one piece to a different one, so neither the first pickup nor a bodyweight exercise is a change. A change adds no time, and one with no rest to make it in is pointed out.
-- **The timer** gives a short beep in each of a step's last three seconds, a long one as the next step starts, and a longer one at the finish. Pressing Go or Resume, or skipping a step, makes no sound. If the browser suspends the sound, it's back by the next beep, or after the next Go or Resume where the browser insists on a press. A beep that would be a second or more late is dropped.
+- **The timer** gives a short beep in each of a step's last three seconds, a long one as the next step starts, and a longer one at the finish. Pressing Go or Resume, or skipping a step, makes no sound. If the browser suspends the sound, it's back by the next beep, or after the next Go or Resume where the browser insists on a press.
+- **The timer in a hidden tab** gives the same beeps as one in front. No beep sounds a second or more from its time: one that can't start within 0.9 seconds is dropped, and a tone that the browser cuts short doesn't go on later. Where the browser stops the page or its sound altogether, the beeps that fell due meanwhile are dropped, even the finish, and the timer comes back at the right place.
 - **The timer on the clock.** Through a round on the clock and the rest after it, the timer also shows the round's number, the time left in its interval (stopping at 0:00) and its sets. Like sets in a row share a line, and a list that's too long scrolls along by itself. The step's own time stays on the dial. A counted set in such a round ends with none of its beeps, if a rest or another counted set of the same round follows. Where intervals nest, a set's round is the innermost one, so a set that leads straight into an inner round still ends with beeps. The step after a silent ending keeps all three of its own short beeps, even if it's shorter than that.
 - **Saving.** A setting is saved as its field is left or Enter is pressed, and Back or a reload asks first if one is still being typed. An edit to a workout that another tab has changed meanwhile isn't made: the page shows the newer one, and asks for the edit again. A warning stays in sight while a save has failed. If another tab saves during that time, this one can't until it's reloaded, so download the workout first.
 
@@ -58,6 +60,7 @@ Beyond those, the page does this:
 - A workout has up to 120 blocks, 6 deep, and 1,000 sets. An alternating block is counted there as if it always did its largest child.
 - Turns that come from an outer block's rounds aren't evened out, so a three-round circuit may still do push, pull, push. To keep two sides equal, make them a pair with "Left, then right", or switch sides each round.
 - The page waits while it shortens. That takes about half a second for 40 exercises and 800 sets, and can take some seconds for a contrived outline at the limits.
+- A browser can still freeze a hidden tab or take its sound away, as a phone may when it's locked or goes to another app. There are no beeps until it relents. Only a tab in front keeps the screen on, and a wireless speaker adds its own delay to every beep.
 - The catalog is saved as one text. If any card in it can't be read, the page warns and shows the samples, and the next save moves the text to the storage key "catalog.unread", which the page can't open. A browser that's killed can also lose its last minute of saves.
 
 ## What's proved
@@ -80,7 +83,7 @@ These hold for every workout that the page accepts. They're about the answers th
 | The time that a refusal names is that of a version that you allow, and is too long for the session. | shorten.stet, offer.stet |
 | Each muscle group that gets any work is listed once, longest first, with the sets, reps and time of just the sets that work it. The totals for each side and for protected work count just their own sets too. | totals.stet |
 | An equipment change is listed for just those sets that need a different piece from the last one used, with the set's start and the rest before it. The equipment to lay out has each piece that's used, once. | totals.stet |
-| The timer picks a short beep for each of a step's last three seconds, a long one once the next step has started, and a longer one at the finish. The only ending without beeps is that of a counted set on the clock, before a rest or another counted set of its innermost round. That a beep comes on time isn't proved, and in a hidden tab it can be missed or come most of a minute late (see REVIEWS.md). | signals.stet, unroll.stet |
+| The timer picks a short beep for each of a step's last three seconds, a long one for the second in which the next step starts, and a longer one for the second of the finish. It picks none in any other second, or when it has slept through a whole one. The only ending without beeps is that of a counted set on the clock, before a rest or another counted set of its innermost round. That the page is woken each second, and plays the beep in time, is only tested. | signals.stet, unroll.stet |
 | The timer's clock asks for no beep while the sound is off. | player.stet |
 | The catalog takes an edit only if it still has the version of the workout that was edited, and it loses no other card. That the page gives it the right version, and that the browser keeps the result, are only tested. | catalog.stet |
 | A workout is never trimmed to nothing. | shorten.stet, limits.stet |
@@ -105,16 +108,17 @@ The proofs don't show that shortening ends, how long it takes, or that it cuts n
 - That the session which a refusal suggests is then accepted.
 - Which blocks are shown as left out, and the order of the names that are no longer done.
 - The edits, the other limits, files and the rest of saving, including two tabs, the warnings and a catalog from before there were intervals or sides that switch.
-- That the timer asks for each beep at the right second while its tab is in front, and for none while it's paused or closed. Likewise, that it asks for the screen to stay on only while it runs.
+- That the timer asks for each beep at the right second, and for none while it's paused or closed. Likewise, that it asks for the screen to stay on only while it runs.
 - What the page shows, including the rounds that the dial and the sequence give for each set, which rests are called waits, and the timer's round, time left and sets. The page tests read back its figures and lists and compare them with answers worked out by hand, and check that it fits a phone, with none of the outline's words about a block cut off.
 - That the countdown's and the next step's tones reach the browser's audio output, at the right seconds and pitches, and that a wake lock is held while the timer runs and let go afterward. A page test can't observe either, so test/timer.mjs runs the built page in Chromium.
 - That the beeps return after the sound is suspended or closed, with silent presses, and that a beep which was missed meanwhile isn't played late. The same script checks that.
+- That a hidden tab gives every beep, and that none is late however the page and its sound are held up. That script acts out a browser that slows or freezes the page, and slow/hidden_tab.mjs has Chromium really do it.
 
-Nothing checks the timer in a hidden tab, that a speaker really sounds or a screen really stays lit, or what any browser but Chromium does. A browser that insists on a press is only acted out by that script.
+Nothing checks that a speaker really sounds or a screen really stays lit, or what any browser but Chromium does. A browser that insists on a press is only acted out by that script.
 
 ## The code
 
-It's all in site/src, apart from the timer's script in test/.
+It's all in site/src, apart from the timer's scripts in test/ and slow/.
 
 - **The rules** have no state or views. outline has the types, context, unroll, rests and timeline make the sequence, and trim and shorten make a shorter one. losses names what that drops, totals adds a sequence up, overruns lists the rounds that run over, clocked finds the timer's round, and signals has the beeps.
 - **The proofs** compare that code with efforts and breaks, which give an outline's sets and rests as formulas, and with priorities. Don't merge those with the code that they check. balance, protection and laps are lemmas.

@@ -19,7 +19,7 @@ async function serve(folder) {
   return server;
 }
 
-function launch(profile) {
+function launch(profile, minutes) {
   const names = ["chrome-headless-shell", "chromium", "chromium-browser", "google-chrome"];
   const program = process.env.CHROME || process.env.CHROME_PATH
     || names.find((name) => !spawnSync(name, ["--version"]).error);
@@ -31,7 +31,7 @@ function launch(profile) {
   if (process.env.STET_NO_BROWSER_SANDBOX === "1") flags.push("--no-sandbox");
   return spawn(program, [...flags, "--remote-debugging-pipe", `--user-data-dir=${profile}`], {
     stdio: ["ignore", "ignore", "ignore", "pipe", "pipe"],
-    timeout: 300_000,
+    timeout: minutes * 60_000,
   });
 }
 
@@ -72,12 +72,16 @@ async function openTab(send, url, script) {
     return result.value;
   }
 
-  return { run, close: () => send("Target.closeTarget", { targetId }) };
+  return {
+    run,
+    send: (method, params) => send(method, params, sessionId),
+    close: () => send("Target.closeTarget", { targetId }),
+  };
 }
 
-export async function start(site) {
+export async function start(site, { minutes = 5 } = {}) {
   const profile = await mkdtemp(join(tmpdir(), "rounds-"));
-  const chromium = launch(profile);
+  const chromium = launch(profile, minutes);
   const ended = once(chromium, "exit");
   const send = connect(chromium);
   const server = await serve(site);

@@ -54,6 +54,10 @@ window.probe = (() => {
       await settle();
     }
     now = end;
+
+    // The audio's clock can't be held, so it gets as long as it needs to wake the page.
+    if (isHidden && audio?.state === "running") await lastSilence;
+    await settle();
   }
 
   const locks = [];
@@ -111,7 +115,17 @@ window.probe = (() => {
   };
 
   const tones = [];
-  const start = OscillatorNode.prototype.start;
+  const start = AudioScheduledSourceNode.prototype.start;
+
+  let lastSilence = null;
+  ConstantSourceNode.prototype.start = function (when) {
+    start.call(this, when);
+    lastSilence = new Promise((resolve) => {
+      this.addEventListener("ended", resolve);
+      this.context.addEventListener("statechange", resolve, { once: true });
+    });
+  };
+
   OscillatorNode.prototype.start = function (when) {
     start.call(this, when);
     tones.push({ ms: now, hertz: this.frequency.value });

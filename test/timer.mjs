@@ -126,6 +126,14 @@ test("a page that was frozen doesn't make up for the beep that it missed", async
   assert.equal((await timer.watch(7)).heard, "___...-");
 });
 
+test("a page that was frozen past the finish comes back in silence", async (t) => {
+  const timer = await openTimer(t);
+  await timer.press("Go");
+  await timer.freeze(958_000);
+  assert.equal((await timer.watch(1)).heard, ".");
+  assert.equal(await timer.freeze(20_000), "_");
+});
+
 test("a tone that's cut short never goes on later", async (t) => {
   const timer = await openTimer(t);
   await timer.press("Go");

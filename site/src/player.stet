@@ -23,23 +23,27 @@ pub view Player(workout: Block, on.close) {
   var has_sound = true
 
   live timeline = Timeline.of(@root)
-  live second = (@watch.elapsed(@now) / 1000).clamp(0, @timeline.seconds)
+  live elapsed = @watch.elapsed(@now)
+  live second = (@elapsed / 1000).clamp(0, @timeline.seconds)
   live position = @timeline.position_at(@second)
   live round = if @position is some(at) { clocked.round_at(@timeline, at) } else { none }
 
   task keep_time {
     run while @watch.is_running() and @position is not none
 
-    claim before Device.beep(_) { @has_sound }
+    claim before Device.beep(_, _) { @has_sound }
 
     loop {
-      await sleep(100ms)
-      before = @second
+      await device.tick()
+      before = @elapsed / 1000
       @now = read_clock()
-      if @second == before { continue }
+
+      // Unlike `second`, this runs past the end, so that a finish that was missed isn't sounded.
+      reached = @elapsed / 1000
+      if reached == before { continue }
       Device.stay_awake()
-      if @has_sound and signals.due(@timeline, before, @second) is some(signal) {
-        Device.beep(signal)
+      if @has_sound and signals.due(@timeline, before, reached) is some(signal) {
+        Device.beep(signal, Duration.from_ms(@elapsed % 1000))
       }
     }
   }

@@ -68,7 +68,7 @@ data QuietDevice {}
 QuietDevice is Device {
   fn ready_sound(self) {}
 
-  fn beep(self, _signal: Signal) {}
+  fn beep(self, _signal: Signal, _delay: Duration) {}
 
   fn stay_awake(self) {}
 }
@@ -209,4 +209,40 @@ test "where sides switch, each round has its own number and side" with Device = 
   expect board(tab) == "Round 2 of 10 | 0:50 left on the clock | Snatch, 5 reps · Right"
   expect tab.texts(css(".cue h3, .cue .amount, .cue .next"))
     == ["Snatch", "5 reps · Right", "Next: Snatch, 5 reps · Left"]
+}
+
+const one_minute = "{"_".repeat(56)}...-"
+
+test "a hidden tab is asked for every beep of a workout on the clock, and no other"
+    with Device = QuietDevice {} {
+  set_time_limit(4m)
+  tab = start_timer(workout([cases.snatches()]))
+  expect listen(5) == "_____"
+  tab.hide()
+  expect listen(560) == "{one_minute.repeat(9)[5..]}___________...!__________"
+  expect Device.beep.calls.all(call => call.args.delay <= 100ms)
+}
+
+test "the timer's buttons take effect at once, though the tab is then hidden"
+    with Device = QuietDevice {} {
+  set_time_limit(4m)
+  (button, heard) = each(
+    ("Pause", "_".repeat(120)),
+    ("Next step", one_minute),
+    ("Sound", "_".repeat(60)),
+    ("Close the timer", "_".repeat(60)),
+  )
+
+  tab = start_timer(workout([cases.snatches()]))
+  wait(29500ms)
+  tab.click(button)
+  tab.hide()
+  wait(500ms)
+  expect listen(heard.size) == heard
+  if button != "Pause" { return }
+  tab.show()
+  tab.click("Resume")
+  tab.hide()
+  wait(500ms)
+  expect listen(31) == "{"_".repeat(26)}...-_"
 }

@@ -7,36 +7,38 @@ pub table Signal | hertz: F64 | seconds: F64 {
   finish         | 1320.0     | 1.2
 }
 
-// The beep for the timer's move from one second to a later one. That's not always the next, since
-// a browser may wake a tab in the background late.
+// The beep for the timer's move from one second to another. If that isn't the next, the browser had
+// stopped the page, and what fell due meanwhile is dropped.
 pub fn due(timeline: Timeline, before: Int, second: Int) -> Signal? {
-  spec is_going = before < second < timeline.seconds
+  spec is_on_time = 0 <= before and second == before + 1
+  spec is_going = is_on_time and second < timeline.seconds
   spec has_begun = any at, step in timeline.steps {
-    before < step.start <= second and (at == 0 or not ends_silently(timeline.steps, at - 1))
+    step.start == second and (at == 0 or not ends_silently(timeline.steps, at - 1))
   }
 
   spec is_ending = any at, step in timeline.steps {
     second < step.start + step.seconds <= second + 3 and not ends_silently(timeline.steps, at)
   }
 
-  claim (result == :finish) == (before < second and timeline.seconds <= second)
+  claim (result == :finish) == (is_on_time and second == timeline.seconds)
   claim (result == :next_step) == (is_going and has_begun)
   claim (result == :countdown) == (is_going and is_ending and not has_begun)
 
   // A class goes by the beeps, so each one belongs to the second in which it's given.
   claim if result == :finish { second == timeline.seconds }
-  claim if result == :next_step { any step in timeline.steps { step.start == second } }
+  claim if result == :next_step {
+    any step in timeline.steps { step.start == second }
+  }
+
   claim if result == :countdown {
     any step in timeline.steps { second < step.start + step.seconds <= second + 3 }
   }
 
-  if second <= before { return none }
-  if second >= timeline.seconds { return :finish }
+  if before < 0 or second != before + 1 or second > timeline.seconds { return none }
+  if second == timeline.seconds { return :finish }
   steps = timeline.steps
   for at, step in steps {
-    if before < step.start <= second and (at == 0 or not ends_silently(steps, at - 1)) {
-      return :next_step
-    }
+    if step.start == second and (at == 0 or not ends_silently(steps, at - 1)) { return :next_step }
   }
 
   for at, step in steps {

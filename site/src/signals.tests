@@ -15,9 +15,10 @@ test "a step too short for a whole countdown still begins with a long beep" {
   ]
 }
 
-test "a timer that wakes late still announces the step that it has reached" {
-  expect due(short_rest(), 11, 13) == :next_step
+test "a timer that wakes late drops the beeps that it missed, even the finish" {
+  expect due(short_rest(), 11, 13) is none
   expect due(short_rest(), 2, 4) is none
+  expect due(short_rest(), 16, 30) is none and due(short_rest(), 17, 18) is none
 }
 
 // Each beep up to this second: "." for a short one, "-" for a long one and "!" for the finish.
