@@ -1,7 +1,6 @@
 // The screen for one workout.
 import icons { Icon }
 import widgets/menus
-import widgets/shortcuts
 import ./cards { SourceLine }
 import ./catalog { Card }
 import ./editing
@@ -14,33 +13,17 @@ import ./player { Player }
 import ./sequence { Sequence }
 import ./shorten_dialog { ShortenDialog }
 import ./summaries { EquipmentPanel, MusclePanel, OverrunPanel }
+import ./undo_keys { UndoKeys }
 
 type Overlay = shortener | timer
-type Command = undo | redo
-
-const commands: List<shortcuts.Command<Command>> = [
-  shortcuts.Command { id: Command.undo, label: "Undo", keys: "mod+z" },
-  shortcuts.Command { id: Command.redo, label: "Redo", keys: "mod+shift+z" },
-]
 
 pub view WorkoutScreen(card: Card) {
   live editor = editing.editor(card)
   var overlay: Overlay? = none
-  var listener = shortcuts.Listener()
 
-  fn run(command: Command) {
-    match command {
-      :undo => @editor.go_back()
-      :redo => @editor.go_forward()
-    }
-  }
-
-  // A click on the dial or a blank spot leaves the focus here, so the shortcuts are still heard.
-  <div
-    class="workout"
-    tabindex="-1"
-    on.keydown={if @listener.press(event, commands) is some(command) { run(command) }}
-  >
+  // The focus comes here when the control that had it is removed.
+  <div class="workout" tabindex="-1">
+    <UndoKeys editor={@editor} is_behind_dialog={@overlay is not none}/>
     <title>"{card.root.name} · Rounds Within Rounds"</title>
     <Heading card={card} editor={@editor} on.open={@overlay = value}/>
     <div class="bench">
