@@ -13,14 +13,18 @@ fn open_ladders(pointer: Pointer) -> BrowserTab {
   tab
 }
 
-// The pointer stays where it went down, however the page moves under it.
+const dial = ".overview .dial svg"
+
+// The pointer stays where it went down, however the page moves under it. On the dial, that's the
+// workout's last set.
 fn press(tab: BrowserTab, pointer: Pointer, target: Str) {
   box = tab.bounding_box(target)
+  (x, y) = if target == css(dial) { (-2.5, -85.0) } else { (box.width / 2.0, box.height / 2.0) }
   if pointer == :finger {
-    tab.finger_down(target, box.width / 2.0, box.height / 2.0)
+    tab.finger_down(target, x, y)
     tab.finger_up()
   } else {
-    tab.point_at(target, box.width / 2.0, box.height / 2.0)
+    tab.point_at(target, x, y)
     tab.pointer_down()
     tab.pointer_up()
   }
@@ -47,4 +51,79 @@ test "a switch is turned on by the press that saves the rounds" {
   press(tab, pointer, "Alternate what's inside, one each round")
   expect tab.is_checked("Alternate what's inside, one each round")
   expect tab.value("Rounds") == "5" and duration(tab) == "31:12"
+}
+
+data Typing { block: Text?, field: Text, text: Text }
+
+// Saving these pushes the settings down, pulls them up, and pushes the whole page down. The first
+// two also add arcs to the dial and take some away.
+const more_sets = Typing { block: "Goblet squat", field: "Sets", text: "3" }
+const one_round = Typing { block: "The climb", field: "Rounds", text: "1" }
+const long_title = Typing { block: none, field: "Name", text: "WWWWW ".repeat(10) }
+
+fn start_typing(tab: BrowserTab, typing: Typing) {
+  tab.store(:local, "catalog", none)
+  tab.reload()
+  if typing.block is some(name) { tab.click(row(name)) }
+  tab.type(typing.field, typing.text)
+}
+
+// What's shown and saved, and which of the settings has the focus.
+fn outcome(tab: BrowserTab) -> (Text, Text?, List<Text>) {
+  (tab.screen(), tab.stored(:local, "catalog"), tab.texts(css(".fields label:focus-within")))
+}
+
+test "a press after typing does just what it would after Enter" {
+  set_time_limit(6m)
+  pointer = each(Pointer.all)
+  (typing, target) = each(
+    (more_sets, css(".inspector button", text: "Calves")),
+    (more_sets, "Delete block"),
+    (more_sets, "Add block"),
+    (more_sets, "Keep at least"),
+    (more_sets, css(dial)),
+    (one_round, css("small", text: "With 0, it may be left out.")),
+    (one_round, css(dial)),
+    (long_title, "Undo"),
+    (long_title, "Shorten"),
+    (long_title, row("Push-up")),
+    (long_title, css("[role=treeitem] .tree-arrow:has(+ * .lock)")),
+  )
+
+  tab = open_ladders(pointer)
+  start_typing(tab, typing)
+  tab.press("enter")
+  unpressed = outcome(tab)
+  press(tab, pointer, target)
+  expected = outcome(tab)
+  expect expected != unpressed
+
+  start_typing(tab, typing)
+  press(tab, pointer, target)
+  expect outcome(tab) == expected
+}
+
+test "a press on a setting that the typing takes away does nothing else" {
+  set_time_limit(2m)
+  pointer = each(Pointer.all)
+  tab = open_ladders(pointer)
+  start_typing(tab, one_round)
+  tab.press("enter")
+  expected = tab.screen()
+
+  start_typing(tab, one_round)
+  press(tab, pointer, "Turn back halfway, as a pyramid")
+  expect tab.screen() == expected
+}
+
+test "a press that's let go somewhere else only saves the typing" {
+  set_time_limit(2m)
+  tab = open_ladders(:mouse)
+  start_typing(tab, more_sets)
+  tab.hover(css(".inspector button", text: "Chest"))
+  tab.pointer_down()
+  tab.point_at("Delete block", 5.0, 5.0)
+  tab.pointer_up()
+  expect tab.texts(css(".muscles [aria-pressed=true]")) == ["Glutes", "Quads"]
+  expect duration(tab) == "38:08"
 }
