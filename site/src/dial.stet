@@ -1,6 +1,6 @@
 // A workout drawn as rounds within rounds.
 import ./outline { Block, Id }
-import ./rings { Rings }
+import ./rings { Arc, Rings }
 import ./timeline { Timeline }
 
 // `children` is drawn in the hub. With `lit`, all that isn't part of that block fades.
@@ -15,7 +15,11 @@ pub view Dial(
   children: view(),
 ) {
   live drawing = Rings.of(timeline)
-  live paths = @drawing.arcs.map(arc => @drawing.path(arc))
+  live by_block = arcs_by_block(@drawing)
+
+  fn is_faded(arc: Arc) -> Bool {
+    (lit is some(id) and not arc.blocks.has(id)) or arc.end <= (second else 0)
+  }
 
   <div class="dial" class.pickable={lit is not none}>
     <svg
@@ -24,15 +28,19 @@ pub view Dial(
       aria-label="The rounds of {root.name}, clockwise from the top"
     >
       <circle class="face" r="71" stroke-width="56"/>
-      for at, arc in @drawing.arcs key at {
-        <path
-          role="presentation"
-          d={@paths[at]}
-          class="tint-{rings.hue(root, arc.blocks)}"
-          class.set={arc.is_set}
-          class.faded={(lit is some(id) and not arc.blocks.has(id)) or arc.end <= (second else 0)}
-          on.click={if arc.blocks.last() is some(id) { on.pick(id) }}
-        />
+      // A block keeps its own arcs, so a press on one still picks it if saving redraws the dial.
+      for id, arcs in @by_block key id {
+        <g role="presentation" on.click={on.pick(id)}>
+          for at, (arc, path) in arcs key at {
+            <path
+              role="presentation"
+              d={path}
+              class="tint-{rings.hue(root, arc.blocks)}"
+              class.set={arc.is_set}
+              class.faded={is_faded(arc)}
+            />
+          }
+        </g>
       }
       if second is some(now) {
         <line
@@ -45,4 +53,15 @@ pub view Dial(
     </svg>
     <div class="hub">children()</div>
   </div>
+}
+
+// Each arc comes with its SVG path.
+fn arcs_by_block(drawing: Rings) -> Map<Id, List<(Arc, Text)>> {
+  var groups = Map<Id, List<(Arc, Text)>>()
+  for arc in drawing.arcs {
+    id = arc.blocks.last() else panic("an arc is part of a block")
+    groups.get_or_insert(id, []).push((arc, drawing.path(arc)))
+  }
+
+  groups
 }

@@ -4,6 +4,7 @@ import ./block_tools { BlockTools }
 import ./editing { editor }
 import ./edits
 import ./inherited_settings { Timing, Trimming }
+import ./presses { SteadyPresses }
 import ./work_settings { ExerciseAmount, ExerciseNeeds, GroupRounds, LadderFields }
 
 pub view Inspector(editor: editor) {
@@ -31,6 +32,7 @@ pub view Inspector(editor: editor) {
     on.change={@is_typing = false}
     on.focusout={@is_typing = false}
   >
+    <SteadyPresses is_typing={@is_typing}/>
     <div class="top">
       <input
         class="name"

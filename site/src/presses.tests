@@ -13,13 +13,20 @@ fn open_ladders(pointer: Pointer) -> BrowserTab {
   tab
 }
 
-const dial = ".overview .dial svg"
+// These two are pressed by their place in something larger. A step won't aim at a disabled button.
+const last_arc = ".overview .dial svg"
+const undo_button = ".heading .tools"
 
-// The pointer stays where it went down, however the page moves under it. On the dial, that's the
-// workout's last set.
-fn press(tab: BrowserTab, pointer: Pointer, target: Str) {
+fn point_in(tab: BrowserTab, target: Str) -> (F64, F64) {
+  if target == css(last_arc) { return (-2.5, -85.0) }
+  if target == css(undo_button) { return (12.0, 12.0) }
   box = tab.bounding_box(target)
-  (x, y) = if target == css(dial) { (-2.5, -85.0) } else { (box.width / 2.0, box.height / 2.0) }
+  (box.width / 2.0, box.height / 2.0)
+}
+
+// The pointer stays where it went down, however the page moves under it.
+fn press(tab: BrowserTab, pointer: Pointer, target: Str) {
+  (x, y) = point_in(tab, target)
   if pointer == :finger {
     tab.finger_down(target, x, y)
     tab.finger_up()
@@ -81,10 +88,10 @@ test "a press after typing does just what it would after Enter" {
     (more_sets, "Delete block"),
     (more_sets, "Add block"),
     (more_sets, "Keep at least"),
-    (more_sets, css(dial)),
+    (more_sets, css(last_arc)),
     (one_round, css("small", text: "With 0, it may be left out.")),
-    (one_round, css(dial)),
-    (long_title, "Undo"),
+    (one_round, css(last_arc)),
+    (long_title, css(undo_button)),
     (long_title, "Shorten"),
     (long_title, row("Push-up")),
     (long_title, css("[role=treeitem] .tree-arrow:has(+ * .lock)")),
