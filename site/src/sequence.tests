@@ -1,0 +1,34 @@
+import test_tabs { BrowserTab, css, open_blank_tab }
+import ./pages { duration, enter, row }
+
+with test_tabs
+
+const starts = ".steps [data-field=start]"
+
+// Each match is on one line, and its cell holds all of it.
+fn expect_whole(tab: BrowserTab, times: Str) {
+  expect tab.bounding_boxes(css(times)).all(box => box.height < 25.0)
+  expect not tab.overflows_horizontally(css(".steps td:has([data-field])"))
+}
+
+fn scroll_to_end(tab: BrowserTab) {
+  for _ in 0..3 { tab.scroll_by(css(".steps"), 0.0, 50000.0) }
+}
+
+test "on a phone, the start times past an hour are each on one line" {
+  set_time_limit(2m)
+  tab = open_blank_tab()
+  tab.add_touch_screen()
+  tab.visit("/?card=3")
+  tab.click(row("Press and hinge"))
+  enter(tab, "Rounds", "10")
+  tab.click("Whole workout")
+  expect duration(tab) == "1:07:11"
+  for width in [360, 390, 430] {
+    tab.resize(width, 800)
+    scroll_to_end(tab)
+    late = tab.texts(css(starts)).filter(text => text.size > 5)
+    expect late.size == 13 and late[0] == "1:00:15" and late[12] == "1:06:31"
+    expect_whole(tab, starts)
+  }
+}
