@@ -1,5 +1,7 @@
 import test_tabs { BrowserTab, css, open_blank_tab }
-import ./pages { duration, enter, row }
+import ./helpers { circuit, reps, workout }
+import ./outline { Block, Ladder }
+import ./pages { duration, enter, open_workout, row }
 
 with test_tabs
 
@@ -30,5 +32,29 @@ test "on a phone, the start times past an hour are each on one line" {
     late = tab.texts(css(starts)).filter(text => text.size > 5)
     expect late.size == 13 and late[0] == "1:00:15" and late[12] == "1:06:31"
     expect_whole(tab, starts)
+  }
+}
+
+test "every time in the sequence is whole and on one line, however long and in any window" {
+  set_time_limit(4m)
+
+  // Each of these needs more digits than the one before.
+  (rounds, sets, pace, last_start) = each(
+    (1, 2, 60, "20:00"),
+    (1, 2, 300, "1:40:00"),
+    (1, 10, 300, "33:00:00"),
+    (1, 30, 300, "251:20:00"),
+    (30, 30, 300, "14519:20:00"),
+  )
+
+  ladder = Ladder { reps: 60 }
+  carry = Block { ..reps("Single-arm overhead carry", 200), rounds: sets, pace, ladder }
+  tab = open_workout(workout([Block { ..circuit("Climb", rounds, [carry]), ladder }]))
+  for width in [360, 430, 667, 740, 1130, 1920] {
+    tab.resize(width, 800)
+    scroll_to_end(tab)
+    expect tab.texts(css(starts)).last() == last_start
+    expect_whole(tab, ".steps :is([data-field=start], [data-field=time])")
+    expect not tab.overflows_horizontally(css(".steps"))
   }
 }
