@@ -46,6 +46,7 @@ Beyond those, the page does this:
 - **A block's own priority and minimum** govern its rounds, and what's inside goes with them, even an exercise marked "Trim last". The dialog names the loss.
 - **A refusal** names the shortest version that was found. It doesn't try every combination, so where blocks alternate, a shorter one can be missed. That's because taking out a round there can move an exercise to a higher rung, or change whose turn comes. So it says "as far as you allow" only where nothing alternates.
 - **The outline's words** about a block, such as "6 rounds · every 1:00 · switching sides", are never cut off. A row grows to hold them. A catalog card also says "switching sides" of a top-level block.
+- **Times in the sequence** are whole and on one line, in any window from 360 pixels wide.
 - **Left out.** The Shorten dialog and the cards say this of a block that has no set in the sequence, whatever its rounds.
 - **No longer done.** The Shorten dialog names the exercises that have a set in the original and none in the shorter version. It gives each name once, in outline order, and skips one that's still done elsewhere under exactly that name. There's no such line if nothing is lost, or there's no shorter version.
 - **Protection** covers everything inside a block, and the blocks around it keep their rounds too.
@@ -112,7 +113,7 @@ The proofs don't show that shortening ends, how long it takes, or that it cuts n
 - The edits, the other limits, files and the rest of saving, including two tabs, the warnings and a catalog from before there were intervals or sides that switch.
 - That the timer asks for each beep at the right second, and for none while it's paused or closed. Likewise, that it asks for the screen to stay on only while it runs.
 - What Undo's keys do from each kind of place on the page, and that a click or a tap after typing does what it would after Enter. Both are tried in Chromium.
-- What the page shows, including the rounds that the dial and the sequence give for each set, which rests are called waits, and the timer's round, time left and sets. The page tests read back its figures and lists and compare them with answers worked out by hand, and check that it fits a phone, with none of the outline's words about a block cut off.
+- What the page shows, including the rounds that the dial and the sequence give for each set, which rests are called waits, and the timer's round, time left and sets. The page tests read back its figures and lists and compare them with answers worked out by hand, and check that it fits a phone, with none of the outline's words about a block cut off and no time in the sequence broken.
 - That the countdown's and the next step's tones reach the browser's audio output, at the right seconds and pitches, and that a wake lock is held while the timer runs and let go afterward. A page test can't observe either, so test/timer.mjs runs the built page in Chromium.
 - That the beeps return after the sound is suspended or closed, with silent presses, and that a beep which was missed meanwhile isn't played late. The same script checks that.
 - That a hidden tab gives every beep, and that none is late however the page and its sound are held up. That script acts out a browser that slows or freezes the page, and slow/hidden_tab.mjs has Chromium really do it.

@@ -2,6 +2,7 @@
 .steps :global(tr) { --row-background: var(--card); }
 .steps :global(td) { height: 2rem; padding-block: 0.2rem; white-space: normal; overflow-wrap: anywhere; }
 .steps :global(tr:has(.rest)) { color: var(--muted-foreground); }
+[data-field="start"], [data-field="time"] { white-space: nowrap; }
 .step { display: inline-flex; gap: 0.5rem; align-items: center; font-weight: 600; }
 .step.rest { padding-left: 1.1rem; font-weight: 400; }
 .badge { flex: none; }
@@ -19,7 +20,7 @@
 
   .steps :global(tr) {
     display: grid;
-    grid-template: "start step step time" ". note amount amount" / 3.2rem minmax(0, 1fr) auto auto;
+    grid-template: "start step step time" ". note amount amount" / max(3.2rem, var(--start-size) * 1ch) minmax(0, 1fr) auto auto;
     column-gap: 0.6rem;
   }
 

@@ -43,18 +43,26 @@ fn row_at(root: Block, timeline: Timeline, position: Size) -> Row {
   }
 }
 
+// The pixels that a time of this many characters needs, with its cell's padding.
+fn width_for(size: Size) -> Int { 9 * size + 19 }
+
 pub view Sequence(root: Block, timeline: Timeline) {
   live rows = List.filled_by(timeline.steps.size, position => row_at(root, timeline, position))
+  live start_size = @rows.last()?.start.size else 0
+  live start_width = max(64, width_for(@start_size))
+  live time_width = max(76, width_for(@rows.map(row => row.time.size).max() else 0))
+
+  // A name can wrap and a time can't, so long times take their room from the names.
   live columns = [
-    data_table.column("start", "Start", sortable: false, width: 64, numeric: true),
-    data_table.column("step", "Step", sortable: false, width: 250),
+    data_table.column("start", "Start", sortable: false, width: @start_width, numeric: true),
+    data_table.column("step", "Step", sortable: false, width: 390 - @start_width - @time_width),
     data_table.column("amount", "Amount", sortable: false, width: 88, numeric: true),
-    data_table.column("time", "Time", sortable: false, width: 76, numeric: true),
+    data_table.column("time", "Time", sortable: false, width: @time_width, numeric: true),
     data_table.column("note", "Where and why", sortable: false),
   ]
   live table = data_table.table(@rows, row => "{row.position}", @columns, is_paged: false)
 
-  <section class="panel sequence">
+  <section class="panel sequence" style.--start-size="{@start_size}">
     <div class="panel-title">
       <h2>"Sequence"</h2>
       <p class="muted">
