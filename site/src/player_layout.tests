@@ -1,6 +1,6 @@
 import test_tabs { BoundingBox, BrowserTab, css }
 import ./cases { every_minute }
-import ./helpers { workout }
+import ./helpers { circuit, workout }
 import ./outline { Block, Exercise }
 import ./pages { open_workout }
 
@@ -43,5 +43,30 @@ test "on a phone held sideways, the next set can be read beside a name of two li
     expect tab.is_visible("Next: Single-arm kettlebell snatch, 5 reps · Right · Kettlebell")
     expect_uncovered(tab, ".cue :is(h3, .amount, .next)", width, height)
     expect is_inside(tab.bounding_box(css(".next")), tab.bounding_box(css(".cue")))
+  }
+}
+
+test "no button covers the timer's words, however long they are and in any window" {
+  set_time_limit(4m)
+  name = each("Row", "Wide-stance single-arm kettlebell snatch to overhead walking", "W".repeat(60))
+  var block = snatch(name)
+  for _ in 0..4 { block = circuit(name, 2, [block]) }
+  tab = open_timer(each(block, every_minute([block])))
+  for (width, height) in [
+    (667, 320), (932, 430), (667, 500), (1280, 720), (1920, 1080), (360, 640), (768, 1024),
+  ] {
+    tab.resize(width, height)
+    expect_uncovered(
+      tab,
+      ".player :is(h2, .countdown, .to-go, .round-clock p, .round-sets, .cue)",
+      width,
+      height,
+    )
+
+    // Nothing spills from the cue, since what doesn't fit can be scrolled to.
+    tab.scroll_by(css(".cue"), 0.0, 5000.0)
+    (cue, next) = (tab.bounding_box(css(".cue")), tab.bounding_box(css(".next")))
+    expect next.y + next.height <= cue.y + cue.height + 1.0
+    expect not tab.overflows_horizontally(css(".player, .cue"))
   }
 }
