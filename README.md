@@ -54,6 +54,7 @@ Beyond those, the page does this:
 - **The timer** gives a short beep in each of a step's last three seconds, a long one as the next step starts, and a longer one at the finish. Pressing Go or Resume, or skipping a step, makes no sound. If the browser suspends the sound, it's back by the next beep, or after the next Go or Resume where the browser insists on a press.
 - **The timer in a hidden tab** gives the same beeps as one in front. No beep sounds a second or more from its time: one that can't start within 0.9 seconds is dropped, and a tone that the browser cuts short doesn't go on later. Where the browser stops the page or its sound altogether, the beeps that fell due meanwhile are dropped, even the finish, and the timer comes back at the right place.
 - **The timer on the clock.** Through a round on the clock and the rest after it, the timer also shows the round's number, the time left in its interval (stopping at 0:00) and its sets. Like sets in a row share a line, and a list that's too long scrolls along by itself. The step's own time stays on the dial. A counted set in such a round ends with none of its beeps, if a rest or another counted set of the same round follows. Where intervals nest, a set's round is the innermost one, so a set that leads straight into an inner round still ends with beeps. The step after a silent ending keeps all three of its own short beeps, even if it's shorter than that.
+- **The timer's buttons** never cover its words, in windows down to 667 by 320. Words that are too long for their room scroll.
 - **Undo's keys.** Outside a text field, Ctrl+Z and Ctrl+Shift+Z do just what the Undo and Redo buttons do, wherever the last click was. In a text field they act only on what has been typed there since it was entered. In the Shorten dialog or the timer, they change nothing behind it.
 - **A press after typing** saves the typing and then acts on what was pressed, as it would after Enter, even if saving moves that. If saving takes it away, the press does nothing more.
 - **Saving.** A setting is saved as its field is left or Enter is pressed, and Back or a reload asks first if one is still being typed. An edit to a workout that another tab has changed meanwhile isn't made: the page shows the newer one, and asks for the edit again. A warning stays in sight while a save has failed. If another tab saves during that time, this one can't until it's reloaded, so download the workout first.
@@ -113,7 +114,7 @@ The proofs don't show that shortening ends, how long it takes, or that it cuts n
 - The edits, the other limits, files and the rest of saving, including two tabs, the warnings and a catalog from before there were intervals or sides that switch.
 - That the timer asks for each beep at the right second, and for none while it's paused or closed. Likewise, that it asks for the screen to stay on only while it runs.
 - What Undo's keys do from each kind of place on the page, and that a click or a tap after typing does what it would after Enter. Both are tried in Chromium.
-- What the page shows, including the rounds that the dial and the sequence give for each set, which rests are called waits, and the timer's round, time left and sets. The page tests read back its figures and lists and compare them with answers worked out by hand, and check that it fits a phone, with none of the outline's words about a block cut off and no time in the sequence broken.
+- What the page shows, including the rounds that the dial and the sequence give for each set, which rests are called waits, and the timer's round, time left and sets. The page tests read back its figures and lists and compare them with answers worked out by hand, and check that it fits a phone, with none of the outline's words about a block cut off, no time in the sequence broken, and no word of the timer's under a button.
 - That the countdown's and the next step's tones reach the browser's audio output, at the right seconds and pitches, and that a wake lock is held while the timer runs and let go afterward. A page test can't observe either, so test/timer.mjs runs the built page in Chromium.
 - That the beeps return after the sound is suspended or closed, with silent presses, and that a beep which was missed meanwhile isn't played late. The same script checks that.
 - That a hidden tab gives every beep, and that none is late however the page and its sound are held up. That script acts out a browser that slows or freezes the page, and slow/hidden_tab.mjs has Chromium really do it.

@@ -34,9 +34,11 @@ h2 { margin-right: auto; overflow: hidden; font-size: 1.4rem; text-overflow: ell
 .face.on-clock .countdown { font-size: 30cqw; }
 .face.on-clock .to-go { color: inherit; font-size: max(0.75rem, 9cqw); }
 
-.side { display: grid; gap: 2rem; align-content: center; }
+.side { display: grid; grid-template-columns: minmax(0, 1fr); gap: 2rem; align-content: center; }
 
-.cue { display: flex; flex-direction: column; gap: 0.5rem; min-height: min(19rem, 38dvh); overflow-wrap: anywhere; }
+/* The buttons keep their room, and words that don't fit in the rest scroll. */
+.cue { display: flex; flex-direction: column; gap: 0.5rem; min-height: min(19rem, 38dvh); overflow-y: auto; overflow-wrap: anywhere; }
+.cue > :global(*) { flex: none; }
 h3 { margin: 0; font: 800 clamp(2.5rem, min(7vw, 12dvh), 6rem) / 1 var(--font-heading); letter-spacing: 0; }
 .resting { color: #2cc5b2; }
 .amount { color: var(--primary-text); font: 700 clamp(1.4rem, 3.2vw, 2.75rem) var(--font-heading); }
@@ -46,12 +48,21 @@ h3 { margin: 0; font: 800 clamp(2.5rem, min(7vw, 12dvh), 6rem) / 1 var(--font-he
 
 .controls { display: flex; gap: 0.75rem; }
 .controls :global(button) { min-width: 3.5rem; height: 3.5rem; border-radius: 1.75rem; font-size: 1.25rem; }
-.controls .primary { width: 11rem; }
+.controls .primary { flex: 0 1 11rem; }
+
+/* A phone that's held sideways has room for a name of two lines and the next set, if all is smaller. */
+@media (orientation: landscape) and (height < 30rem) {
+  .player { gap: 0.25rem 1.5rem; padding-block: 0.5rem 0.75rem; }
+  .side { gap: 0.5rem; }
+  .cue { gap: 0.2rem; min-height: min(12rem, 55dvh); }
+  h3 { font-size: min(5vw, 10dvh); }
+  .controls :global(button) { height: 3rem; }
+}
 
 @media (orientation: portrait) {
   .player { grid-template: auto minmax(0, 1fr) auto / minmax(0, 1fr); }
   .player .face { width: min(100%, 44dvh); }
   .side { gap: 1rem; text-align: center; }
-  .cue { min-height: 12rem; }
+  .cue { min-height: 12rem; max-height: 45dvh; }
   .controls { justify-content: center; }
 }
