@@ -64,7 +64,7 @@ Beyond those, the page does this:
 - A workout has up to 120 blocks, 6 deep, and 1,000 sets. An alternating block is counted there as if it always did its largest child.
 - Turns that come from an outer block's rounds aren't evened out, so a three-round circuit may still do push, pull, push. To keep two sides equal, make them a pair with "Left, then right", or switch sides each round.
 - The page waits while it shortens. That takes about half a second for 40 exercises and 800 sets, and can take some seconds for a contrived outline at the limits.
-- A browser can still freeze a hidden tab or take its sound away, as a phone may when it's locked or goes to another app. There are no beeps until it relents. Only a tab in front keeps the screen on, and a wireless speaker adds its own delay to every beep.
+- A browser can still freeze a hidden tab or take its sound away, as a phone may when it's locked or goes to another app. There are no beeps for as long as that lasts. Only a tab in front keeps the screen on, and a wireless speaker adds its own delay to every beep.
 - The catalog is saved as one text. If any card in it can't be read, the page warns and shows the samples, and the next save moves the text to the storage key "catalog.unread", which the page can't open. A browser that's killed can also lose its last minute of saves.
 
 ## What's proved
@@ -127,7 +127,7 @@ It's all in site/src, apart from the timer's scripts in test/ and slow/.
 
 - **The rules** have no state or views. outline has the types, context, unroll, rests and timeline make the sequence, and trim and shorten make a shorter one. losses names what that drops, totals adds a sequence up, overruns lists the rounds that run over, clocked finds the timer's round, and signals has the beeps.
 - **The proofs** compare that code with efforts and breaks, which give an outline's sets and rests as formulas, and with priorities. Don't merge those with the code that they check. balance, protection and laps are lemmas.
-- **The state** is in shelf (the saved catalog), editing (the selection and Undo) and filing. undo_keys listens to the whole document for Undo's keys, and presses for a click that saving has moved its control away from.
+- **The state** is in shelf (the saved catalog), editing (the selection and Undo) and filing. undo_keys hears Undo's keys anywhere on the page, and presses keeps a click on its control when saving moves that.
 - **The views** start at app, which shows cards or workout. Each has its styles beside it.
 
 The page uses Stet's look, tree_view, data_table, undo, uploads, icons, dialog, toasts, menus, tooltips, shortcuts and combobox. It leaves these:
