@@ -1,5 +1,5 @@
 import test_tabs { BrowserTab, css, open_tab }
-import ./pages { enter, row }
+import ./pages { duration, enter, row }
 
 with test_tabs
 
@@ -31,6 +31,19 @@ test "a damaged catalog is reported at a workout's own address too" {
   tab.store(:local, "catalog", "not a catalog")
   tab.reload()
   expect tab.count(css(".alert"), showing: "couldn't be read") == 1
+}
+
+test "the next save puts a damaged catalog aside, and ends the warning" {
+  tab = open_tab("/")
+  tab.store(:local, "catalog", "not a catalog")
+  tab.reload()
+  expect tab.count(css(".alert")) == 1 and tab.count(css(".workout-card")) == 4
+  tab.click("Kettlebell Ladders")
+  tab.click(row("Plank"))
+  tab.click("Delete block")
+  tab.reload()
+  expect duration(tab) == "29:52" and tab.count(css(".alert")) == 0
+  expect tab.stored(:local, "catalog.unread") == "not a catalog"
 }
 
 fn is_warning_in_sight(tab: BrowserTab, height: F64) -> Bool {

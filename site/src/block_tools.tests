@@ -1,4 +1,5 @@
 import test_tabs { css }
+import ./helpers { hold, workout }
 import ./pages { block_names, duration, open_workout, row, small_workout }
 
 with test_tabs
@@ -40,4 +41,17 @@ test "the dial picks out the selected block, and a click on it selects one" {
   expect tab.texts(css(".legend")) == ["Split squat unrolls to 8, 10 reps."]
   tab.fire_event(css("path.set.tint-0"), "click")
   expect tab.value("Name") == "Jumping jacks"
+}
+
+test "a wrap that would nest too deep is refused, and leaves nothing to undo" {
+  tab = open_workout(workout([hold("Plank", 30)]))
+  tab.click(row("Plank"))
+  for _ in 0..5 { tab.click("Wrap in rounds") }
+  expect duration(tab) == "16:00"
+  saved = tab.stored(:local, "catalog")
+  tab.click("Wrap in rounds")
+  expect tab.is_visible("Blocks can be nested up to 6 deep.")
+  expect duration(tab) == "16:00" and tab.stored(:local, "catalog") == saved
+  tab.click("Undo")
+  expect duration(tab) == "8:00"
 }

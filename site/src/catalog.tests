@@ -1,4 +1,4 @@
-import ./helpers { Line, circuit, outline_of, reps, switching, workout }
+import ./helpers { Line, circuit, outline_of, pair, reps, switching, workout }
 import ./timeline { Timeline }
 
 test "a card goes after the one that it came from, and an id is never used twice" {
@@ -32,6 +32,24 @@ test "a saved card that's over the limits isn't read" {
 
   expect json.try_decode<Card>(saved) is not none
   expect json.try_decode<Card>(saved.replace(`"rounds":7`, `"rounds":30`)) is none
+}
+
+test "a card is saved in the form that it has always had, with two flags for a block's sides" {
+  card = Card { id: 1, root: workout([pair([switching(reps("A", 1))])]) }
+  saved = """
+    \{"id":1,"root":\{"id":0,"name":"Workout","kind":"circuit","children":[
+    \{"id":1,"name":"Pair","kind":"circuit","children":[
+    \{"id":2,"name":"A","kind":\{"exercise":\{"amount":\{"reps":1},"muscles":[],
+    "equipment":"bodyweight","follows_ladders":true}},"children":[],
+    "rounds":1,"ladder":\{"reps":0,"seconds":0,"is_pyramid":false},
+    "is_paired":false,"switches_sides":true,"round_rest":0,"fewest_rounds":1}],
+    "rounds":1,"ladder":\{"reps":0,"seconds":0,"is_pyramid":false},
+    "is_paired":true,"switches_sides":false,"round_rest":0,"fewest_rounds":1}],
+    "rounds":1,"ladder":\{"reps":0,"seconds":0,"is_pyramid":false},
+    "is_paired":false,"switches_sides":false,"round_rest":0,"fewest_rounds":1}}
+    """
+  expect to_text(card) == saved.replace("\n", "")
+  expect json.try_decode<Card>(saved) == card
 }
 
 test "a saved card that has both switches for sides on isn't read" {

@@ -1,4 +1,4 @@
-import ./helpers { Line, circuit, hold, outline_of, reps, rotation, workout }
+import ./helpers { Line, circuit, hold, on_clock, outline_of, pair, reps, rotation, workout }
 import ./model
 
 fn tags_of_each(children: [Block]) -> List<Text> {
@@ -17,6 +17,25 @@ test "a ladder's tags give its direction, and its exercises give their range" {
 test "an exercise whose turn never comes says so" {
   expect tags_of_each([rotation("Turns", 1, [reps("A", 3), reps("B", 3)])])
     == ["alternating", "3 reps", "not reached"]
+}
+
+test "an interval is a block's second tag, whatever the first is" {
+  inside = [reps("A", 3)]
+  for (block, expected) in [
+    (circuit("Plain", 1, inside), "every 1:00"),
+    (pair(inside), "each side, every 1:00"),
+    (Block { ..pair(inside), kind: :rotation }, "alternating, every 1:00, each side"),
+    (Block { ..pair(inside), rounds: 2 }, "2 rounds, every 1:00, each side"),
+    (Block { ..pair(inside), rounds: 0 }, "left out, every 1:00"),
+    (pair([]), "empty, every 1:00"),
+    (Block { ..reps("A", 3), is_paired: true }, "3 reps, every 1:00, each side"),
+  ] {
+    expect tags_of_each([on_clock(60, block)])[0] == expected
+  }
+
+  unreached = on_clock(60, Block { ..reps("B", 3), is_paired: true })
+  expect tags_of_each([rotation("Turns", 1, [reps("A", 3), unreached])])[2]
+    == "not reached, every 1:00"
 }
 
 test "a long ladder is listed by its start and its end" {

@@ -259,3 +259,31 @@ test "inside a pair, the switch says that it has no effect" {
   expect tab.texts(css(".block .tags"))[1] == "3 × 30 s · switching sides"
   expect tab.texts(css(".legend")) == ["Side plank unrolls to 30, 30, 30 s."]
 }
+
+test "the rest after both sides becomes the rest after a round when the sides switch" {
+  tab = open_workout(workout([Block { ..reps("Snatch", 5), rounds: 2, is_paired: true, rest: 10 }]))
+  tab.click(row("Snatch"))
+  expect duration(tab) == "1:30"
+  enter(tab, "Rest after both sides", "45")
+  expect duration(tab) == "2:05"
+  tab.click("Switch sides each set")
+  expect duration(tab) == "1:15" and tab.value("Rest after a round") == "45"
+  expect not tab.is_visible("Rest after both sides")
+}
+
+test "each number field's arrows stop at the limits of its setting" {
+  tab = open_workout(small_workout())
+  for (block, field, least, most) in [
+    ("Main", "Rounds", "0", "30"),
+    ("Main", "Rest after a round", "0", "900"),
+    ("Main", "Start a round every", "5", "900"),
+    ("Main", "Reps to add each time", "-60", "60"),
+    ("Main", "Seconds to add", "-60", "60"),
+    ("Main", "Keep at least", "0", "30"),
+    ("Goblet squat", "Reps", "1", "200"),
+    ("Plank", "Seconds", "1", "3600"),
+  ] {
+    tab.click(row(block))
+    expect tab.attribute(field, "min") == least and tab.attribute(field, "max") == most
+  }
+}

@@ -1,8 +1,8 @@
-import test_tabs { BrowserTab, css, wait }
+import test_tabs { BrowserTab, css, open_tab, wait }
 import ./cases
 import ./helpers { circuit, hold, on_clock, reps, workout }
 import ./outline { Ladder }
-import ./pages { open_workout, small_workout }
+import ./pages { duration, open_workout, row, small_workout }
 import ./signals { Signal }
 
 with test_tabs
@@ -61,6 +61,18 @@ test "the timer ends with the last set, and can go again" {
   expect reading(tab) == "0:39 | 8:01 to go | Jumping jacks"
   tab.press("escape")
   expect tab.count(css(".player")) == 0
+}
+
+test "an edit in another tab reaches the next timer, and not the one that's open" {
+  (tab, other) = (open_tab("/?card=1"), open_tab("/?card=1"))
+  tab.click("Start timer")
+  other.click(row("Plank"))
+  other.click("Delete block")
+  expect tab.texts(css(".to-go")) == ["31:52 to go"]
+  tab.click("Close the timer")
+  expect duration(tab) == "29:52"
+  tab.click("Start timer")
+  expect tab.texts(css(".to-go")) == ["29:52 to go"]
 }
 
 data QuietDevice {}

@@ -1,8 +1,8 @@
 import test_tabs { BrowserTab, css, open_tab }
 import ./cases
-import ./helpers { circuit, hold, on_clock, rotation, single_turns, workout }
+import ./helpers { circuit, hold, on_clock, pair, rotation, single_turns, switching, workout }
 import ./outline { Block, Ladder }
-import ./pages { duration, open_workout, small_workout }
+import ./pages { duration, open_workout, row, small_workout }
 
 with test_tabs
 
@@ -272,4 +272,68 @@ test "an odd number of rounds that switch sides is counted as it's done" {
   tab.type("Minutes", "2")
   expect preview(tab) == ["1:30", "keeps 4 of 8"]
   expect tab.texts(css(".cycles")) == ["Trimmed by whole cycles of 4 rounds."]
+}
+
+fn tuesday() -> Block {
+  root = workout([
+    Block { ..hold("Warm-up", 180), priority: :protected },
+    switching(Block { ..hold("Side plank", 30), rounds: 5 }),
+    Block { ..hold("Run", 60), rounds: 4, priority: :low },
+  ])
+
+  Block { ..root, name: "Tuesday" }
+}
+
+test "an odd number of sets that isn't trimmed stays as it was typed, on the new card too" {
+  tab = open_workout(tuesday())
+  expect duration(tab) == "10:00"
+  _ = shorten_to(tab, "8")
+  expect preview(tab) == ["8:00", "keeps 6 of 6", "keeps 2 of 4"]
+
+  // Enter in Minutes adds no card.
+  tab.press("enter")
+  expect preview(tab) == ["8:00", "keeps 6 of 6", "keeps 2 of 4"]
+  tab.click("Add to catalog")
+  expect tab.texts(css(".workout-card h2")) == ["Tuesday", "Tuesday in 8"]
+  tab.click("Tuesday in 8")
+  tab.click(row("Side plank"))
+  expect duration(tab) == "8:00" and tab.value("Sets") == "5"
+  expect tab.is_visible("It's done as 6 sets, not 5, so that both sides do the same work.")
+}
+
+test "a shorter card can be shortened again, and a duplicate says where it came from" {
+  tab = shorten_to(open_workout(tuesday()), "8")
+  tab.click("Add to catalog")
+  tab.click("Tuesday in 8")
+  _ = shorten_to(tab, "6")
+  expect preview(tab) == ["6:00", "keeps 4 of 6", "keeps 1 of 2"]
+  tab.click("Add to catalog")
+  tab.click("Tuesday in 8 in 6")
+  tab.click("More")
+  tab.click("Duplicate workout")
+  tab.click("Catalog")
+  expect tab.texts(css(".workout-card h2"))[2..]
+    == ["Tuesday in 8 in 6", "Tuesday in 8 in 6 (copy)"]
+  expect tab.texts(css(".workout-card .hub strong")) == ["10:00", "8:00", "6:00", "6:00"]
+  expect tab.texts(css(".source")) == [
+    "Shortened from Tuesday, 10:00",
+    "Shortened from Tuesday in 8, 8:00",
+    "Shortened from Tuesday in 8, 8:00",
+  ]
+}
+
+test "sets that would switch sides go one at a time inside a pair, and two at a time outside it" {
+  tab = open_workout(workout([pair([switching(Block { ..hold("Side plank", 30), rounds: 3 })])]))
+  expect duration(tab) == "3:00"
+  _ = shorten_to(tab, "2")
+  expect preview(tab) == ["2:00", "keeps 2 of 3"] and tab.count(css(".cycles")) == 0
+  expect tab.texts(css(".shorten .sides")) == ["Left 1:00, right 1:00"]
+  tab.click("Cancel")
+
+  tab.click(row("Pair"))
+  tab.click("Left, then right")
+  expect duration(tab) == "2:00"
+  _ = shorten_to(tab, "1")
+  expect preview(tab) == ["1:00", "keeps 2 of 4"]
+  expect tab.texts(css(".cycles")) == ["Trimmed two at a time, a left and a right."]
 }
