@@ -24,7 +24,7 @@ const templates: List<(Block, Text)> = [
     "The reps climb each round",
   ),
   (
-    Block { id: 0, name: "Left-right pair", kind: :circuit, is_paired: true },
+    Block { id: 0, name: "Left-right pair", kind: :circuit, sides: :paired },
     "All on the left, then all on the right",
   ),
   (

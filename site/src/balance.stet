@@ -19,7 +19,7 @@ pub proof fn block_is_balanced(block: Block, context: Context) {
   decreases (weight(block), 3, 0)
   claim is_balanced(of_block(block, context))
 
-  if block.switches_sides {
+  if block.sides == :switching {
     switches_are_balanced(block, context, context.rounds_of(block))
   } else {
     rounds_are_balanced(block, context, block.rounds)
@@ -27,18 +27,18 @@ pub proof fn block_is_balanced(block: Block, context: Context) {
 }
 
 proof fn rounds_are_balanced(block: Block, context: Context, count: Int) {
-  require context.side == :both, not block.switches_sides, 0 <= count <= block.rounds
+  require context.side == :both, block.sides != :switching, 0 <= count <= block.rounds
   decreases (weight(block), 2, count)
   claim is_balanced(of_rounds(block, context, count))
 
   if count == 0 { return }
   rounds_are_balanced(block, context, count - 1)
   inner = context.inside(block, count - 1)
-  if block.is_paired { pass_mirrors(block, inner) } else { pass_is_balanced(block, inner) }
+  if block.sides == :paired { pass_mirrors(block, inner) } else { pass_is_balanced(block, inner) }
 }
 
 proof fn switches_are_balanced(block: Block, context: Context, count: Int) {
-  require context.side == :both, block.switches_sides
+  require context.side == :both, block.sides == :switching
   require 0 <= count <= context.rounds_of(block), count % 2 == 0
   decreases count
   claim is_balanced(of_rounds(block, context, count))
@@ -86,7 +86,7 @@ proof fn children_are_balanced(block: Block, context: Context, count: Int) {
 // Where a block switches sides, all of its first round is on the left, all of the next on the
 // right, and so on, whatever the blocks inside it say.
 pub proof fn rounds_switch_sides(block: Block, context: Context, round: Int) {
-  require block.switches_sides, context.side == :both, 0 <= round < context.rounds_of(block)
+  require block.sides == :switching, context.side == :both, 0 <= round < context.rounds_of(block)
   claim every effort in of_round(block, context.inside(block, round)) {
     effort.side == if round % 2 == 0 { :left } else { :right }
   }

@@ -82,6 +82,6 @@ view Section(root: Block, section: Block, is_done: Bool) {
     }
     if section.interval is some(seconds) { <span class="interval">{words.interval(seconds)}</span> }
     <span class="count">{digest.count(section, is_done)}</span>
-    if section.switches_sides { <span class="switching">{words.switching}</span> }
+    if section.sides == :switching { <span class="switching">{words.switching}</span> }
   </li>
 }

@@ -35,7 +35,7 @@ pub fn Context.rounds_of(self, block: Block) -> Rounds { block.rounds_done(@has_
 // The context inside one round of a block. Rounds are counted from 0.
 pub fn Context.inside(self, block: Block, round: Int) -> Context {
   require 0 <= round < @rounds_of(block)
-  spec switches = block.switches_sides and @side == :both
+  spec switches = block.sides == :switching and @side == :both
   spec rungs = if switches {
     rung_of(block, round / 2, (block.rounds + 1) / 2)
   } else {
@@ -93,7 +93,7 @@ pub fn Context.shared_among(self, count: Size) -> Context {
 }
 
 // A pair stays on the side that a block around it has set.
-pub fn Context.splits(self, block: Block) -> Bool { block.is_paired and @side == :both }
+pub fn Context.splits(self, block: Block) -> Bool { block.sides == :paired and @side == :both }
 
 pub fn Context.effort(self, id: Id, name: Str, exercise: Exercise) -> Effort {
   claim result.side == @side and result.is_protected == @is_protected

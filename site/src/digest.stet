@@ -63,8 +63,8 @@ fn work_tags(block: Block, rounds: Int, timeline: Timeline) -> List<Text> {
     if block.kind == :rotation { found.push("alternating") }
   }
 
-  if block.is_paired { found.push("each side") }
-  if block.switches_sides { found.push(words.switching) }
+  if block.sides == :paired { found.push("each side") }
+  if block.sides == :switching { found.push(words.switching) }
   found
 }
 

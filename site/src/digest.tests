@@ -28,12 +28,12 @@ test "an interval is a block's second tag, whatever the first is" {
     (Block { ..pair(inside), rounds: 2 }, "2 rounds, every 1:00, each side"),
     (Block { ..pair(inside), rounds: 0 }, "left out, every 1:00"),
     (pair([]), "empty, every 1:00"),
-    (Block { ..reps("A", 3), is_paired: true }, "3 reps, every 1:00, each side"),
+    (Block { ..reps("A", 3), sides: :paired }, "3 reps, every 1:00, each side"),
   ] {
     expect tags_of_each([on_clock(60, block)])[0] == expected
   }
 
-  unreached = on_clock(60, Block { ..reps("B", 3), is_paired: true })
+  unreached = on_clock(60, Block { ..reps("B", 3), sides: :paired })
   expect tags_of_each([rotation("Turns", 1, [reps("A", 3), unreached])])[2]
     == "not reached, every 1:00"
 }

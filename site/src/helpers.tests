@@ -2,6 +2,7 @@
 import ./edits
 import ./outline {
   Amount, Block, Equipment, Exercise, Interval, Kind, Ladder, Muscle, Priority, Reps, Hold, Rounds,
+  SideChoice,
 }
 
 pub fn reps(name: Str, count: Reps) -> Block {
@@ -22,11 +23,9 @@ pub fn rotation(name: Str, rounds: Rounds, children: [Block]) -> Block {
 
 pub fn on_clock(interval: Interval, block: Block) -> Block { Block { ..block, interval } }
 
-pub fn switching(block: Block) -> Block { Block { ..block, switches_sides: true } }
+pub fn switching(block: Block) -> Block { Block { ..block, sides: :switching } }
 
-pub fn pair(children: [Block]) -> Block {
-  Block { ..circuit("Pair", 1, children), is_paired: true }
-}
+pub fn pair(children: [Block]) -> Block { Block { ..circuit("Pair", 1, children), sides: :paired } }
 
 // The turns come from a circuit's rounds, so shortening can take them out one at a time.
 pub fn single_turns(name: Str, rounds: Rounds, children: [Block]) -> Block {
@@ -44,7 +43,6 @@ type Few = Int where 0 <= it <= 3
 type Small = Int where 1 <= it <= 12
 type Slope = Int where -4 <= it <= 4
 type Shape = counted | timed | circuit | rotation
-type Sides = together | paired | switching
 
 // One line of a generated outline. It goes into the open group, and is its last if it `closes`.
 pub data Line {
@@ -55,7 +53,7 @@ pub data Line {
   amount: Small,
   slope: Slope,
   is_pyramid: Bool,
-  sides: Sides,
+  sides: SideChoice,
   follows_ladders: Bool,
   pace: Small?,
   rest: Small?,
@@ -106,8 +104,7 @@ fn block_of(line: Line, name: Str, can_nest: Bool = true) -> Block {
     rounds: (line.rounds + 2) % 4,
     fewest_rounds: line.fewest_rounds,
     ladder: Ladder { reps: line.slope, seconds: -3 * line.slope, is_pyramid: line.is_pyramid },
-    is_paired: line.sides == :paired,
-    switches_sides: line.sides == :switching,
+    sides: line.sides,
     pace: line.pace.map(pace => pace * 3),
     rest: line.rest.map(rest => (rest - 1) * 5),
     round_rest: (line.round_rest - 1) * 5,

@@ -212,7 +212,7 @@ test "an exercise has an interval of its own, and the whole workout has none" {
 
 test "either switch for sides turns the other off, in one step that can be undone" {
   set_time_limit(2m)
-  tab = open_workout(workout([Block { ..cases.side_plank(), switches_sides: false }]))
+  tab = open_workout(workout([Block { ..cases.side_plank(), sides: :together }]))
   expect not tab.has_text(css(".inspector"), "Switch sides")
   tab.click(row("Side plank"))
   tab.click("Switch sides each set")
@@ -261,7 +261,7 @@ test "inside a pair, the switch says that it has no effect" {
 }
 
 test "the rest after both sides becomes the rest after a round when the sides switch" {
-  tab = open_workout(workout([Block { ..reps("Snatch", 5), rounds: 2, is_paired: true, rest: 10 }]))
+  tab = open_workout(workout([Block { ..reps("Snatch", 5), rounds: 2, sides: :paired, rest: 10 }]))
   tab.click(row("Snatch"))
   expect duration(tab) == "1:30"
   enter(tab, "Rest after both sides", "45")

@@ -47,6 +47,6 @@ fn has_stray_children(block: Block) -> Bool {
 fn most_sets(block: Block, has_side: Bool = false) -> Int {
   inside = block.children.map(child => most_sets(child, has_side: has_side or block.sets_side()))
   per_pass = if block.kind == :rotation { inside.max() else 0 } else { inside.sum() }
-  sides = if block.is_paired and not has_side { 2 } else { 1 }
+  sides = if block.sides == :paired and not has_side { 2 } else { 1 }
   block.rounds_done(has_side) * sides * max(per_pass, 1)
 }

@@ -16,13 +16,13 @@ expect problem(circuit("Same ids", 1, [reps("A", 1)])) == :malformed
 expect problem(workout([Block { ..reps("A", 1), children: [reps("B", 1)] }])) == :malformed
 
 test "a thousand sets are allowed, and no more" {
-  thousand = circuit("Outer", 25, [Block { ..reps("A", 1), rounds: 20, is_paired: true }])
+  thousand = circuit("Outer", 25, [Block { ..reps("A", 1), rounds: 20, sides: :paired }])
   expect problem(workout([thousand])) is none
   expect problem(workout([thousand, reps("B", 1)])) == :too_many_sets
 }
 
 test "where sides switch, the limit counts the rounds that are done, and a pair inside counts once" {
-  lunges = Block { ..reps("A", 1), rounds: 25, is_paired: true }
+  lunges = Block { ..reps("A", 1), rounds: 25, sides: :paired }
   thousand = switching(circuit("Outer", 19, [lunges, lunges]))
   expect problem(workout([thousand])) is none
   expect problem(workout([thousand, reps("B", 1)])) == :too_many_sets

@@ -28,10 +28,10 @@ pub fn entries(root: Block) -> List<Entry> {
 fn sides_by_round(block: Block, side: Side) -> List<List<Side>> {
   var rounds = List<List<Side>>()
   while rounds.size < block.rounds {
-    if side == :both and block.switches_sides {
+    if side == :both and block.sides == :switching {
       rounds.push([:left])
       rounds.push([:right])
-    } else if side == :both and block.is_paired {
+    } else if side == :both and block.sides == :paired {
       rounds.push([:left, :right])
     } else {
       rounds.push([side])

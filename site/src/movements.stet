@@ -50,7 +50,7 @@ fn movement(name: Str, amount: Amount, equipment: Equipment, muscles: [Muscle]) 
 }
 
 fn one_sided(name: Str, amount: Amount, equipment: Equipment, muscles: [Muscle]) -> Block {
-  Block { ..movement(name, amount, equipment, muscles), is_paired: true }
+  Block { ..movement(name, amount, equipment, muscles), sides: :paired }
 }
 
 // The library's exercise of this name, or else a plain one for the coach to fill in.

@@ -1,5 +1,6 @@
 // A workout as the coach writes it: blocks within blocks, with an exercise at the end of each
 // branch.
+import ./saved_block { SavedBlock }
 
 pub const max_rounds = 30
 
@@ -62,6 +63,10 @@ pub data Ladder { reps: Rung = 0, seconds: Rung = 0, is_pyramid: Bool = false }
 // A round of a circuit has all of its children, and a round of a rotation has only the next one.
 pub type Kind = exercise(Exercise) | circuit | rotation
 
+// Each round of a pair is done on the left and then on the right. A block that switches does its
+// first round on the left, its second on the right, and so on.
+pub type SideChoice = together | paired | switching
+
 pub data Block {
   id: Id,
   name: Text,
@@ -69,12 +74,7 @@ pub data Block {
   children: List<Block> = [],
   rounds: Rounds = 1,
   ladder: Ladder = Ladder {},
-
-  // Each round of a pair is done on the left and then on the right.
-  is_paired: Bool = false,
-
-  // Its first round is done on the left, its second on the right, and so on.
-  switches_sides: Bool = false,
+  sides: SideChoice = :together,
 
   // These two pass down the outline until another block sets its own.
   pace: Pace? = none,
@@ -89,19 +89,25 @@ pub data Block {
   // A block with no priority has that of the block around it.
   priority: Priority? = none,
   fewest_rounds: Rounds = 1,
-} where not (is_paired and switches_sides)
+}
+
+pub Block is StandIn {
+  fn stand_in(self) -> SavedBlock { SavedBlock.of(self) }
+
+  fn from_stand_in(take saved: SavedBlock) -> Block? { saved.into_block() }
+}
 
 pub fn Block.is_exercise(self) -> Bool { @kind is :exercise(_) }
 
-pub fn Block.sets_side(self) -> Bool { @is_paired or @switches_sides }
+pub fn Block.sets_side(self) -> Bool { @sides != :together }
 
 // The outermost block that sets a side decides it. So wherever `has_side` is a parameter, it says
 // that a block around this one has done that.
-pub fn Block.is_switching(self, has_side: Bool) -> Bool { @switches_sides and not has_side }
+pub fn Block.is_switching(self, has_side: Bool) -> Bool { @sides == :switching and not has_side }
 
 // The sides always do equal work, so a block that would end on the left gets one more round.
 pub fn Block.rounds_done(self, has_side: Bool) -> Rounds {
-  claim if @switches_sides and not has_side {
+  claim if @sides == :switching and not has_side {
     result % 2 == 0 and @rounds <= result <= @rounds + 1
   } else {
     result == @rounds

@@ -102,7 +102,7 @@ fn wordy(name: Str, children: [Block]) -> Block {
   Block {
     ..on_clock(5, rotation(name, 2, children)),
     ladder: Ladder { reps: -60, seconds: 60, is_pyramid: true },
-    switches_sides: true,
+    sides: :switching,
     priority: :protected,
   }
 }

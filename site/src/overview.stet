@@ -11,7 +11,7 @@ pub view Overview(editor: editor) {
   live timeline = editor.timeline
   live work = totals.work(@timeline)
   live path = edits.path_to(editor.root, editor.selected.id)
-  live is_switching = inheritance.side_giver(@path) is some(giver) and giver.switches_sides
+  live is_switching = inheritance.side_giver(@path) is some(giver) and giver.sides == :switching
 
   <section class="panel overview" aria-label="Overview">
     <Dial

@@ -176,7 +176,7 @@ test "a round on the clock shows its number, its time and its sets, and beeps on
 
 test "the innermost round is shown, and its time stops at 0:00" with Device = QuietDevice {} {
   set_time_limit(2m)
-  snatch = Block { ..reps("Snatch", 2), is_paired: true }
+  snatch = Block { ..reps("Snatch", 2), sides: :paired }
   rows = on_clock(5, Block { ..hold("Row", 3), rounds: 2 })
   tab = start_timer(workout([on_clock(30, circuit("Outer", 2, [snatch, rows]))]))
   expect board(tab)

@@ -8,7 +8,7 @@ with test_tabs
 
 fn snatch(name: Str) -> Block {
   exercise = Exercise { amount: :reps(5), equipment: :kettlebell }
-  Block { id: 0, name, kind: :exercise(exercise), is_paired: true }
+  Block { id: 0, name, kind: :exercise(exercise), sides: :paired }
 }
 
 fn open_timer(block: Block) -> BrowserTab {

@@ -20,7 +20,7 @@ test "time runs clockwise from the top" {
 }
 
 test "the left side is drawn inside the right" {
-  rings = Rings.of(Timeline.of(workout([Block { ..hold("A", 10), is_paired: true }])))
+  rings = Rings.of(Timeline.of(workout([Block { ..hold("A", 10), sides: :paired }])))
   [left, right] = rings.arcs.map(arc => rings.path(arc)) else panic("a pair has two sets")
   expect left.contains("A45.00") and left.contains("A71.00")
   expect right.contains("A71.00") and right.contains("A97.00")

@@ -22,7 +22,7 @@ fn kettlebell_ladders() -> Block {
     rotation("Push or pull", 1, [doing("Push-up", :reps(6)), doing("Pull-up", :reps(2))])
   climb = circuit("The climb", 4, [
     doing("Goblet squat", :reps(6)),
-    Block { ..one_arm, is_paired: true, rest: 10, round_rest: 30 },
+    Block { ..one_arm, sides: :paired, rest: 10, round_rest: 30 },
     push_or_pull,
     Block { ..doing("Kettlebell swing", :reps(10)), pace: 15 },
   ])

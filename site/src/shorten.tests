@@ -4,7 +4,7 @@ import ./helpers {
 }
 import ./inheritance
 import ./model
-import ./outline { Ladder, Rounds }
+import ./outline { Ladder, Rounds, SideChoice }
 import ./totals
 
 // A block whose rounds take a minute each.
@@ -70,7 +70,7 @@ test "a protected warm-up stays, even if the workout then can't fit" {
 }
 
 test "a pair loses both sides of a rung together" {
-  pair = Block { ..reps("Lunge", 4), rounds: 3, is_paired: true, ladder: Ladder { reps: 2 } }
+  pair = Block { ..reps("Lunge", 4), rounds: 3, sides: :paired, ladder: Ladder { reps: 2 } }
 
   // There would be time for the left side of the third rung.
   timeline = to_fit(workout([pair]), 84).timeline
@@ -310,8 +310,9 @@ test "an alternating block keeps the most whole cycles that fit, whatever its nu
   session: Rounds,
   switches_sides: Bool,
 ) {
+  sides = if switches_sides { SideChoice.switching } else { :together }
   children = List.filled(others + 1, hold("A", 60)) + List.filled(left_out, minutes("B", 0, none))
-  root = workout([Block { ..rotation("Turns", rounds, children), fewest_rounds, switches_sides }])
+  root = workout([Block { ..rotation("Turns", rounds, children), fewest_rounds, sides }])
   allowed = model.versions(root).filter(it => model.seconds(it) > 0)
   if allowed.last_where(it => model.seconds(it) <= session * 60) is some(best) {
     expect to_fit(root, session * 60).root == best

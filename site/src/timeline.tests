@@ -35,7 +35,7 @@ test "a block of one round ends at each visit, and on each side" {
   once = resting(20, circuit("Once", 1, [hold("A", 10)]))
   expected: List<Text> = ["0 A 10", "10 rest 20", "30 A 10"]
   expect steps([circuit("Twice", 2, [once])]) == expected
-  expect steps([Block { ..circuit("Pair", 1, [once]), is_paired: true }]) == expected
+  expect steps([Block { ..circuit("Pair", 1, [once]), sides: :paired }]) == expected
 }
 
 test "rest passes down until a block sets its own, which may be zero" {
@@ -122,10 +122,10 @@ test "a wait is one more rest, and only the longest is taken" {
 
 test "a paired block does both sides in one interval, and a block in a pair has one a side" {
   snatch = on_clock(60, reps("Snatch", 5))
-  paired = Timeline.of(workout([Block { ..snatch, rounds: 3, is_paired: true }]))
+  paired = Timeline.of(workout([Block { ..snatch, rounds: 3, sides: :paired }]))
   expect set_starts(paired) == [0, 15, 60, 75, 120, 135] and paired.seconds == 150
 
-  inside = Timeline.of(workout([Block { ..circuit("Pair", 3, [snatch]), is_paired: true }]))
+  inside = Timeline.of(workout([Block { ..circuit("Pair", 3, [snatch]), sides: :paired }]))
   expect set_starts(inside) == [0, 60, 120, 180, 240, 300] and inside.seconds == 315
   expect inside.steps.filter_map(step => step.bout()).map(bout => bout.effort.side.name)
     == ["left", "right", "left", "right", "left", "right"]
@@ -163,6 +163,6 @@ test "the outermost block that sets a side decides it" {
   expect starts_on(planks, :left) == [0, 40, 80, 120]
   expect starts_on(planks, :right) == [160, 200, 240, 280] and planks.seconds == 5 * 60 + 10
 
-  lunges = Block { ..reps("Lunge", 5), is_paired: true }
+  lunges = Block { ..reps("Lunge", 5), sides: :paired }
   expect Timeline.of(workout([switching(circuit("Sides", 2, [lunges]))])).seconds == 30
 }

@@ -85,7 +85,7 @@ pub spec fn may_keep(block: Block, rounds: Int, has_side: Bool) -> Bool {
 }
 
 spec fn stops_in_mid_cycle(block: Block, rounds: Int, has_side: Bool) -> Bool {
-  sides = if block.switches_sides and not has_side { 2 } else { 1 }
+  sides = if block.sides == :switching and not has_side { 2 } else { 1 }
   if block.kind == :rotation and block.children.size > 0 {
     rounds % (sides * block.children.size) != 0
   } else {

@@ -65,7 +65,7 @@ test "an exercise can stay off the ladder" {
 test "both sides of a pair do each rung" {
   both = Block {
     ..circuit("Pair", 2, [reps("A", 4), hold("B", 9)]),
-    is_paired: true,
+    sides: :paired,
     ladder: Ladder { reps: 2 },
   }
 
@@ -74,8 +74,8 @@ test "both sides of a pair do each rung" {
 }
 
 test "a pair inside a pair stays on the outer one's side" {
-  inner = Block { ..reps("A", 4), rounds: 2, is_paired: true }
-  expect sets([Block { ..circuit("Pair", 1, [inner]), is_paired: true }])
+  inner = Block { ..reps("A", 4), rounds: 2, sides: :paired }
+  expect sets([Block { ..circuit("Pair", 1, [inner]), sides: :paired }])
     == ["A 4 L", "A 4 L", "A 4 R", "A 4 R"]
 }
 
@@ -128,6 +128,6 @@ test "inside a block that sets a side, neither switch has any effect" {
   expect sets([pair([inner])]) == expected
   expect sets([switching(circuit("Sides", 2, [inner]))]) == expected
 
-  lunges = Block { ..reps("Lunge", 5), is_paired: true }
+  lunges = Block { ..reps("Lunge", 5), sides: :paired }
   expect sets([switching(circuit("Sides", 2, [lunges]))]) == ["Lunge 5 L", "Lunge 5 R"]
 }

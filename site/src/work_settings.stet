@@ -2,7 +2,7 @@
 import ./controls { Field, Switch }
 import ./editing { editor }
 import ./inheritance
-import ./outline { Amount, Block, Equipment, Exercise, Muscle }
+import ./outline { Amount, Block, Equipment, Exercise, Muscle, SideChoice }
 
 view RoundsField(editor: editor, label: Str) {
   <Field label={label}>
@@ -30,36 +30,28 @@ view IntervalField(editor: editor, label: Str) {
   </Field>
 }
 
-// Turning either switch on turns the other off. `noun` is "round" or "set".
+// `noun` is "round" or "set".
 view SideSwitches(editor: editor, around: [Block], noun: Str) {
   block = editor.selected
   done = block.rounds_done(false)
 
-  <Switch
-    label="Left, then right"
-    is_on={block.is_paired}
-    on.flip={editor.change_selected(it => it = Block {
-      ..it,
-      is_paired: value,
-      switches_sides: false,
-    })}
-  />
-  <Switch
-    label="Switch sides each {noun}"
-    is_on={block.switches_sides}
-    on.flip={editor.change_selected(it => it = Block {
-      ..it,
-      is_paired: false,
-      switches_sides: value,
-    })}
-  />
-  if block.switches_sides and inheritance.side_giver(around) is some(giver) {
+  <SideSwitch editor={editor} label="Left, then right" choice={:paired}/>
+  <SideSwitch editor={editor} label="Switch sides each {noun}" choice={:switching}/>
+  if block.sides == :switching and inheritance.side_giver(around) is some(giver) {
     <p class="whole aside">"It has no effect here, because {giver.name} sets the side."</p>
   } else if done > block.rounds {
     <p class="whole aside" role="status">
       "It's done as {done} {noun}s, not {block.rounds}, so that both sides do the same work."
     </p>
   }
+}
+
+view SideSwitch(editor: editor, label: Str, choice: SideChoice) {
+  <Switch
+    label={label}
+    is_on={editor.selected.sides == choice}
+    on.flip={editor.change_selected(it => it.sides = if value { choice } else { :together })}
+  />
 }
 
 pub view GroupRounds(editor: editor, around: [Block]) {
@@ -120,11 +112,15 @@ pub view ExerciseAmount(editor: editor, around: [Block], exercise: Exercise) {
       is_on={exercise.follows_ladders}
       on.flip={editor.change_exercise(it => it.follows_ladders = value)}
     />
-    if editor.selected.is_paired or editor.selected.round_rest > 0 {
+    if editor.selected.sides == :paired or editor.selected.round_rest > 0 {
       <RoundRest
         editor={editor}
         label={
-          if editor.selected.is_paired { "Rest after both sides" } else { "Rest after a round" }
+          if editor.selected.sides == :paired {
+            "Rest after both sides"
+          } else {
+            "Rest after a round"
+          }
         }
       />
     }
