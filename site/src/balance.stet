@@ -1,9 +1,9 @@
 // The proof that no outline gives the two sides unequal work. A shortened outline is an outline
 // like any other, so this covers those too. It also shows that a round that switches sides is
 // wholly on one of them.
-import ./context { Context, Effort, Side, Work }
+import ./context { Context, Effort, Work }
 import ./efforts { of_block, of_children, of_pass, of_round, of_rounds, weight }
-import ./outline { Block }
+import ./outline { Block, Side }
 
 // The left does the same exercises as the right, for the same reps and time, in the same order.
 pub spec fn is_balanced(all: [Effort]) -> Bool {

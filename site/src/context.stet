@@ -1,5 +1,5 @@
 // What a block inherits from the blocks around it, and the effort that this makes of an exercise.
-import ./outline { Block, Exercise, Hold, Id, Pace, Rest, Rounds }
+import ./outline { Block, Exercise, Hold, Id, Pace, Rest, Rounds, Side }
 
 pub const usual_pace = 30
 
@@ -7,8 +7,6 @@ pub const usual_pace = 30
 const far = 1_000_000
 pub type Climb = Int where -far <= it <= far
 pub type Turn = Int where 0 <= it <= far
-
-pub type Side = both | left | right
 
 pub data Context {
   pace: Pace = usual_pace,
@@ -28,9 +26,7 @@ pub data Work { id: Id, name: Text, exercise: Exercise, reps: Int?, seconds: Int
 
 pub data Effort { work: Work, side: Side, is_protected: Bool }
 
-pub fn Context.has_side(self) -> Bool { @side != :both }
-
-pub fn Context.rounds_of(self, block: Block) -> Rounds { block.rounds_done(@has_side()) }
+pub fn Context.rounds_of(self, block: Block) -> Rounds { block.rounds_done(@side) }
 
 // The context inside one round of a block. Rounds are counted from 0.
 pub fn Context.inside(self, block: Block, round: Int) -> Context {
@@ -49,7 +45,7 @@ pub fn Context.inside(self, block: Block, round: Int) -> Context {
   claim has_climbed(@extra_seconds, result.extra_seconds, block.ladder.seconds * rungs)
 
   // Ladders and turns count each side's rounds separately.
-  (side, nth, count) = if block.is_switching(@has_side()) {
+  (side, nth, count) = if block.sides_on(@side) == :switching {
     (if round % 2 == 0 { Side.left } else { Side.right }, round / 2, Int(@rounds_of(block)) / 2)
   } else {
     (@side, round, Int(block.rounds))
@@ -92,8 +88,8 @@ pub fn Context.shared_among(self, count: Size) -> Context {
   Context { ..self, turn: @turn / count }
 }
 
-// A pair stays on the side that a block around it has set.
-pub fn Context.splits(self, block: Block) -> Bool { block.sides == :paired and @side == :both }
+// Whether each of a block's rounds is done twice, on the left and then on the right.
+pub fn Context.splits(self, block: Block) -> Bool { block.sides_on(@side) == :paired }
 
 pub fn Context.effort(self, id: Id, name: Str, exercise: Exercise) -> Effort {
   claim result.side == @side and result.is_protected == @is_protected

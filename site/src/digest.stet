@@ -1,6 +1,6 @@
 // What the outline says about each block, as it comes out once the workout is unrolled.
 import ./context { Work }
-import ./outline { Block, Id, Ladder }
+import ./outline { Block, Id, Ladder, Side, SideChoice }
 import ./timeline { Timeline }
 import ./trim
 import ./words
@@ -35,8 +35,8 @@ fn sets_of(timeline: Timeline, id: Id, lists_right: Bool = false) -> List<Work> 
 
 // What an exercise unrolls to, such as "6, 8, 10 reps". A long list is cut short. A pair's two
 // sides are listed once, but where sides switch, each is a round of its own.
-pub fn amounts(timeline: Timeline, id: Id, is_switching: Bool = false) -> Text? {
-  sets = sets_of(timeline, id, lists_right: is_switching)
+pub fn amounts(timeline: Timeline, id: Id, sides: SideChoice) -> Text? {
+  sets = sets_of(timeline, id, lists_right: sides == :switching)
   last = try sets.last()
   var shown = sets[..min(sets.size - 1, most_listed)].map(work => "{work.reps else work.seconds}")
   if sets.size - 1 > most_listed { shown.push("…") }
@@ -44,8 +44,8 @@ pub fn amounts(timeline: Timeline, id: Id, is_switching: Bool = false) -> Text? 
 }
 
 // A few words on a block, such as "4 rounds", "every 1:00", "+2 reps" and "each side".
-pub fn tags(block: Block, has_side: Bool, timeline: Timeline) -> List<Text> {
-  var found = work_tags(block, block.rounds_done(has_side), timeline)
+pub fn tags(block: Block, side: Side, timeline: Timeline) -> List<Text> {
+  var found = work_tags(block, block.rounds_done(side), timeline)
   if block.interval is some(seconds) { found.insert(min(found.size, 1), words.interval(seconds)) }
   found
 }
@@ -70,19 +70,23 @@ fn work_tags(block: Block, rounds: Int, timeline: Timeline) -> List<Text> {
 
 // What a card says of a top-level block, such as "× 4". It's done if it has a set in the sequence.
 pub fn count(block: Block, is_done: Bool) -> Text {
-  if is_done { return "× {block.rounds_done(false)}" }
+  if is_done { return "× {block.rounds_done(:both)}" }
   if block.rounds > 0 and block.children.is_empty() { "empty" } else { "left out" }
 }
 
 // How a block is trimmed, unless that's a round at a time.
-pub fn trimming(block: Block, has_side: Bool) -> Text? {
+pub fn trimming(block: Block, side: Side) -> Text? {
   if block.kind == :rotation {
     return words.whole_cycles(
-      if block.children.is_empty() { 0 } else { trim.cycle_of(block, has_side) }
+      if block.children.is_empty() { 0 } else { trim.cycle_of(block, side) }
     )
   }
 
-  if block.is_switching(has_side) { "Trimmed two at a time, a left and a right." } else { none }
+  if block.sides_on(side) == :switching {
+    "Trimmed two at a time, a left and a right."
+  } else {
+    none
+  }
 }
 
 fn amount_range(sets: [Work]) -> Text? {

@@ -5,7 +5,7 @@ fn tags_of_each(children: [Block]) -> List<Text> {
   root = workout(children)
   timeline = Timeline.of(root)
   first = root.children[0]
-  ([first] + first.children).map(block => tags(block, false, timeline).join(", "))
+  ([first] + first.children).map(block => tags(block, :both, timeline).join(", "))
 }
 
 test "a ladder's tags give its direction, and its exercises give their range" {
@@ -41,7 +41,8 @@ test "an interval is a block's second tag, whatever the first is" {
 test "a long ladder is listed by its start and its end" {
   timeline =
     Timeline.of(workout([Block { ..reps("A", 1), rounds: 17, ladder: Ladder { reps: 1 } }]))
-  expect amounts(timeline, 1) == "1, 2, 3, 4, 5, 6, 7, 8, 9, 10, 11, 12, 13, 14, 15, …, 17 reps"
+  expect amounts(timeline, 1, :together)
+    == "1, 2, 3, 4, 5, 6, 7, 8, 9, 10, 11, 12, 13, 14, 15, …, 17 reps"
 }
 
 test "a card counts a block's rounds only if some of it is done" (lines: List<Line>) {

@@ -29,6 +29,9 @@ pub fn path_to(root: Block, id: Id) -> List<Block> {
   []
 }
 
+// The blocks on a path that are around its last one.
+pub fn around(path: [Block]) -> [Block] { path[..path.size - 1] }
+
 pub fn find(root: Block, id: Id) -> Block? { path_to(root, id).last() }
 
 pub fn change(edit root: Block, id: Id, make_change: fn(edit Block)) {

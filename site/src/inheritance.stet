@@ -1,6 +1,6 @@
 // What a block would get from the blocks around it, and which of them it comes from.
 import ./context { usual_pace }
-import ./outline { Block, Pace, Priority, Rest }
+import ./outline { Block, Pace, Priority, Rest, Side, SideChoice }
 
 pub data Inherited<T> { value: T, from: Text? = none }
 
@@ -22,8 +22,15 @@ pub fn priority(around: [Block]) -> Inherited<Priority> {
   Inherited { value: giver?.priority else :normal, from: giver?.name }
 }
 
-// The outermost block that sets a side decides it.
-pub fn side_giver(around: [Block]) -> read Block? { around.first_where(block => block.sets_side()) }
+pub fn side(around: [Block]) -> Inherited<Side> {
+  giver = side_giver(around) else return Inherited { value: :both }
+  Inherited { value: giver.side_inside(:both), from: giver.name }
+}
 
-// Whether a block around the last one on this path has set the side.
-pub fn has_side(path: [Block]) -> Bool { side_giver(path[..path.size - 1]) is not none }
+// The choice of sides that the sets inside these blocks go by.
+pub fn side_choice(around: [Block]) -> SideChoice { side_giver(around)?.sides else :together }
+
+// The outermost block that sets a side decides it.
+fn side_giver(around: [Block]) -> read Block? {
+  around.first_where(block => block.sides != :together)
+}

@@ -86,7 +86,7 @@ pub view Trimming(editor: editor, around: [Block]) {
           on.change={editor.change_selected(it => it.fewest_rounds = value)}
         />
       </Field>
-      if digest.trimming(@block, inheritance.side_giver(around) is not none) is some(note) {
+      if digest.trimming(@block, inheritance.side(around).value) is some(note) {
         <p class="whole aside">{note}</p>
       }
     }

@@ -11,7 +11,7 @@ pub view Inspector(editor: editor) {
   var is_typing = false
   live block = editor.selected
   live path = edits.path_to(editor.root, @block.id)
-  live around = @path[..@path.size - 1].list()
+  live around = edits.around(@path).list()
 
   // Back, a reload and closing the tab take a field away without its being left.
   task guard_entry {

@@ -1,7 +1,7 @@
 // Rounds multiply, so a few careless numbers could ask for billions of sets. These limits keep
 // every outline quick to unroll, and are checked before an edit is kept or a saved card is read.
 import ./edits
-import ./outline { Block }
+import ./outline { Block, Side }
 
 const max_depth = 6
 const max_blocks = 120
@@ -25,7 +25,7 @@ pub fn problem(root: Block) -> Problem? {
     return :malformed
   }
 
-  if most_sets(root, has_side: false) > max_sets { return :too_many_sets }
+  if most_sets(root, :both) > max_sets { return :too_many_sets }
   none
 }
 
@@ -44,9 +44,9 @@ fn has_stray_children(block: Block) -> Bool {
 
 // This counts a rotation by its largest child, and an empty round as a set, so taking rounds out
 // never raises it.
-fn most_sets(block: Block, has_side: Bool = false) -> Int {
-  inside = block.children.map(child => most_sets(child, has_side: has_side or block.sets_side()))
+fn most_sets(block: Block, side: Side) -> Int {
+  inside = block.children.map(child => most_sets(child, block.side_inside(side)))
   per_pass = if block.kind == :rotation { inside.max() else 0 } else { inside.sum() }
-  sides = if block.sides == :paired and not has_side { 2 } else { 1 }
-  block.rounds_done(has_side) * sides * max(per_pass, 1)
+  passes = if block.sides_on(side) == :paired { 2 } else { 1 }
+  block.rounds_done(side) * passes * max(per_pass, 1)
 }

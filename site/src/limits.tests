@@ -30,5 +30,5 @@ test "where sides switch, the limit counts the rounds that are done, and a pair 
 
 test "the estimate is never under the real number of sets" (lines: List<Line>) {
   root = outline_of(lines)
-  expect most_sets(root) >= unroll(root).size
+  expect most_sets(root, :both) >= unroll(root).size
 }

@@ -1,7 +1,6 @@
 // A second way to time a workout, which shares no code with the first. It walks the outline as a
 // coach with a stopwatch would, remembering whose turn it is and the longest rest that's owed.
-import ./context { Side }
-import ./outline { Block, Exercise, Priority }
+import ./outline { Block, Exercise, Priority, Side }
 
 // A rest has no name.
 pub data Entry { name: Text = "", reps: Int? = none, side: Side = :both, seconds: Int }

@@ -63,6 +63,8 @@ pub data Ladder { reps: Rung = 0, seconds: Rung = 0, is_pyramid: Bool = false }
 // A round of a circuit has all of its children, and a round of a rotation has only the next one.
 pub type Kind = exercise(Exercise) | circuit | rotation
 
+pub type Side = both | left | right
+
 // Each round of a pair is done on the left and then on the right. A block that switches does its
 // first round on the left, its second on the right, and so on.
 pub type SideChoice = together | paired | switching
@@ -99,19 +101,29 @@ pub Block is StandIn {
 
 pub fn Block.is_exercise(self) -> Bool { @kind is :exercise(_) }
 
-pub fn Block.sets_side(self) -> Bool { @sides != :together }
+// The outermost block that sets a side decides it. So wherever `side` is a parameter, it's the side
+// that the blocks around this one have set, or `:both` if none has. This is the choice that then
+// takes effect.
+pub fn Block.sides_on(self, side: Side) -> SideChoice {
+  if side == :both { @sides } else { :together }
+}
 
-// The outermost block that sets a side decides it. So wherever `has_side` is a parameter, it says
-// that a block around this one has done that.
-pub fn Block.is_switching(self, has_side: Bool) -> Bool { @sides == :switching and not has_side }
+// The side that a block's contents are first done on. The right only mirrors the left, so a walk
+// down the outline needs no other, unless it's unrolling.
+pub fn Block.side_inside(self, side: Side) -> Side {
+  claim (result == :both) == (side == :both and @sides == :together)
+  claim side == :both or result == side
+
+  if @sides_on(side) == :together { side } else { :left }
+}
 
 // The sides always do equal work, so a block that would end on the left gets one more round.
-pub fn Block.rounds_done(self, has_side: Bool) -> Rounds {
-  claim if @sides == :switching and not has_side {
+pub fn Block.rounds_done(self, side: Side) -> Rounds {
+  claim if @sides == :switching and side == :both {
     result % 2 == 0 and @rounds <= result <= @rounds + 1
   } else {
     result == @rounds
   }
 
-  if @is_switching(has_side) { @rounds + @rounds % 2 } else { @rounds }
+  if @sides_on(side) == :switching { @rounds + @rounds % 2 } else { @rounds }
 }

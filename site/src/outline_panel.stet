@@ -80,7 +80,7 @@ pub view OutlinePanel(editor: editor) {
 view BlockRow(editor: editor, id: Id, seconds: Int) {
   path = edits.path_to(editor.root, id)
   block = path.last() else return
-  tags = digest.tags(block, inheritance.has_side(path), editor.timeline)
+  tags = digest.tags(block, inheritance.side(edits.around(path)).value, editor.timeline)
 
   <span
     class="block tint-{rings.hue(editor.root, path.map(it => it.id))}"

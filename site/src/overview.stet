@@ -10,8 +10,7 @@ import ./words
 pub view Overview(editor: editor) {
   live timeline = editor.timeline
   live work = totals.work(@timeline)
-  live path = edits.path_to(editor.root, editor.selected.id)
-  live is_switching = inheritance.side_giver(@path) is some(giver) and giver.sides == :switching
+  live sides = inheritance.side_choice(edits.path_to(editor.root, editor.selected.id))
 
   <section class="panel overview" aria-label="Overview">
     <Dial
@@ -29,8 +28,7 @@ pub view Overview(editor: editor) {
       <div><dt>"Reps"</dt><dd>{@work.reps.with_commas()}</dd></div>
     </dl>
     <p class="legend">
-      if digest.amounts(@timeline, editor.selected.id, is_switching: @is_switching)
-          is some(amounts) {
+      if digest.amounts(@timeline, editor.selected.id, @sides) is some(amounts) {
         <b>{editor.selected.name}</b> " unrolls to {amounts}."
       } else {
         "Time runs clockwise. Rings are rounds, rays are sets and gaps are rest. "

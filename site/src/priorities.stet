@@ -4,7 +4,7 @@ import ./breaks
 import ./context { Context }
 import ./edits { all_ids, has_distinct_ids }
 import ./efforts { weight }
-import ./outline { Block, Id, Priority }
+import ./outline { Block, Id, Priority, Side }
 import ./protection
 import ./shorten { Knob }
 import ./trim { Plan, cycle_of, has_protected, is_branch_trim, is_trim_of, minimum, obeys }
@@ -14,22 +14,22 @@ pub spec fn trimmed_below(
   block: Block,
   spared: Priority,
   inherited: Priority,
-  has_side: Bool,
+  side: Side,
 ) -> Block {
   priority = block.priority else inherited
   if priority == :protected { return block }
   is_trimmed = Int(priority) < Int(spared) and not has_protected(block)
   Block {
     ..block,
-    rounds: if is_trimmed { minimum(block, has_side) } else { block.rounds },
+    rounds: if is_trimmed { minimum(block, side) } else { block.rounds },
     children: block.children.map(
-      child => trimmed_below(child, spared, priority, has_side or block.sets_side())
+      child => trimmed_below(child, spared, priority, block.side_inside(side))
     ),
   }
 }
 
 pub spec fn seconds_below(root: Block, spared: Priority) -> Int {
-  breaks.duration(trimmed_below(root, spared, :normal, false))
+  breaks.duration(trimmed_below(root, spared, :normal, :both))
 }
 
 // Each block of this priority or a higher one has all of its rounds.
@@ -60,12 +60,12 @@ pub proof fn protected_work_is_a_core(root: Block) {
   prove every short: Block {
     if is_trim_of(short, root) { breaks.duration(short) > 0 }
   } by {
-    protection.block_is_kept(short, root, Context {}, false)
+    protection.block_is_kept(short, root, Context {})
   }
 }
 
 // The knobs that a search starts with.
-pub spec fn knobs_in(block: Block, inherited: Priority, has_side: Bool) -> [Knob] {
+pub spec fn knobs_in(block: Block, inherited: Priority, side: Side) -> [Knob] {
   claim every knob in result {
     knob.fewest < knob.kept == knob.written and knob.priority != :protected
   }
@@ -74,18 +74,17 @@ pub spec fn knobs_in(block: Block, inherited: Priority, has_side: Bool) -> [Knob
 
   priority = block.priority else inherited
   if priority == :protected { return [] }
-  inside =
-    block.children.flat_map(child => knobs_in(child, priority, has_side or block.sets_side()))
-  if has_protected(block) or minimum(block, has_side) >= block.rounds { return inside }
+  inside = block.children.flat_map(child => knobs_in(child, priority, block.side_inside(side)))
+  if has_protected(block) or minimum(block, side) >= block.rounds { return inside }
   [
     Knob {
       id: block.id,
       name: block.name,
       priority,
       written: block.rounds,
-      in_full: block.rounds_done(has_side),
-      cycle: cycle_of(block, has_side),
-      fewest: minimum(block, has_side),
+      in_full: block.rounds_done(side),
+      cycle: cycle_of(block, side),
+      fewest: minimum(block, side),
       kept: block.rounds,
     },
   ] + inside
@@ -93,7 +92,7 @@ pub spec fn knobs_in(block: Block, inherited: Priority, has_side: Bool) -> [Knob
 
 // These are the knobs that the search started with, each turned no further than it may be.
 pub spec fn are_knobs_of(knobs: [Knob], root: Block) -> Bool {
-  start = knobs_in(root, :normal, false)
+  start = knobs_in(root, :normal, :both)
   knobs.all_distinct(knob => knob.id) and knobs.size == start.size and every at, knob in knobs {
     identical(knob, Knob { ..start[at], kept: knob.kept })
       and knob.fewest <= knob.kept <= knob.written
@@ -117,36 +116,31 @@ pub spec fn are_among(knobs: [Knob], ids: [Id]) -> Bool {
   knobs.all_distinct(knob => knob.id) and every knob in knobs { ids.has(knob.id) }
 }
 
-pub proof fn knobs_are_distinct(block: Block, inherited: Priority, has_side: Bool) {
+pub proof fn knobs_are_distinct(block: Block, inherited: Priority, side: Side) {
   require has_distinct_ids(block)
   decreases (weight(block), 1, 0)
-  claim are_among(knobs_in(block, inherited, has_side), all_ids(block))
+  claim are_among(knobs_in(block, inherited, side), all_ids(block))
 
   children_have_distinct_knobs(
     block,
     block.priority else inherited,
-    has_side or block.sets_side(),
+    block.side_inside(side),
     block.children.size,
   )
 }
 
-proof fn children_have_distinct_knobs(
-  block: Block,
-  priority: Priority,
-  has_side: Bool,
-  count: Int,
-) {
+proof fn children_have_distinct_knobs(block: Block, priority: Priority, side: Side, count: Int) {
   require 0 <= count <= block.children.size
   require block.children[..count].flat_map(child => all_ids(child)).all_distinct(id => id)
   decreases (weight(block), 0, count)
   claim are_among(
-    block.children[..count].flat_map(child => knobs_in(child, priority, has_side)),
+    block.children[..count].flat_map(child => knobs_in(child, priority, side)),
     block.children[..count].flat_map(child => all_ids(child)),
   )
 
   if count == 0 { return }
-  children_have_distinct_knobs(block, priority, has_side, count - 1)
-  knobs_are_distinct(block.children[count - 1], priority, has_side)
+  children_have_distinct_knobs(block, priority, side, count - 1)
+  knobs_are_distinct(block.children[count - 1], priority, side)
 }
 
 pub proof fn plan_trims_below(
@@ -155,24 +149,24 @@ pub proof fn plan_trims_below(
   plan: Plan,
   spared: Priority,
   inherited: Priority,
-  has_side: Bool,
+  side: Side,
 ) {
-  require is_branch_trim(short, full, has_side), obeys(short, full, plan, has_side)
+  require is_branch_trim(short, full, side), obeys(short, full, plan, side)
   require inherited != :protected
-  require every knob in knobs_in(full, inherited, has_side) {
+  require every knob in knobs_in(full, inherited, side) {
     plan.get(knob.id) == if Int(knob.priority) < Int(spared) { knob.fewest } else { knob.written }
   }
 
   decreases weight(full)
-  claim identical(short, trimmed_below(full, spared, inherited, has_side))
+  claim identical(short, trimmed_below(full, spared, inherited, side))
 
   priority = full.priority else inherited
   if priority == :protected { return }
-  sided = has_side or full.sets_side()
+  inner_side = full.side_inside(side)
   prove every at in 0..full.children.size {
-    identical(short.children[at], trimmed_below(full.children[at], spared, priority, sided))
+    identical(short.children[at], trimmed_below(full.children[at], spared, priority, inner_side))
   } by {
-    plan_trims_below(short.children[at], full.children[at], plan, spared, priority, sided)
+    plan_trims_below(short.children[at], full.children[at], plan, spared, priority, inner_side)
   }
 }
 
@@ -182,11 +176,11 @@ pub proof fn plan_spares(
   plan: Plan,
   spared: Priority,
   inherited: Priority,
-  has_side: Bool,
+  side: Side,
 ) {
-  require is_branch_trim(short, full, has_side), obeys(short, full, plan, has_side)
+  require is_branch_trim(short, full, side), obeys(short, full, plan, side)
   require inherited != :protected
-  require every knob in knobs_in(full, inherited, has_side) {
+  require every knob in knobs_in(full, inherited, side) {
     Int(knob.priority) < Int(spared) or plan.get(knob.id) == knob.written
   }
 
@@ -204,20 +198,20 @@ pub proof fn plan_spares(
       plan,
       spared,
       priority,
-      has_side or full.sets_side(),
+      full.side_inside(side),
     )
   }
 }
 
-pub proof fn nothing_is_below_the_lowest(block: Block, inherited: Priority, has_side: Bool) {
+pub proof fn nothing_is_below_the_lowest(block: Block, inherited: Priority, side: Side) {
   decreases weight(block)
-  claim identical(trimmed_below(block, :low, inherited, has_side), block)
+  claim identical(trimmed_below(block, :low, inherited, side), block)
 
   priority = block.priority else inherited
-  sided = has_side or block.sets_side()
+  inner_side = block.side_inside(side)
   prove every child in block.children {
-    identical(trimmed_below(child, :low, priority, sided), child)
+    identical(trimmed_below(child, :low, priority, inner_side), child)
   } by {
-    nothing_is_below_the_lowest(child, priority, sided)
+    nothing_is_below_the_lowest(child, priority, inner_side)
   }
 }

@@ -1,8 +1,7 @@
 // The geometry of the dial. Time runs clockwise from the top. Each level of rounds is a ring, the
 // sets reach from their innermost round to the rim, and the rests are the gaps.
 import math { tau }
-import ./context { Side }
-import ./outline { Block, Id }
+import ./outline { Block, Id, Side }
 import ./timeline { Step, Timeline }
 import ./unroll { Bout, Lap }
 

@@ -4,7 +4,7 @@ import ./breaks
 import ./context { Context }
 import ./edits
 import ./efforts { of_block }
-import ./outline { Block, Id, Priority, Rounds }
+import ./outline { Block, Id, Priority, Rounds, Side }
 import ./priorities {
   are_knobs_of, are_spent_below, are_whole_from, has_core, seconds_below, spares, trimmed_below,
 }
@@ -57,10 +57,10 @@ pub fn to_fit(root: Block, limit: Int) -> Shortened {
 
   var knobs = knobs_of(root)
   prove if edits.has_distinct_ids(root) { are_knobs_of(knobs, root) } by {
-    priorities.knobs_are_distinct(root, :normal, false)
+    priorities.knobs_are_distinct(root, :normal, :both)
   }
 
-  proof priorities.nothing_is_below_the_lowest(root, :normal, false)
+  proof priorities.nothing_is_below_the_lowest(root, :normal, :both)
   shortest = cut_until_it_fits(root, edit knobs, limit)
   if shortest > limit { knobs = start_over(root, knobs, limit, shortest) }
 
@@ -79,7 +79,7 @@ pub fn to_fit(root: Block, limit: Int) -> Shortened {
   }
 
   short = version(root, knobs)
-  proof protection.block_is_kept(short, root, Context {}, false)
+  proof protection.block_is_kept(short, root, Context {})
   Shortened { root: short, timeline: Timeline.of(short) }
 }
 
@@ -108,15 +108,15 @@ fn Knob.with_less(self) -> Int {
 fn Knob.with_more(self) -> Int { min(@kept + @cycle, @written) }
 
 // The blocks that may lose rounds, in reading order.
-pub fn knobs_of(block: Block, inherited: Priority = :normal, has_side: Bool = false) -> List<Knob> {
-  claim identical(result, priorities.knobs_in(block, inherited, has_side))
+pub fn knobs_of(block: Block, inherited: Priority = :normal, side: Side = :both) -> List<Knob> {
+  claim identical(result, priorities.knobs_in(block, inherited, side))
 
   priority = block.priority else inherited
   if priority == :protected { return [] }
   inside = block.children.flat_map(
-    child => knobs_of(child, inherited: priority, has_side: has_side or block.sets_side())
+    child => knobs_of(child, inherited: priority, side: block.side_inside(side))
   )
-  fewest = trim.fewest_allowed(block, has_side)
+  fewest = trim.fewest_allowed(block, side)
   if fewest == block.rounds { return inside }
   [
     Knob {
@@ -124,8 +124,8 @@ pub fn knobs_of(block: Block, inherited: Priority = :normal, has_side: Bool = fa
       name: block.name,
       priority,
       written: block.rounds,
-      in_full: block.rounds_done(has_side),
-      cycle: trim.cycle_of(block, has_side),
+      in_full: block.rounds_done(side),
+      cycle: trim.cycle_of(block, side),
       fewest,
       kept: block.rounds,
     },
@@ -305,7 +305,7 @@ fn version(root: Block, knobs: [Knob]) -> Block {
     if are_knobs_of(knobs, root) and are_whole_from(knobs, spared) {
       spares(result, root, spared, :normal)
         and if are_spent_below(knobs, spared) {
-          identical(result, trimmed_below(root, spared, :normal, false))
+          identical(result, trimmed_below(root, spared, :normal, :both))
         }
     }
   }
@@ -318,17 +318,17 @@ fn version(root: Block, knobs: [Knob]) -> Block {
       spares(short, root, spared, :normal)
     }
   } by {
-    priorities.plan_spares(short, root, plan, spared, :normal, false)
+    priorities.plan_spares(short, root, plan, spared, :normal, :both)
   }
 
   prove every spared: Priority {
     if are_knobs_of(knobs, root)
         and are_whole_from(knobs, spared)
         and are_spent_below(knobs, spared) {
-      identical(short, trimmed_below(root, spared, :normal, false))
+      identical(short, trimmed_below(root, spared, :normal, :both))
     }
   } by {
-    priorities.plan_trims_below(short, root, plan, spared, :normal, false)
+    priorities.plan_trims_below(short, root, plan, spared, :normal, :both)
   }
 
   short

@@ -154,7 +154,7 @@ view Cut(editor: editor, knob: Knob) {
       }
     </select>
     if @path.last() is some(block)
-        and digest.trimming(block, inheritance.has_side(@path)) is some(note) {
+        and digest.trimming(block, inheritance.side(edits.around(@path)).value) is some(note) {
       <small class="cycles">{note}</small>
     }
   </li>

@@ -138,7 +138,7 @@ test "each turn has its own wait, and a round with no set takes no time" {
   expect Timeline.of(cases.three_in_turn(push_ups: 0)).seconds == 640
 }
 
-fn starts_on(timeline: Timeline, side: context.Side) -> List<Int> {
+fn starts_on(timeline: Timeline, side: outline.Side) -> List<Int> {
   timeline.steps.filter(step => step.bout()?.effort.side == side).map(step => step.start)
 }
 

@@ -1,6 +1,6 @@
 // What a timeline adds up to: the work for each muscle group and side, and the equipment changes.
-import ./context { Effort, Side }
-import ./outline { Equipment, Muscle }
+import ./context { Effort }
+import ./outline { Equipment, Muscle, Side }
 import ./timeline { Step, Timeline }
 
 // A timed set has seconds but no reps.

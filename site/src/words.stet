@@ -1,5 +1,6 @@
 // How times and amounts are written on the page.
-import ./context { Side, Work }
+import ./context { Work }
+import ./outline { Side }
 import ./overruns { Overrun }
 import ./rests { Ending }
 import ./unroll { Bout }

@@ -33,12 +33,13 @@ view IntervalField(editor: editor, label: Str) {
 // `noun` is "round" or "set".
 view SideSwitches(editor: editor, around: [Block], noun: Str) {
   block = editor.selected
-  done = block.rounds_done(false)
+  side = inheritance.side(around)
+  done = block.rounds_done(side.value)
 
   <SideSwitch editor={editor} label="Left, then right" choice={:paired}/>
   <SideSwitch editor={editor} label="Switch sides each {noun}" choice={:switching}/>
-  if block.sides == :switching and inheritance.side_giver(around) is some(giver) {
-    <p class="whole aside">"It has no effect here, because {giver.name} sets the side."</p>
+  if block.sides == :switching and side.from is some(giver) {
+    <p class="whole aside">"It has no effect here, because {giver} sets the side."</p>
   } else if done > block.rounds {
     <p class="whole aside" role="status">
       "It's done as {done} {noun}s, not {block.rounds}, so that both sides do the same work."
