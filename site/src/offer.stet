@@ -4,11 +4,12 @@ import ./breaks
 import ./context { Context }
 import ./edits
 import ./efforts
+import ./knobs { Knob, knobs_of }
 import ./losses
-import ./outline { Block, Priority }
+import ./outline { Block, Id, Priority, Rounds }
 import ./priorities { has_core, seconds_below, spares }
 import ./protection
-import ./shorten { Knob, Shortened }
+import ./shorten { Shortened }
 import ./timeline { Timeline }
 import ./trim
 import ./words
@@ -62,7 +63,7 @@ pub fn Offer.of(root: Block, minutes: Minutes) -> Offer {
 // What the coach is told when her session is out of reach. Where blocks alternate, the search can
 // miss a shorter version, so it promises less.
 pub fn refusal_text(root: Block, shortest: Int) -> Text {
-  if shorten.has_rotation(root) {
+  if root.has_rotation() {
     "The shortest version that was found takes {words.clock(shortest)}."
   } else {
     "Trimmed as far as you allow, it still takes {words.clock(shortest)}."
@@ -83,15 +84,28 @@ pub fn first_minutes(root: Block) -> Minutes {
   if Offer.of(root, rounded) is :out_of_reach(shortest) { minutes_for(shortest) } else { rounded }
 }
 
-// Each block that may lose rounds, with those that are done in this offer.
-pub fn Offer.knobs(self, root: Block) -> List<Knob> {
-  knobs = shorten.knobs_of(root)
-  :shorter(short) = self else return knobs.map(knob => Knob { ..knob, kept: knob.in_full })
-  done = short.timeline.blocks_done()
+// What an offer does to a block that may lose rounds. Both counts are of the rounds that are done,
+// so `done` is 0 for a block that's left with no set, whatever its setting says.
+pub data Cut { key id: Id, name: Text, priority: Priority, done: Rounds, done_in_full: Rounds }
+
+fn Cut.of(knob: Knob, done: Rounds) -> Cut {
+  Cut {
+    id: knob.id,
+    name: knob.name,
+    priority: knob.priority,
+    done,
+    done_in_full: knob.done_in_full,
+  }
+}
+
+pub fn Offer.cuts(self, root: Block) -> List<Cut> {
+  knobs = knobs_of(root)
+  :shorter(short) = self else return knobs.map(knob => Cut.of(knob, knob.done_in_full))
+  blocks_done = short.timeline.blocks_done()
   knobs.map(knob => {
+    if not blocks_done.has(knob.id) { return Cut.of(knob, 0) }
     block = edits.find(short.root, knob.id) else panic("trimming keeps every block")
-    kept = if block.rounds == knob.written { knob.in_full } else { block.rounds }
-    Knob { ..knob, kept: if done.has(knob.id) { kept } else { 0 } }
+    Cut.of(knob, if block.rounds == knob.written { knob.done_in_full } else { block.rounds })
   })
 }
 

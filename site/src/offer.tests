@@ -36,9 +36,9 @@ test "a block is said to keep rounds only if the short version does some of it" 
   root = outline_of(lines)
   offer = Offer.of(root, minutes)
   :shorter(short) = offer else return
-  for knob in offer.knobs(root) {
-    block = edits.find(short.root, knob.id) else panic("trimming keeps every block")
-    expect knob.kept == model.rounds_done(short.root, block)
+  for cut in offer.cuts(root) {
+    block = edits.find(short.root, cut.id) else panic("trimming keeps every block")
+    expect cut.done == model.rounds_done(short.root, block)
   }
 }
 

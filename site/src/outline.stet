@@ -101,6 +101,15 @@ pub Block is StandIn {
 
 pub fn Block.is_exercise(self) -> Bool { @kind is :exercise(_) }
 
+// These two ask about the block and all that it holds.
+pub fn Block.has_rotation(self) -> Bool {
+  @kind == :rotation or @children.any(child => child.has_rotation())
+}
+
+pub fn Block.has_interval(self) -> Bool {
+  @interval is not none or @children.any(child => child.has_interval())
+}
+
 // The outermost block that sets a side decides it. So wherever `side` is a parameter, it's the side
 // that the blocks around this one have set, or `:both` if none has. This is the choice that then
 // takes effect.

@@ -4,9 +4,9 @@ import ./breaks
 import ./context { Context }
 import ./edits { all_ids, has_distinct_ids }
 import ./efforts { weight }
+import ./knobs { Knob }
 import ./outline { Block, Id, Priority, Side }
 import ./protection
-import ./shorten { Knob }
 import ./trim { Plan, cycle_of, has_protected, is_branch_trim, is_trim_of, minimum, obeys }
 
 // The version in which each block below this priority is at its minimum, and the others are whole.
@@ -82,10 +82,10 @@ pub spec fn knobs_in(block: Block, inherited: Priority, side: Side) -> [Knob] {
       name: block.name,
       priority,
       written: block.rounds,
-      in_full: block.rounds_done(side),
-      cycle: cycle_of(block, side),
       fewest: minimum(block, side),
+      cycle: cycle_of(block, side),
       kept: block.rounds,
+      done_in_full: block.rounds_done(side),
     },
   ] + inside
 }

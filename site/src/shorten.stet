@@ -4,9 +4,10 @@ import ./breaks
 import ./context { Context }
 import ./edits
 import ./efforts { of_block }
-import ./outline { Block, Id, Priority, Rounds, Side }
+import ./knobs { Knob, duration, knobs_of, positions, version }
+import ./outline { Block, Priority }
 import ./priorities {
-  are_knobs_of, are_spent_below, are_whole_from, has_core, seconds_below, spares, trimmed_below,
+  are_knobs_of, are_spent_below, are_whole_from, has_core, seconds_below, spares,
 }
 import ./protection
 import ./timeline { Timeline }
@@ -83,61 +84,6 @@ pub fn to_fit(root: Block, limit: Int) -> Shortened {
   Shortened { root: short, timeline: Timeline.of(short) }
 }
 
-// A block that may lose rounds, and how many it has kept so far.
-pub data Knob {
-  key id: Id,
-  name: Text,
-  priority: Priority,
-  written: Rounds,
-
-  // The rounds that are done if none is cut, which is one more than written if that evens the
-  // sides.
-  in_full: Rounds,
-  cycle: trim.Cycle,
-  fewest: Rounds,
-  kept: Rounds,
-}
-
-// The written rounds may end in mid-cycle, and then that part goes first and comes back last.
-fn Knob.with_less(self) -> Int {
-  claim if @fewest % @cycle == 0 and @fewest < @kept { @fewest <= result < @kept }
-
-  (@kept - 1) / @cycle * @cycle
-}
-
-fn Knob.with_more(self) -> Int { min(@kept + @cycle, @written) }
-
-// The blocks that may lose rounds, in reading order.
-pub fn knobs_of(block: Block, inherited: Priority = :normal, side: Side = :both) -> List<Knob> {
-  claim identical(result, priorities.knobs_in(block, inherited, side))
-
-  priority = block.priority else inherited
-  if priority == :protected { return [] }
-  inside = block.children.flat_map(
-    child => knobs_of(child, inherited: priority, side: block.side_inside(side))
-  )
-  fewest = trim.fewest_allowed(block, side)
-  if fewest == block.rounds { return inside }
-  [
-    Knob {
-      id: block.id,
-      name: block.name,
-      priority,
-      written: block.rounds,
-      in_full: block.rounds_done(side),
-      cycle: trim.cycle_of(block, side),
-      fewest,
-      kept: block.rounds,
-    },
-  ] + inside
-}
-
-// Rounds are taken from the lowest priority first. Among equals, the cut falls on the block that
-// will keep the largest share of its rounds, and then on the later one.
-fn Knob.rank(self, rounds_after_cut: Int, position: Int) -> (Int, Int, Int) {
-  (Int(@priority), -1000 * rounds_after_cut / @in_full, -position)
-}
-
 // Returns the shortest duration on the way, which is over the limit if the cuts ran out.
 fn cut_until_it_fits(root: Block, edit knobs: List<Knob>, limit: Int) -> Int {
   claim trim.can_take(root, result)
@@ -188,7 +134,7 @@ fn start_over(root: Block, knobs: [Knob], limit: Int, shortest_so_far: Int) -> L
   var shortest = shortest_so_far
 
   // Where nothing takes turns, no version is shorter than the one with every block at its minimum.
-  if not has_rotation(root) and knobs.all(knob => knob.kept == knob.fewest) {
+  if not root.has_rotation() and knobs.all(knob => knob.kept == knob.fewest) {
     fail OutOfReach { shortest }
   }
 
@@ -207,10 +153,6 @@ fn start_over(root: Block, knobs: [Knob], limit: Int, shortest_so_far: Int) -> L
   }
 
   fail OutOfReach { shortest }
-}
-
-pub fn has_rotation(block: Block) -> Bool {
-  block.kind == :rotation or block.children.any(child => has_rotation(child))
 }
 
 // Returns the new duration, or none if no more can be cut. A workout is never cut to nothing.
@@ -275,11 +217,11 @@ fn undo_idle_cut(root: Block, edit knobs: List<Knob>) -> Bool {
     if are_whole_from(old knobs, spared) { are_whole_from(knobs, spared) }
   }
 
-  if not has_interval(root) { return false }
+  if not root.has_interval() { return false }
   seconds = duration(root, knobs)
   for at in positions(knobs).sorted_by(it => -Int(knobs[it].priority)) {
     block = edits.find(root, knobs[at].id) else panic("a knob is a block's")
-    if not has_rotation(block) { continue }
+    if not block.has_rotation() { continue }
     before = knobs[at].kept
     while knobs[at].kept < knobs[at].written {
       knobs[at].kept = knobs[at].with_more()
@@ -290,60 +232,4 @@ fn undo_idle_cut(root: Block, edit knobs: List<Knob>) -> Bool {
   }
 
   false
-}
-
-fn has_interval(block: Block) -> Bool {
-  block.interval is not none or block.children.any(child => has_interval(child))
-}
-
-fn positions(knobs: [Knob]) -> List<Int> { List.filled_by(knobs.size, at => Int(at)) }
-
-// The outline with the rounds that the knobs have kept.
-fn version(root: Block, knobs: [Knob]) -> Block {
-  claim trim.is_trim_of(result, root)
-  claim every spared: Priority {
-    if are_knobs_of(knobs, root) and are_whole_from(knobs, spared) {
-      spares(result, root, spared, :normal)
-        and if are_spent_below(knobs, spared) {
-          identical(result, trimmed_below(root, spared, :normal, :both))
-        }
-    }
-  }
-
-  plan = Map.of(knobs, knob => (knob.id, Int(knob.kept)))
-  short = trim.apply(root, plan)
-
-  prove every spared: Priority {
-    if are_knobs_of(knobs, root) and are_whole_from(knobs, spared) {
-      spares(short, root, spared, :normal)
-    }
-  } by {
-    priorities.plan_spares(short, root, plan, spared, :normal, :both)
-  }
-
-  prove every spared: Priority {
-    if are_knobs_of(knobs, root)
-        and are_whole_from(knobs, spared)
-        and are_spent_below(knobs, spared) {
-      identical(short, trimmed_below(root, spared, :normal, :both))
-    }
-  } by {
-    priorities.plan_trims_below(short, root, plan, spared, :normal, :both)
-  }
-
-  short
-}
-
-fn duration(root: Block, knobs: [Knob]) -> Int {
-  claim result >= 0 and trim.can_take(root, result)
-  claim if has_core(root) { result > 0 }
-  claim every spared: Priority {
-    if are_knobs_of(knobs, root)
-        and are_whole_from(knobs, spared)
-        and are_spent_below(knobs, spared) {
-      result == seconds_below(root, spared)
-    }
-  }
-
-  Timeline.of(version(root, knobs)).seconds
 }

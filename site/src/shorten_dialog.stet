@@ -9,11 +9,11 @@ import ./digest
 import ./editing { editor }
 import ./edits
 import ./inheritance
-import ./offer { Minutes, Offer }
+import ./offer { Cut, Minutes, Offer }
 import ./outline { Block, Priority }
 import ./rings
 import ./shelf
-import ./shorten { Knob, Shortened }
+import ./shorten { Shortened }
 import ./summaries { Sides }
 import ./totals
 import ./words
@@ -72,7 +72,7 @@ pub view ShortenDialog(editor: editor, card_id: Int, on.close) {
             some(:shorter(short)) => <Result short={short} full_seconds={editor.timeline.seconds}/>
           }
         </div>
-        <Cuts editor={editor} knobs={(@outcome else :fits_already).knobs(editor.root)}/>
+        <Cuts editor={editor} cuts={(@outcome else :fits_already).cuts(editor.root)}/>
       </div>
       if not @lost.is_empty() {
         <p class="lost" role="status"><b>"No longer done:"</b> " {@lost.join(", ")}"</p>
@@ -119,13 +119,13 @@ view Result(short: Shortened, full_seconds: Int) {
   <Sides timeline={short.timeline}/>
 }
 
-view Cuts(editor: editor, knobs: [Knob]) {
+view Cuts(editor: editor, cuts: [Cut]) {
   <div class="cuts">
     <ul aria-label="Blocks that may be trimmed">
-      for knob in knobs { <Cut editor={editor} knob={knob}/> }
+      for cut in cuts { <CutRow editor={editor} cut={cut}/> }
     </ul>
     <p class="hint">
-      if knobs.is_empty() {
+      if cuts.is_empty() {
         "No block has rounds to spare. To allow some trimming, lower a block's “Keep at least” in the outline."
       } else {
         "Rounds go in order of priority, and any time left over is given back. "
@@ -135,19 +135,19 @@ view Cuts(editor: editor, knobs: [Knob]) {
   </div>
 }
 
-view Cut(editor: editor, knob: Knob) {
-  live path = edits.path_to(editor.root, knob.id)
+view CutRow(editor: editor, cut: Cut) {
+  live path = edits.path_to(editor.root, cut.id)
 
   <li class="tint-{rings.hue(editor.root, @path.map(block => block.id))}">
-    <b>{knob.name}</b>
+    <b>{cut.name}</b>
     <span class="pips" aria-hidden="true">
-      for round in 0..knob.in_full { <i class.gone={round >= knob.kept}></i> }
+      for round in 0..cut.done_in_full { <i class.gone={round >= cut.done}></i> }
     </span>
-    <span class="verdict" class.trimmed={knob.kept < knob.in_full}>{verdict(knob)}</span>
+    <span class="verdict" class.trimmed={cut.done < cut.done_in_full}>{verdict(cut)}</span>
     <select
-      aria-label="Priority of {knob.name}"
-      value={knob.priority}
-      on.change={editor.change(knob.id, it => it.priority = value)}
+      aria-label="Priority of {cut.name}"
+      value={cut.priority}
+      on.change={editor.change(cut.id, it => it.priority = value)}
     >
       for priority in Priority.all if priority != :protected {
         <option value={priority.name}>{priority.label}</option>
@@ -160,6 +160,6 @@ view Cut(editor: editor, knob: Knob) {
   </li>
 }
 
-fn verdict(knob: Knob) -> Text {
-  if knob.kept == 0 { "left out" } else { "keeps {knob.kept} of {knob.in_full}" }
+fn verdict(cut: Cut) -> Text {
+  if cut.done == 0 { "left out" } else { "keeps {cut.done} of {cut.done_in_full}" }
 }
