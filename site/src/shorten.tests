@@ -1,4 +1,5 @@
 import ./cases
+import ./cutting { OutOfReach }
 import ./helpers {
   Line, circuit, hold, on_clock, outline_of, pair, reps, rotation, single_turns, switching, workout,
 }
