@@ -1,5 +1,6 @@
 #!/usr/bin/env node
-// Runs the built page's timer in Chromium. This covers device.stet, which the page tests replace.
+// Runs the built page's timer in Chromium. This covers the sound and the wake lock, which the page
+// tests can't observe.
 import assert from "node:assert/strict";
 import { readFile } from "node:fs/promises";
 import { after, test } from "node:test";

@@ -8,7 +8,9 @@ import ./icon_button { IconButton }
 import ./outline { Block }
 import ./round_clock { RoundClock }
 import ./signals
+import ./sound
 import ./stopwatch { Stopwatch }
+import ./ticks
 import ./timeline { Timeline }
 import ./unroll { Bout }
 import ./words
@@ -34,7 +36,9 @@ pub view Player(workout: Block, on.close) {
     claim before Device.beep(_, _) { @has_sound }
 
     loop {
-      await device.tick()
+      // The next beep needs the sound, and so does the next tick of a hidden tab.
+      sound.revive()
+      await ticks.wait_for_next()
       before = @elapsed / 1000
       @now = read_clock()
 
@@ -49,7 +53,6 @@ pub view Player(workout: Block, on.close) {
   }
 
   fn toggle() {
-    // Some browsers start the sound only during a press.
     Device.ready_sound()
     @now = read_clock()
     if @position is none { @watch = Stopwatch() }
