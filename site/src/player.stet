@@ -25,8 +25,10 @@ pub view Player(workout: Block, on.close) {
   var has_sound = true
 
   live timeline = Timeline.of(@root)
-  live elapsed = @watch.elapsed(@now)
-  live second = (@elapsed / 1000).clamp(0, @timeline.seconds)
+
+  // The beeps go by `reached`, which runs past the end, so a finish that was missed isn't sounded.
+  live reached = @watch.second(@now)
+  live second = @reached.clamp(0, @timeline.seconds)
   live position = @timeline.position_at(@second)
   live round = if @position is some(at) { clocked.round_at(@timeline, at) } else { none }
 
@@ -39,15 +41,12 @@ pub view Player(workout: Block, on.close) {
       // The next beep needs the sound, and so does the next tick of a hidden tab.
       sound.revive()
       await ticks.wait_for_next()
-      before = @elapsed / 1000
+      before = @reached
       @now = read_clock()
-
-      // Unlike `second`, this runs past the end, so that a finish that was missed isn't sounded.
-      reached = @elapsed / 1000
-      if reached == before { continue }
+      if @reached == before { continue }
       Device.stay_awake()
-      if @has_sound and signals.due(@timeline, before, reached) is some(signal) {
-        Device.beep(signal, Duration.from_ms(@elapsed % 1000))
+      if @has_sound and signals.due(@timeline, before, @reached) is some(signal) {
+        Device.beep(signal, @watch.time_past_second(@now))
       }
     }
   }
@@ -62,7 +61,7 @@ pub view Player(workout: Block, on.close) {
   fn skip(steps: Int) {
     @now = read_clock()
     target = max((@position else @timeline.steps.size) + steps, 0)
-    @watch.jump_to(1000 * (@timeline.steps.get(target)?.start else @timeline.seconds), @now)
+    @watch.jump_to(@timeline.steps.get(target)?.start else @timeline.seconds, @now)
   }
 
   <dialog.Dialog class="player dark" aria-label="Timer" on.close={on.close()}>
