@@ -20,19 +20,10 @@ pub fn due(timeline: Timeline, before: Int, second: Int) -> Signal? {
     second < step.start + step.seconds <= second + 3 and not ends_silently(timeline.steps, at)
   }
 
+  // A class goes by the beeps, so each one is given in its own second, and in no other.
   claim (result == :finish) == (is_on_time and second == timeline.seconds)
   claim (result == :next_step) == (is_going and has_begun)
   claim (result == :countdown) == (is_going and is_ending and not has_begun)
-
-  // A class goes by the beeps, so each one belongs to the second in which it's given.
-  claim if result == :finish { second == timeline.seconds }
-  claim if result == :next_step {
-    any step in timeline.steps { step.start == second }
-  }
-
-  claim if result == :countdown {
-    any step in timeline.steps { second < step.start + step.seconds <= second + 3 }
-  }
 
   if before < 0 or second != before + 1 or second > timeline.seconds { return none }
   if second == timeline.seconds { return :finish }
