@@ -1,14 +1,21 @@
 import test_tabs { BrowserTab, css, open_tab }
 import ./cases
-import ./pages { block_names, duration, enter, open_workout, small_workout }
+import ./pages { block_names, choose_from_more, duration, enter, open_workout, small_workout }
 
 with test_tabs
 
 fn titles(tab: BrowserTab) -> List<Text> { tab.texts(css(".workout-card h2")) }
 
-fn choose(tab: BrowserTab, item: Str) {
-  tab.click("More")
-  tab.click(item)
+// Downloads the open workout, and returns the file's name and what's in it.
+fn download_from(tab: BrowserTab) -> (Text, List<u8>) {
+  choose_from_more(tab, "Download")
+  [file] = tab.downloads() else panic("one file should have been downloaded")
+  (file.name, file.body)
+}
+
+fn open_in(tab: BrowserTab, name: Str, body: [u8]) {
+  tab.add_file(name, "application/json", body)
+  tab.type(css("input[type=file]"), name)
 }
 
 test "a new workout opens with a warm-up, and joins the catalog" {
@@ -22,7 +29,7 @@ test "a new workout opens with a warm-up, and joins the catalog" {
 
 test "a duplicate is edited apart from its original" {
   tab = open_workout(small_workout())
-  choose(tab, "Duplicate workout")
+  choose_from_more(tab, "Duplicate workout")
   enter(tab, "Time for a rep", "2")
   tab.click("Catalog")
   expect titles(tab) == ["Leg day", "Leg day (copy)"]
@@ -31,7 +38,7 @@ test "a duplicate is edited apart from its original" {
 
 test "a deleted workout can be brought back" {
   tab = open_workout(small_workout())
-  choose(tab, "Delete workout")
+  choose_from_more(tab, "Delete workout")
   expect tab.is_visible("The catalog is empty. Start a new workout, or open a file.")
   tab.click("Undo")
   tab.click("Leg day")
@@ -39,48 +46,36 @@ test "a deleted workout can be brought back" {
 }
 
 test "a downloaded workout opens in another browser, and other files are refused" {
-  tab = open_workout(small_workout())
-  choose(tab, "Download")
-  [file] = tab.downloads() else panic("one file should have been downloaded")
-  expect file.name == "Leg day.json"
+  (name, body) = download_from(open_workout(small_workout()))
+  expect name == "Leg day.json"
 
   other = open_tab("/", browser: "phone")
   bad_files = [
     ("notes.json", "\{}"),
     ("deep.json", `{"id":1,"root":` + `{"children":[`.repeat(20_000)),
   ]
-  for (name, text) in bad_files {
-    other.add_file(name, "application/json", text.bytes)
-    other.type(css("input[type=file]"), name)
-    expect other.is_visible("{name} isn't a workout that this page can read.")
+  for (bad_name, text) in bad_files {
+    open_in(other, bad_name, text.bytes)
+    expect other.is_visible("{bad_name} isn't a workout that this page can read.")
   }
 
-  other.add_file(file.name, "application/json", file.body)
-  other.type(css("input[type=file]"), file.name)
+  open_in(other, name, body)
   expect titles(other)[4..] == ["Leg day"]
   other.click("Leg day")
   expect duration(other) == "8:02"
 }
 
-test "an interval is kept in a duplicate and in a file" {
-  tab = open_workout(cases.swings_then_plank())
-  choose(tab, "Duplicate workout")
-  choose(tab, "Download")
-  [file] = tab.downloads() else panic("one file should have been downloaded")
-  tab.click("Catalog")
-  tab.add_file(file.name, "application/json", file.body)
-  tab.type(css("input[type=file]"), file.name)
-  expect tab.texts(css(".hub strong")) == ["11:00", "11:00", "11:00"]
-  expect tab.texts(css(".interval")) == ["every 1:00", "every 1:00", "every 1:00"]
-}
+test "an interval and switching sides are each kept in a duplicate and in a file" {
+  (root, tag, words) = each(
+    (cases.swings_then_plank(), ".interval", "every 1:00"),
+    (cases.snatches_then_plank(), ".switching", "switching sides"),
+  )
 
-test "switching sides is kept in a duplicate and in a file" {
-  tab = open_workout(cases.snatches_then_plank())
-  choose(tab, "Duplicate workout")
-  choose(tab, "Download")
-  [file] = tab.downloads() else panic("one file should have been downloaded")
+  tab = open_workout(root)
+  choose_from_more(tab, "Duplicate workout")
+  (name, body) = download_from(tab)
   tab.click("Catalog")
-  tab.add_file(file.name, "application/json", file.body)
-  tab.type(css("input[type=file]"), file.name)
-  expect tab.texts(css(".switching")) == ["switching sides", "switching sides", "switching sides"]
+  open_in(tab, name, body)
+  expect tab.texts(css(".hub strong")) == ["11:00", "11:00", "11:00"]
+  expect tab.texts(css(tag)) == [words, words, words]
 }

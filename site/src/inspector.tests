@@ -2,7 +2,7 @@ import test_tabs { css, open_tab }
 import ./cases
 import ./helpers { pair, reps, workout }
 import ./outline { Block }
-import ./pages { block_names, duration, enter, open_workout, row, small_workout }
+import ./pages { block_names, duration, enter, open_workout, row, shorten_to, small_workout }
 
 with test_tabs
 
@@ -125,8 +125,7 @@ test "a timed exercise climbs by seconds, and shortening keeps as many sets as i
   expect tab.texts(css(".legend")) == ["Plank unrolls to 30, 40, 50 s."]
   enter(tab, "Keep at least", "2")
   expect duration(tab) == "8:32"
-  tab.click("Shorten")
-  tab.type("Minutes", "1")
+  shorten_to(tab, "1")
 
   // That's the warm-up, a round of Main with its rest, and two planks: 50 + 152 + 80 s.
   expect tab.is_visible("Trimmed as far as you allow, it still takes 4:42.")

@@ -1,7 +1,7 @@
-import test_tabs { BrowserTab, css, open_blank_tab, open_tab, role }
+import test_tabs { BrowserTab, css, open_tab, role }
 import ./helpers { circuit, on_clock, reps, rotation, switching, workout }
 import ./outline { Block, Ladder }
-import ./pages { block_names, duration, open_workout, row, small_workout }
+import ./pages { block_names, duration, open_with, open_workout, row, small_workout }
 
 with test_tabs
 
@@ -143,9 +143,7 @@ test "rows that have grown can be dragged, and a long outline of them scrolls to
 }
 
 test "a row is still tall enough for a finger" {
-  tab = open_blank_tab()
-  tab.add_touch_screen()
-  tab.visit("/?card=1")
+  tab = open_with(:finger, "/?card=1")
   expect tab.bounding_boxes(role(:treeitem)).all(box => box.height >= 40.0)
 }
 

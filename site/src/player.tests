@@ -1,24 +1,17 @@
 import test_tabs { BrowserTab, css, open_tab, wait }
 import ./cases
 import ./helpers { circuit, hold, on_clock, reps, workout }
-import ./outline { Ladder }
-import ./pages { duration, open_workout, row, small_workout }
+import ./pages { duration, open_timer, row, small_workout }
 import ./signals { Signal }
 
 with test_tabs
-
-fn open_timer() -> BrowserTab {
-  tab = open_workout(small_workout())
-  tab.click("Start timer")
-  tab
-}
 
 fn reading(tab: BrowserTab) -> Text {
   tab.texts(css(".player .countdown, .player .to-go, .player h3")).join(" | ")
 }
 
 test "the timer counts down each step, and stands still while it's paused" {
-  tab = open_timer()
+  tab = open_timer(small_workout())
   wait(5s)
   expect reading(tab) == "0:40 | 8:02 to go | Jumping jacks"
   tab.click("Go")
@@ -36,7 +29,7 @@ test "the timer counts down each step, and stands still while it's paused" {
 }
 
 test "steps can be skipped either way, but not past the ends" {
-  tab = open_timer()
+  tab = open_timer(small_workout())
   tab.click("Previous step")
   for _ in 0..4 { tab.click("Next step") }
   expect reading(tab) == "0:24 | 6:38 to go | Split squat"
@@ -49,7 +42,7 @@ test "steps can be skipped either way, but not past the ends" {
 }
 
 test "the timer ends with the last set, and can go again" {
-  tab = open_timer()
+  tab = open_timer(small_workout())
   for _ in 0..18 { tab.click("Next step") }
   tab.click("Resume")
   wait(29500ms)
@@ -85,14 +78,16 @@ QuietDevice is Device {
   fn stay_awake(self) {}
 }
 
-// A takes 6 s, a rest 5 s and B 4 s. This leaves the timer half a second in.
-fn start_short_timer() -> BrowserTab {
-  tab = open_workout(workout([Block { ..hold("A", 6), rest: 5 }, hold("B", 4)]))
-  tab.click("Start timer")
+// Presses Go, and leaves the timer half a second in.
+fn start_timer(root: Block) -> BrowserTab {
+  tab = open_timer(root)
   tab.click("Go")
   wait(500ms)
   tab
 }
+
+// A takes 6 s, a rest 5 s and B 4 s.
+fn three_steps() -> Block { workout([Block { ..hold("A", 6), rest: 5 }, hold("B", 4)]) }
 
 // What's heard in each of the next seconds: "." for a short beep, "-" for a long one, "!" for the
 // finish, and "_" for nothing.
@@ -116,13 +111,13 @@ fn listen(seconds: Int) -> Text {
 
 test "three short beeps lead up to each step, and the finish sounds once"
     with Device = QuietDevice {} {
-  _ = start_short_timer()
+  _ = start_timer(three_steps())
   expect Device.beep.calls.is_empty()
   expect listen(18) == "__...-_...-...!___"
 }
 
 test "with the sound off it's silent, and the clock goes on" with Device = QuietDevice {} {
-  tab = start_short_timer()
+  tab = start_timer(three_steps())
   tab.click("Sound")
   expect listen(9) == "_________"
   tab.click("Sound")
@@ -134,7 +129,7 @@ test "with the sound off it's silent, and the clock goes on" with Device = Quiet
 
 test "a timer that's paused or closed is silent, and lets the screen sleep"
     with Device = QuietDevice {} {
-  tab = start_short_timer()
+  tab = start_timer(three_steps())
   expect listen(3) == "__." and Device.stay_awake.calls.size == 3
   tab.click("Pause")
   expect listen(5) == "_____" and Device.stay_awake.calls.size == 3
@@ -145,21 +140,13 @@ test "a timer that's paused or closed is silent, and lets the screen sleep"
 }
 
 test "after a skip, the beeps follow the step that it landed on" with Device = QuietDevice {} {
-  tab = start_short_timer()
+  tab = start_timer(three_steps())
   tab.click("Next step")
   wait(500ms)
   expect listen(5) == "_...-"
 }
 
 fn board(tab: BrowserTab) -> Text { tab.texts(css(".round-clock p, .round-sets li")).join(" | ") }
-
-fn start_timer(root: Block) -> BrowserTab {
-  tab = open_workout(root)
-  tab.click("Start timer")
-  tab.click("Go")
-  wait(500ms)
-  tab
-}
 
 test "a round on the clock shows its number, its time and its sets, and beeps only for the next"
     with Device = QuietDevice {} {
@@ -186,32 +173,6 @@ test "the innermost round is shown, and its time stops at 0:00" with Device = Qu
   wait(6s)
   expect board(tab) == "Round 2 of 2 | 0:00 left on the clock | Row, 3 s"
   expect reading(tab) == "0:06 | 0:26 to go | Rest"
-}
-
-test "the board fits a phone and a wall, and a long round follows its sets" {
-  set_time_limit(2m)
-  (width, height, least_digits) = each((360, 740, 50.0), (740, 360, 50.0), (1920, 1080, 150.0))
-  ladder = Block {
-    ..reps("Single-arm kettlebell snatch", 1),
-    rounds: 20,
-    ladder: Ladder { reps: 1 },
-  }
-
-  tab = open_workout(workout([on_clock(900, circuit("Long", 10, [ladder]))]))
-  tab.resize(width, height)
-  tab.click("Start timer")
-  for _ in 0..19 { tab.click("Next step") }
-  for part in [".player", ".round-clock", ".round-sets ol"] {
-    expect not tab.overflows_horizontally(css(part))
-  }
-
-  expect tab.texts(css(".round-sets [aria-current=true] b")) == ["20 reps"]
-  list = tab.bounding_box(css(".round-sets"))
-  current = tab.bounding_box(css(".round-sets [aria-current=true]"))
-  expect list.y <= current.y and current.y + current.height <= list.y + list.height + 1.0
-  expect list.y + list.height <= F64(height)
-  expect tab.bounding_box(css(".round-clock strong")).height >= least_digits
-  expect tab.bounding_box(css(".countdown")).height >= least_digits / 2.0
 }
 
 test "where sides switch, each round has its own number and side" with Device = QuietDevice {} {

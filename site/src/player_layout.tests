@@ -1,20 +1,14 @@
 import test_tabs { BoundingBox, BrowserTab, css }
 import ./cases { every_minute }
-import ./helpers { circuit, workout }
-import ./outline { Block, Exercise }
-import ./pages { open_workout }
+import ./helpers { circuit, on_clock, reps, workout }
+import ./outline { Block, Exercise, Ladder }
+import ./pages { open_timer }
 
 with test_tabs
 
 fn snatch(name: Str) -> Block {
   exercise = Exercise { amount: :reps(5), equipment: :kettlebell }
   Block { id: 0, name, kind: :exercise(exercise), sides: :paired }
-}
-
-fn open_timer(block: Block) -> BrowserTab {
-  tab = open_workout(workout([block]))
-  tab.click("Start timer")
-  tab
 }
 
 fn is_inside(inner: BoundingBox, outer: BoundingBox) -> Bool {
@@ -37,7 +31,7 @@ fn expect_uncovered(tab: BrowserTab, words: Str, width: Int, height: Int) {
 test "on a phone held sideways, the next set can be read beside a name of two lines" {
   set_time_limit(2m)
   exercise = snatch("Single-arm kettlebell snatch")
-  tab = open_timer(each(exercise, every_minute([exercise])))
+  tab = open_timer(workout([each(exercise, every_minute([exercise]))]))
   for (width, height) in [(844, 340), (667, 320)] {
     tab.resize(width, height)
     expect tab.is_visible("Next: Single-arm kettlebell snatch, 5 reps · Right · Kettlebell")
@@ -51,7 +45,7 @@ test "no button covers the timer's words, however long they are and in any windo
   name = each("Row", "Wide-stance single-arm kettlebell snatch to overhead walking", "W".repeat(60))
   var block = snatch(name)
   for _ in 0..4 { block = circuit(name, 2, [block]) }
-  tab = open_timer(each(block, every_minute([block])))
+  tab = open_timer(workout([each(block, every_minute([block]))]))
   for (width, height) in [
     (667, 320), (932, 430), (667, 500), (1280, 720), (1920, 1080), (360, 640), (768, 1024),
   ] {
@@ -69,4 +63,29 @@ test "no button covers the timer's words, however long they are and in any windo
     expect next.y + next.height <= cue.y + cue.height + 1.0
     expect not tab.overflows_horizontally(css(".player, .cue"))
   }
+}
+
+test "the board fits a phone and a wall, and a long round follows its sets" {
+  set_time_limit(2m)
+  (width, height, least_digits) = each((360, 740, 50.0), (740, 360, 50.0), (1920, 1080, 150.0))
+  ladder = Block {
+    ..reps("Single-arm kettlebell snatch", 1),
+    rounds: 20,
+    ladder: Ladder { reps: 1 },
+  }
+
+  tab = open_timer(workout([on_clock(900, circuit("Long", 10, [ladder]))]))
+  tab.resize(width, height)
+  for _ in 0..19 { tab.click("Next step") }
+  for part in [".player", ".round-clock", ".round-sets ol"] {
+    expect not tab.overflows_horizontally(css(part))
+  }
+
+  expect tab.texts(css(".round-sets [aria-current=true] b")) == ["20 reps"]
+  list = tab.bounding_box(css(".round-sets"))
+  current = tab.bounding_box(css(".round-sets [aria-current=true]"))
+  expect list.y <= current.y and current.y + current.height <= list.y + list.height + 1.0
+  expect list.y + list.height <= F64(height)
+  expect tab.bounding_box(css(".round-clock strong")).height >= least_digits
+  expect tab.bounding_box(css(".countdown")).height >= least_digits / 2.0
 }

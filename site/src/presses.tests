@@ -1,17 +1,7 @@
-import test_tabs { BrowserTab, css, open_blank_tab }
-import ./pages { duration, row }
+import test_tabs { BrowserTab, css }
+import ./pages { Pointer, duration, open_ladders, press_at, row }
 
 with test_tabs
-
-type Pointer = mouse | finger
-
-fn open_ladders(pointer: Pointer) -> BrowserTab {
-  tab = open_blank_tab(browser: pointer.name)
-  if pointer == :finger { tab.add_touch_screen() }
-  tab.visit("/?card=1")
-  tab.resize(1280, 1400)
-  tab
-}
 
 // These two are pressed by their place in something larger. A step won't aim at a disabled button.
 const last_arc = ".overview .dial svg"
@@ -24,23 +14,15 @@ fn point_in(tab: BrowserTab, target: Str) -> (F64, F64) {
   (box.width / 2.0, box.height / 2.0)
 }
 
-// The pointer stays where it went down, however the page moves under it.
 fn press(tab: BrowserTab, pointer: Pointer, target: Str) {
   (x, y) = point_in(tab, target)
-  if pointer == :finger {
-    tab.finger_down(target, x, y)
-    tab.finger_up()
-  } else {
-    tab.point_at(target, x, y)
-    tab.pointer_down()
-    tab.pointer_up()
-  }
+  press_at(tab, pointer, target, x, y)
 }
 
 test "a muscle group is turned on by the press that saves the sets" {
   set_time_limit(2m)
   pointer = each(Pointer.all)
-  tab = open_ladders(pointer)
+  tab = open_ladders(pointer: pointer)
   tab.click(row("Goblet squat"))
   tab.type("Sets", "3")
   press(tab, pointer, css(".inspector button", text: "Chest"))
@@ -51,7 +33,7 @@ test "a muscle group is turned on by the press that saves the sets" {
 test "a switch is turned on by the press that saves the rounds" {
   set_time_limit(2m)
   pointer = each(Pointer.all)
-  tab = open_ladders(pointer)
+  tab = open_ladders(pointer: pointer)
   tab.click(row("Finisher"))
   tab.click("Switch sides each round")
   tab.type("Rounds", "5")
@@ -97,7 +79,7 @@ test "a press after typing does just what it would after Enter" {
     (long_title, css("[role=treeitem] .tree-arrow:has(+ * .lock)")),
   )
 
-  tab = open_ladders(pointer)
+  tab = open_ladders(pointer: pointer)
   start_typing(tab, typing)
   tab.press("enter")
   unpressed = outcome(tab)
@@ -113,7 +95,7 @@ test "a press after typing does just what it would after Enter" {
 test "a press on a setting that the typing takes away does nothing else" {
   set_time_limit(2m)
   pointer = each(Pointer.all)
-  tab = open_ladders(pointer)
+  tab = open_ladders(pointer: pointer)
   start_typing(tab, one_round)
   tab.press("enter")
   expected = tab.screen()
@@ -125,7 +107,7 @@ test "a press on a setting that the typing takes away does nothing else" {
 
 test "a press that's let go somewhere else only saves the typing" {
   set_time_limit(2m)
-  tab = open_ladders(:mouse)
+  tab = open_ladders()
   start_typing(tab, more_sets)
   tab.hover(css(".inspector button", text: "Chest"))
   tab.pointer_down()

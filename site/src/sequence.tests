@@ -1,7 +1,7 @@
-import test_tabs { BrowserTab, css, open_blank_tab }
+import test_tabs { BrowserTab, css }
 import ./helpers { circuit, reps, workout }
 import ./outline { Block, Ladder }
-import ./pages { duration, enter, open_workout, row }
+import ./pages { duration, enter, open_with, open_workout, row }
 
 with test_tabs
 
@@ -19,9 +19,7 @@ fn scroll_to_end(tab: BrowserTab) {
 
 test "on a phone, the start times past an hour are each on one line" {
   set_time_limit(2m)
-  tab = open_blank_tab()
-  tab.add_touch_screen()
-  tab.visit("/?card=3")
+  tab = open_with(:finger, "/?card=3")
   tab.click(row("Press and hinge"))
   enter(tab, "Rounds", "10")
   tab.click("Whole workout")

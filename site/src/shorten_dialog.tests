@@ -2,17 +2,11 @@ import test_tabs { BrowserTab, css, open_tab }
 import ./cases
 import ./helpers { circuit, hold, on_clock, pair, rotation, single_turns, switching, workout }
 import ./outline { Block, Ladder }
-import ./pages { duration, open_workout, row, small_workout }
+import ./pages { choose_from_more, duration, open_workout, row, shorten_to, small_workout }
 
 with test_tabs
 
 fn ask_for(minutes: Str) -> BrowserTab { shorten_to(open_workout(small_workout()), minutes) }
-
-fn shorten_to(tab: BrowserTab, minutes: Str) -> BrowserTab {
-  tab.click("Shorten")
-  tab.type("Minutes", minutes)
-  tab
-}
 
 fn preview(tab: BrowserTab) -> List<Text> {
   tab.texts(css(".shorten .hub strong")) + tab.texts(css(".verdict"))
@@ -72,9 +66,10 @@ test "a session that's too short is refused, with the shortest that works" {
 
 test "a refusal doesn't overlook a short block that was trimmed first" {
   finisher = Block { ..hold("Finisher", 90), priority: :low, fewest_rounds: 0 }
-  tab = open_workout(workout([Block { ..hold("Run", 600), fewest_rounds: 0 }, finisher]))
-  tab.click("Shorten")
-  tab.type("Minutes", "1")
+  tab = shorten_to(
+    open_workout(workout([Block { ..hold("Run", 600), fewest_rounds: 0 }, finisher])),
+    "1",
+  )
   expect tab.is_visible("Trimmed as far as you allow, it still takes 1:30.")
   tab.click("Try 2 minutes")
   expect preview(tab) == ["1:30", "left out", "keeps 1 of 1"]
@@ -109,34 +104,27 @@ test "the largest workout is shortened" {
   for _ in 0..4 { nest = circuit("Outer", 1, [nest]) }
   tab = open_workout(workout([nest]))
   expect duration(tab) == "2:33:20"
-  tab.click("Shorten")
-  tab.type("Minutes", "20")
+  shorten_to(tab, "20")
   expect tab.texts(css(".shorten .hub strong")) == ["20:00"]
 }
 
 test "what's inside a block that's left out is shown as left out" {
   burpees = Block { ..hold("Burpees", 60), rounds: 3 }
   finisher = Block { ..circuit("Finisher", 1, [burpees]), fewest_rounds: 0 }
-  tab = open_workout(workout([hold("Run", 600), finisher]))
-  tab.click("Shorten")
-  tab.type("Minutes", "10")
+  tab = shorten_to(open_workout(workout([hold("Run", 600), finisher])), "10")
   expect preview(tab) == ["10:00", "left out", "left out"]
 }
 
 test "an exercise whose turn no longer comes is shown as left out" {
   rows = Block { ..hold("Rows", 60), rounds: 3, priority: :high }
   turns = Block { ..single_turns("Turns", 2, [hold("Dips", 60), rows]), priority: :low }
-  tab = open_workout(workout([hold("Run", 60), turns]))
-  tab.click("Shorten")
-  tab.type("Minutes", "2")
+  tab = shorten_to(open_workout(workout([hold("Run", 60), turns])), "2")
   expect preview(tab) == ["2:00", "keeps 1 of 2", "left out"]
 }
 
 test "a block that has lost all of its exercises is shown as left out, on its card too" {
   finisher = circuit("Finisher", 4, [Block { ..hold("Burpees", 60), fewest_rounds: 0 }])
-  tab = open_workout(workout([hold("Run", 120), finisher]))
-  tab.click("Shorten")
-  tab.type("Minutes", "2")
+  tab = shorten_to(open_workout(workout([hold("Run", 120), finisher])), "2")
   expect preview(tab) == ["2:00", "left out", "left out"]
   tab.click("Add to catalog")
   expect tab.texts(css(".workout-card:nth-child(2) .count")) == ["× 1", "left out"]
@@ -147,9 +135,7 @@ test "where blocks alternate, a refusal doesn't say that nothing shorter is allo
   turns =
     single_turns("Turns", 2, [Block { ..hold("Run", 600), fewest_rounds: 0 }, hold("Plank", 60)])
   climb = Block { ..circuit("Climb", 2, [turns]), ladder: Ladder { seconds: 60 } }
-  tab = open_workout(workout([climb]))
-  tab.click("Shorten")
-  tab.type("Minutes", "1")
+  tab = shorten_to(open_workout(workout([climb])), "1")
   expect tab.texts(css(".notice p")) == ["The shortest version that was found takes 2:00."]
 }
 
@@ -287,7 +273,7 @@ fn tuesday() -> Block {
 test "an odd number of sets that isn't trimmed stays as it was typed, on the new card too" {
   tab = open_workout(tuesday())
   expect duration(tab) == "10:00"
-  _ = shorten_to(tab, "8")
+  shorten_to(tab, "8")
   expect preview(tab) == ["8:00", "keeps 6 of 6", "keeps 2 of 4"]
 
   // Enter in Minutes adds no card.
@@ -305,12 +291,11 @@ test "a shorter card can be shortened again, and a duplicate says where it came 
   tab = shorten_to(open_workout(tuesday()), "8")
   tab.click("Add to catalog")
   tab.click("Tuesday in 8")
-  _ = shorten_to(tab, "6")
+  shorten_to(tab, "6")
   expect preview(tab) == ["6:00", "keeps 4 of 6", "keeps 1 of 2"]
   tab.click("Add to catalog")
   tab.click("Tuesday in 8 in 6")
-  tab.click("More")
-  tab.click("Duplicate workout")
+  choose_from_more(tab, "Duplicate workout")
   tab.click("Catalog")
   expect tab.texts(css(".workout-card h2"))[2..]
     == ["Tuesday in 8 in 6", "Tuesday in 8 in 6 (copy)"]
@@ -325,7 +310,7 @@ test "a shorter card can be shortened again, and a duplicate says where it came 
 test "sets that would switch sides go one at a time inside a pair, and two at a time outside it" {
   tab = open_workout(workout([pair([switching(Block { ..hold("Side plank", 30), rounds: 3 })])]))
   expect duration(tab) == "3:00"
-  _ = shorten_to(tab, "2")
+  shorten_to(tab, "2")
   expect preview(tab) == ["2:00", "keeps 2 of 3"] and tab.count(css(".cycles")) == 0
   expect tab.texts(css(".shorten .sides")) == ["Left 1:00, right 1:00"]
   tab.click("Cancel")
@@ -333,7 +318,7 @@ test "sets that would switch sides go one at a time inside a pair, and two at a 
   tab.click(row("Pair"))
   tab.click("Left, then right")
   expect duration(tab) == "2:00"
-  _ = shorten_to(tab, "1")
+  shorten_to(tab, "1")
   expect preview(tab) == ["1:00", "keeps 2 of 4"]
   expect tab.texts(css(".cycles")) == ["Trimmed two at a time, a left and a right."]
 }

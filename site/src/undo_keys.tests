@@ -1,25 +1,11 @@
-import test_tabs { BrowserTab, css, open_tab }
-import ./pages { block_names, duration, enter, row }
+import test_tabs { BrowserTab, css }
+import ./pages { block_names, duration, enter, open_ladders, press_at, row }
 
 with test_tabs
 
-// Only Chromium has a history of typing, and a test moves there once it asks where something is.
-fn open_ladders() -> BrowserTab {
-  tab = open_tab("/?card=1")
-  tab.resize(1600, 1000)
-  expect tab.bounding_box(css("main")).x > 10.0
-  tab
-}
+fn click_margin(tab: BrowserTab) { press_at(tab, :mouse, css("html"), 5.0, 300.0) }
 
-fn click_at(tab: BrowserTab, target: Str, x: F64, y: F64) {
-  tab.point_at(target, x, y)
-  tab.pointer_down()
-  tab.pointer_up()
-}
-
-fn click_margin(tab: BrowserTab) { click_at(tab, css("html"), 5.0, 300.0) }
-
-fn click_top_bar(tab: BrowserTab) { click_at(tab, css(".top-bar"), 700.0, 20.0) }
+fn click_top_bar(tab: BrowserTab) { press_at(tab, :mouse, css(".top-bar"), 700.0, 20.0) }
 
 fn open_with_20_reps() -> BrowserTab {
   tab = open_ladders()
