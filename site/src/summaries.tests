@@ -1,7 +1,8 @@
 import test_tabs { css }
+import ./cases
 import ./helpers { reps, workout }
 import ./movements { named }
-import ./pages { open_workout, small_workout }
+import ./pages { enter, open_workout, row, small_workout }
 
 with test_tabs
 
@@ -37,4 +38,19 @@ test "a workout with no muscles or equipment says so" {
   tab = open_workout(workout([reps("Mystery", 5)]))
   expect tab.is_visible("No exercise here names a muscle group yet.")
   expect tab.is_visible("None is needed.") and tab.count(css(".sides")) == 0
+}
+
+test "rounds that run over are marked in the outline, and listed on the page and on paper" {
+  tab = open_workout(cases.climb())
+  for is_printing in [true, false] {
+    tab.set_printing(is_printing)
+    expect tab.texts(css(".overruns li"))
+      == ["Climb 4/5, at 3:00, runs over by 0:03", "Climb 5/5, at 4:03, runs over by 0:12"]
+    expect tab.is_visible("Running over")
+    expect tab.texts(css(".block:has(.badge) .name")) == ["Climb"] and tab.is_visible("runs over")
+  }
+
+  tab.click(row("Climb"))
+  enter(tab, "Start a round every", "72")
+  expect not tab.is_visible("Running over") and tab.count(css(".block .badge")) == 0
 }

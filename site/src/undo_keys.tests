@@ -1,5 +1,7 @@
 import test_tabs { BrowserTab, css }
-import ./pages { block_names, duration, enter, open_ladders, press_at, row }
+import ./pages {
+  block_names, duration, enter, open_ladders, open_workout, press_at, row, small_workout,
+}
 
 with test_tabs
 
@@ -13,6 +15,15 @@ fn open_with_20_reps() -> BrowserTab {
   enter(tab, "Reps", "20")
   expect duration(tab) == "34:40"
   tab
+}
+
+test "Undo's keys work after a click on something that isn't a control" {
+  tab = open_workout(small_workout())
+  enter(tab, "Rest after a set", "0")
+  expect duration(tab) == "6:52"
+  tab.click(css("h1"))
+  tab.press("ctrl+z")
+  expect duration(tab) == "8:02" and tab.value("Rest after a set") == "10"
 }
 
 test "Ctrl+Z takes back the last edit after a click in the margin or the top bar" {
