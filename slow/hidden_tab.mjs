@@ -31,21 +31,12 @@ const script = `
     const [mark, ms] = { 660: [".", 150], 990: ["-", 600], 1320: ["!", 1200] }[this.frequency.value];
     const asked = Date.now();
     this.onended = () => tones.push({ mark, at: Math.max(asked, Date.now() - ms) });
-  };
-
-  window.press = async (label) => {
-    const find = () => [...document.querySelectorAll("button")]
-      .find((it) => (it.ariaLabel ?? it.textContent.trim()) === label);
-    while (!find()) await new Promise((resolve) => setTimeout(resolve, 50));
-    const at = Date.now();
-    find().click();
-    return at;
   };`;
 
 // Presses Go, and puts another tab in front.
 async function startTimer() {
   const tab = await browser.open("/?card=1", script);
-  const press = (label) => tab.run(`press("${label}")`, true);
+  const press = (label) => tab.run(`helpers.press("${label}")`, true);
   await press("Start timer");
   const began = await press("Go");
   await browser.open("/", "");

@@ -7,6 +7,7 @@ import { tmpdir } from "node:os";
 import { extname, join } from "node:path";
 
 const types = { ".html": "text/html", ".js": "text/javascript", ".css": "text/css" };
+const helpers = await readFile(new URL("page_helpers.js", import.meta.url), "utf8");
 
 async function serve(folder) {
   const server = createServer(async (request, response) => {
@@ -57,12 +58,12 @@ function connect(chromium) {
   });
 }
 
-// The page runs `script` before any code of its own.
+// The page runs page_helpers.js and then `script`, before any code of its own.
 async function openTab(send, url, script) {
   const { targetId } = await send("Target.createTarget", { url: "about:blank" });
   const { sessionId } = await send("Target.attachToTarget", { targetId, flatten: true });
   await send("Page.enable", {}, sessionId);
-  await send("Page.addScriptToEvaluateOnNewDocument", { source: script }, sessionId);
+  await send("Page.addScriptToEvaluateOnNewDocument", { source: helpers + script }, sessionId);
   await send("Page.navigate", { url }, sessionId);
 
   async function run(expression, userGesture = false) {

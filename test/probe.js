@@ -1,18 +1,6 @@
 // This runs in the page, ahead of the page's own code. It holds the clock, listens to the samples
 // that reach the real audio output, and keeps track of the real wake locks.
 window.probe = (() => {
-  const realTimeout = setTimeout;
-  const pause = (ms) => new Promise((resolve) => realTimeout(resolve, ms));
-
-  async function until(what, find) {
-    for (let tries = 0; tries < 3000; tries++) {
-      const found = find();
-      if (found) return found;
-      await pause(10);
-    }
-    throw new Error(`Gave up waiting for ${what}.`);
-  }
-
   // The page's time moves only when a test moves it, however slow the machine is.
   const began = Date.now();
   const timers = new Map();
@@ -139,7 +127,7 @@ window.probe = (() => {
   async function hear() {
     if (audio?.state !== "running" || audio.isQuiet) return "_";
     const from = audio.currentTime;
-    await until("silence", () =>
+    await helpers.until("silence", () =>
       audio.currentTime > from + 0.2 && audio.samples().slice(-400).every((sample) => !sample));
     const sound = audio.samples().filter((sample) => sample);
     audio.forget();
@@ -149,8 +137,6 @@ window.probe = (() => {
     const isNear = (hertz) => Math.abs(waves * sampleRate / sound.length - hertz) < 60;
     return isNear(660) ? "." : isNear(990) ? "-" : "?";
   }
-
-  const labelOf = (button) => button.ariaLabel ?? button.textContent.trim();
 
   return {
     advance,
@@ -180,11 +166,11 @@ window.probe = (() => {
     },
 
     async press(label) {
-      const button = await until(label, () =>
-        [...document.querySelectorAll("button")].find((it) => labelOf(it) === label));
-      isPressing = true;
-      button.click();
-      isPressing = false;
+      await helpers.press(label, (button) => {
+        isPressing = true;
+        button.click();
+        isPressing = false;
+      });
       await settle();
       return hear();
     },
