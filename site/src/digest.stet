@@ -19,24 +19,18 @@ pub fn seconds_by_block(timeline: Timeline) -> Map<Id, Int> {
   seconds
 }
 
-// Every set of one exercise. The right is the same as the left, and is given only if it's asked
-// for.
-fn sets_of(timeline: Timeline, id: Id, lists_right: Bool = false) -> List<Work> {
-  var found = List<Work>()
-  for step in timeline.steps {
-    :work(bout) = step.activity else continue
-    if bout.effort.work.id == id and (lists_right or bout.effort.side != :right) {
-      found.push(bout.effort.work)
-    }
-  }
-
-  found
+// The work in each of an exercise's sets. The right is the same as the left, and is given only if
+// it's asked for.
+fn work_of(timeline: Timeline, id: Id, lists_right: Bool = false) -> List<Work> {
+  timeline.sets()
+    .filter(bout => bout.effort.work.id == id and (lists_right or bout.effort.side != :right))
+    .map(bout => bout.effort.work)
 }
 
 // What an exercise unrolls to, such as "6, 8, 10 reps". A long list is cut short. A pair's two
 // sides are listed once, but where sides switch, each is a round of its own.
 pub fn amounts(timeline: Timeline, id: Id, sides: SideChoice) -> Text? {
-  sets = sets_of(timeline, id, lists_right: sides == :switching)
+  sets = work_of(timeline, id, lists_right: sides == :switching)
   last = try sets.last()
   var shown = sets[..min(sets.size - 1, most_listed)].map(work => "{work.reps else work.seconds}")
   if sets.size - 1 > most_listed { shown.push("…") }
@@ -54,7 +48,7 @@ fn work_tags(block: Block, rounds: Int, timeline: Timeline) -> List<Text> {
   if rounds == 0 { return ["left out"] }
   var found = List<Text>()
   if block.is_exercise() {
-    amount = amount_range(sets_of(timeline, block.id)) else return ["not reached"]
+    amount = amount_range(work_of(timeline, block.id)) else return ["not reached"]
     found.push(if rounds > 1 { "{rounds} × {amount}" } else { amount })
   } else {
     if block.children.is_empty() { return ["empty"] }

@@ -8,8 +8,9 @@ import ./timeline { Timeline }
 pub fn names(full: Block, short: Timeline) -> List<Text> {
   claim are_named(result, efforts.of_block(full, Context {}), short.efforts())
 
-  still_done = names_in(sets_of(short))
-  written = names_in(in_outline_order(sets_of(Timeline.of(full)), full))
+  still_done = names_in(short.sets().map(bout => bout.effort))
+  done_in_full = Timeline.of(full).sets().map(bout => bout.effort)
+  written = names_in(in_outline_order(done_in_full, full))
   written.filter(name => not still_done.has(name))
 }
 
@@ -21,12 +22,6 @@ pub spec fn are_named(lost: [Text], full: [Effort], short: [Effort]) -> Bool {
 }
 
 spec fn has_set_of(name: Text, sets: [Effort]) -> Bool { sets.any(set => set.work.name == name) }
-
-fn sets_of(timeline: Timeline) -> List<Effort> {
-  claim identical(result, timeline.efforts())
-
-  timeline.steps.filter_map(step => step.bout()).map(bout => bout.effort)
-}
 
 // Where blocks alternate, exercises aren't first done in the order in which they're written.
 fn in_outline_order(sets: [Effort], root: Block) -> List<Effort> {

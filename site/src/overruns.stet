@@ -24,7 +24,7 @@ pub fn of(timeline: Timeline) -> List<Overrun> {
     }
   }
 
-  bouts = timeline.steps.filter_map(step => step.bout())
+  bouts = timeline.sets()
   var found = List<Overrun>()
   for at in 0..bouts.size {
     invariant are_listed(sets, at, found)
@@ -117,7 +117,7 @@ spec fn seconds_over(sets: [Bout], at: Int, lap: Lap) -> Int {
   max(taken + rests.longest_from(sets[at], lap.level) - interval, 0)
 }
 
-fn ending_at(bouts: [Bout], at: Size) -> List<Overrun> {
+fn ending_at(bouts: [read Bout], at: Size) -> List<Overrun> {
   require at < bouts.size
   claim every late in result {
     bouts[at].laps.has(late.lap) and 0 < late.seconds == seconds_over(bouts, at, late.lap)
@@ -131,7 +131,7 @@ fn ending_at(bouts: [Bout], at: Size) -> List<Overrun> {
 
 // How far a round runs over, if it ends with the set at this position. A rest that comes from a
 // block around it isn't its fault.
-fn excess(bouts: [Bout], at: Size, lap: Lap) -> Int {
+fn excess(bouts: [read Bout], at: Size, lap: Lap) -> Int {
   require at < bouts.size
   claim result == seconds_over(bouts, at, lap)
 

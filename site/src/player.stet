@@ -30,7 +30,7 @@ pub view Player(workout: Block, on.close) {
   live reached = @watch.second(@now)
   live second = @reached.clamp(0, @timeline.seconds)
   live position = @timeline.position_at(@second)
-  live round = if @position is some(at) { clocked.round_at(@timeline, at) } else { none }
+  live board = if @position is some(at) { clocked.board_at(@timeline, at) } else { none }
 
   task keep_time {
     run while @watch.is_running() and @position is not none
@@ -72,14 +72,14 @@ pub view Player(workout: Block, on.close) {
       </IconButton>
       <IconButton label="Close the timer" on.click={on.close()}><Icon name={icons.x}/></IconButton>
     </header>
-    <div class="face" class.on-clock={@round is not none}>
+    <div class="face" class.on-clock={@board is not none}>
       <Dial root={@root} timeline={@timeline} second={@second}>
         <strong class="countdown">
           {words.clock((@position.map(at => @timeline.steps[at].end()) else @second) - @second)}
         </strong>
         <small class="to-go">"{words.clock(@timeline.seconds - @second)} to go"</small>
       </Dial>
-      if @round is some(round) { <RoundClock round={round} second={@second}/> }
+      if @board is some(board) { <RoundClock board={board} second={@second}/> }
     </div>
     <div class="side">
       <Cue timeline={@timeline} position={@position}/>

@@ -2,7 +2,7 @@
 // sets reach from their innermost round to the rim, and the rests are the gaps.
 import math { tau }
 import ./outline { Block, Id, Side }
-import ./timeline { Step, Timeline }
+import ./timeline { Timeline }
 import ./unroll { Bout, Lap }
 
 // These are in the units of a drawing that's 200 wide, with 0 at its center.
@@ -29,31 +29,29 @@ pub fn Rings.of(timeline: Timeline) -> Rings {
 
   // For each ring, the latest round and the position of its arc.
   var latest = Map<Int, (Lap, Size)>()
-  for step in timeline.steps {
-    :work(bout) = step.activity else continue
-
+  for bout in timeline.sets() {
     // The first lap is the whole workout, and the last is the exercise's own.
     for level in 1..bout.laps.size - 1 {
       if latest.get(level) is some((lap, at)) and lap == bout.laps[level] {
-        arcs[at].end = step.end()
+        arcs[at].end = bout.end()
       } else {
         latest[level] = (bout.laps[level], arcs.size)
-        arcs.push(arc_of(step, bout, level))
+        arcs.push(arc_of(bout, level))
       }
     }
 
-    arcs.push(arc_of(step, bout, bout.laps.size - 1))
+    arcs.push(arc_of(bout, bout.laps.size - 1))
   }
 
   Rings { arcs, ring_count: arcs.map(arc => arc.ring).max() else 0, seconds: timeline.seconds }
 }
 
-fn arc_of(step: Step, bout: Bout, level: Int) -> Arc {
+fn arc_of(bout: Bout, level: Int) -> Arc {
   is_set = level == bout.laps.size - 1
   Arc {
     blocks: bout.laps[..level + 1].map(lap => lap.id),
-    start: step.start,
-    end: step.end(),
+    start: bout.start,
+    end: bout.end(),
     ring: level - 1,
     is_set,
     side: if is_set { bout.effort.side } else { :both },

@@ -1,30 +1,30 @@
 // The timer's board for a round on the clock, which is read from across the room.
-import ./clocked { Round, Run }
+import ./clocked { Board, Run }
 import ./words
 
-pub view RoundClock(round: Round, second: Int) {
+pub view RoundClock(board: Board, second: Int) {
   // The sets that are under way, or else next. There are none in the rest after the round.
-  live current = round.runs.find_where(run => second < run.end)
+  live current = board.runs.find_where(run => second < run.end)
   live letters =
-    round.runs.map(run => run.effort.work.name.size + amount(run).size + 2).max() else 1
+    board.runs.map(run => run.effort.work.name.size + amount(run).size + 2).max() else 1
 
   // A round can have more sets than fit, and nobody is near enough to scroll.
   task follow_the_sets {
-    restart on @current, round.lap
+    restart on @current, board.lap
 
     await next_draw()
     Window.scroll_into_view("round-set-{@current else 0}")
   }
 
   <div class="round-clock">
-    <p class="round">"Round {round.lap.round + 1} of {round.lap.rounds}"</p>
+    <p class="round">"Round {board.lap.round + 1} of {board.lap.rounds}"</p>
     <p class="left">
-      <strong>{words.clock(round.seconds_left(second))}</strong> " left on the clock"
+      <strong>{words.clock(board.seconds_left(second))}</strong> " left on the clock"
     </p>
   </div>
-  <div class="round-sets" style.--lines="{round.runs.size}" style.--letters="{@letters}">
+  <div class="round-sets" style.--lines="{board.runs.size}" style.--letters="{@letters}">
     <ol tabindex="0" aria-label="Sets in this round">
-      for at, run in round.runs key at {
+      for at, run in board.runs key at {
         <li id="round-set-{at}" aria-current={at == @current}>
           "{run.effort.work.name}, " <b>{amount(run)}</b>
         </li>

@@ -1,4 +1,14 @@
 // The timed sequence: every set and every rest, with the second at which it starts.
+//
+// A set has four types, each of which holds the one before it:
+//
+//   Work     one exercise done once, with its reps and seconds                    (context.stet)
+//   Effort   a Work, with its side and whether it's protected                     (context.stet)
+//   Bout     an Effort in its place, with its start and the rounds that it's in   (unroll.stet)
+//   Step     a stretch of the timeline, which is either a Bout or a rest
+//
+// A round has one type, Lap (unroll.stet). A Bout has a Lap for each block that it's in, down to
+// the exercise itself, whose rounds the page calls sets.
 import ./balance
 import ./breaks
 import ./context { Context, Effort }
@@ -50,16 +60,29 @@ pub fn Timeline.of(root: Block) -> Timeline {
   schedule(unroll(root), proof_only(breaks.of_block(root, Context {})))
 }
 
-pub spec fn Timeline.sets(self) -> [Step] { @steps.filter(step => step.activity is :work(_)) }
+// The sets in order, without the rests. They're borrowed, since each row of the outline asks.
+pub fn Timeline.sets(self) -> List<read Bout> {
+  claim identical(result, @bouts())
+
+  var sets = List<read Bout>()
+  for step in @steps {
+    if step.activity is :work(bout) { sets.push(bout) }
+  }
+
+  sets
+}
+
+spec fn Timeline.work_steps(self) -> [Step] { @steps.filter(step => step.activity is :work(_)) }
 
 // The time from the end of each set to the start of the next is the rest that's due after it.
 pub spec fn Timeline.rests_are(self, due: [Int]) -> Bool {
-  sets = @sets()
-  sets.size == due.size and every at in 1..sets.size {
-    sets[at].start == sets[at - 1].start + sets[at - 1].seconds + due[at - 1]
+  work = @work_steps()
+  work.size == due.size and every at in 1..work.size {
+    work[at].start == work[at - 1].start + work[at - 1].seconds + due[at - 1]
   }
 }
 
+// Claims speak of the sets by this and by `efforts`, so that they don't rest on the code of `sets`.
 pub spec fn Timeline.bouts(self) -> [Bout] { @steps.filter_map(step => step.bout()) }
 
 // Waits are worked out from the start that a set has, which is the one that the sequence gives it.
@@ -87,16 +110,16 @@ fn schedule(bouts: [Bout], due: ProofOnly<[Int]>) -> Timeline {
   var timeline = Timeline {}
   for at, bout in bouts {
     spec steps = timeline.steps
-    spec sets = timeline.sets()
+    spec work = timeline.work_steps()
 
     invariant identical(steps.filter_map(step => step.bout()), bouts[..at])
     invariant if at == 0 {
       steps.is_empty()
     } else {
       steps.size > 0
-        and sets.size > 0
+        and work.size > 0
         and identical(steps[steps.size - 1].bout(), some(bouts[at - 1]))
-        and timeline.seconds == sets[sets.size - 1].start + sets[sets.size - 1].seconds
+        and timeline.seconds == work[work.size - 1].start + work[work.size - 1].seconds
     }
 
     invariant every earlier in 0..steps.size { is_timed_right(steps, earlier) }
@@ -142,7 +165,7 @@ pub fn Timeline.endings_at(self, at: Size) -> List<rests.Ending> {
 // The blocks that have a set in them. Having rounds isn't enough for that: a block's turn may never
 // come, or the one around it or all that's in it may be left out.
 pub fn Timeline.blocks_done(self) -> Set<Id> {
-  Set.of(@steps.filter_map(step => step.bout()).flat_map(bout => bout.laps.map(lap => lap.id)))
+  Set.of(@sets().flat_map(bout => bout.laps.map(lap => lap.id)))
 }
 
 // The position of the step that's under way at this second, or none if the workout is over.

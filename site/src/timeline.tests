@@ -127,7 +127,7 @@ test "a paired block does both sides in one interval, and a block in a pair has 
 
   inside = Timeline.of(workout([Block { ..circuit("Pair", 3, [snatch]), sides: :paired }]))
   expect set_starts(inside) == [0, 60, 120, 180, 240, 300] and inside.seconds == 315
-  expect inside.steps.filter_map(step => step.bout()).map(bout => bout.effort.side.name)
+  expect inside.sets().map(bout => bout.effort.side.name)
     == ["left", "right", "left", "right", "left", "right"]
 }
 

@@ -24,23 +24,13 @@ fn load_where(timeline: Timeline, counts: fn(Effort) -> Bool) -> Load {
   claim is_load_of(result, timeline.efforts().filter(counts))
 
   var load = Load {}
-  for at, step in timeline.steps {
-    spec done = timeline.steps[..at].filter_map(it => it.bout()).map(bout => bout.effort)
+  for at, bout in timeline.sets() {
+    invariant is_load_of(load, timeline.sets()[..at].map(it => it.effort).filter(counts))
 
-    invariant is_load_of(load, done.filter(counts))
-
-    prove identical(
-      timeline.steps[..at + 1].filter_map(it => it.bout()).map(bout => bout.effort).filter(counts),
-      done.filter(counts)
-        + if step.activity is :work(bout) and counts(bout.effort) { [bout.effort] } else { [] },
-    )
-
-    if step.activity is :work(bout) and counts(bout.effort) {
-      prove step.seconds == bout.effort.work.seconds
-      load.sets += 1
-      load.reps += bout.effort.work.reps else 0
-      load.seconds += step.seconds
-    }
+    if not counts(bout.effort) { continue }
+    load.sets += 1
+    load.reps += bout.effort.work.reps else 0
+    load.seconds += bout.effort.work.seconds
   }
 
   load
