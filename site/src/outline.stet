@@ -96,7 +96,7 @@ pub data Block {
 pub Block is StandIn {
   fn stand_in(self) -> SavedBlock { SavedBlock.of(self) }
 
-  fn from_stand_in(take saved: SavedBlock) -> Block? { saved.into_block() }
+  fn from_stand_in(take saved: SavedBlock) -> Block? { saved.to_block() }
 }
 
 pub fn Block.is_exercise(self) -> Bool { @kind is :exercise(_) }

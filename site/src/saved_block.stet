@@ -6,7 +6,7 @@ pub data SavedBlock {
   id: Id,
   name: Text,
   kind: Kind,
-  children: List<Block> = [],
+  children: List<SavedBlock> = [],
   rounds: Rounds = 1,
   ladder: Ladder = Ladder {},
   is_paired: Bool = false,
@@ -21,13 +21,13 @@ pub data SavedBlock {
 
 pub fn SavedBlock.of(block: Block) -> SavedBlock {
   // A field that's added to Block and forgotten here breaks this.
-  claim identical(result.into_block(), block)
+  claim identical(result.to_block(), block)
 
   SavedBlock {
     id: block.id,
     name: block.name,
     kind: block.kind,
-    children: block.children,
+    children: block.children.map(child => SavedBlock.of(child)),
     rounds: block.rounds,
     ladder: block.ladder,
     is_paired: block.sides == :paired,
@@ -41,12 +41,12 @@ pub fn SavedBlock.of(block: Block) -> SavedBlock {
   }
 }
 
-pub fn SavedBlock.into_block(take self) -> Block {
+pub fn SavedBlock.to_block(self) -> Block {
   Block {
     id: @id,
     name: @name,
     kind: @kind,
-    children: @children,
+    children: @children.map(child => child.to_block()),
     rounds: @rounds,
     ladder: @ladder,
     sides: if @is_paired { :paired } else if @switches_sides { :switching } else { :together },
