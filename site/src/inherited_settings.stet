@@ -1,5 +1,5 @@
 // The settings that pass down the outline: pace, rest and priority.
-import ./controls { Field }
+import ./controls { Field, NumberField }
 import ./digest
 import ./editing { editor }
 import ./inheritance
@@ -72,20 +72,14 @@ pub view Trimming(editor: editor, around: [Block]) {
     } else if trim.holds_protected(@block) {
       <p class="aside">"It holds a protected block, so it keeps its rounds."</p>
     } else {
-      <Field
+      <NumberField
         label="Keep at least"
         unit={if @block.is_exercise() { "sets" } else { "rounds" }}
         hint="With 0, it may be left out."
-      >
-        <input
-          type="number"
-          min="0"
-          max="30"
-          aria-label="Keep at least"
-          value={@block.fewest_rounds}
-          on.change={editor.change_selected(it => it.fewest_rounds = value)}
-        />
-      </Field>
+        max={outline.max_rounds}
+        value={@block.fewest_rounds}
+        on.change={editor.change_selected(it => it.fewest_rounds = value)}
+      />
       if digest.trimming(@block, inheritance.side(around).value) is some(note) {
         <p class="whole aside">{note}</p>
       }

@@ -2,15 +2,26 @@
 // branch.
 import ./saved_block { SavedBlock }
 
+// A setting's type and its field both go by these.
 pub const max_rounds = 30
+pub const min_amount = 1
+pub const max_reps = 200
+pub const max_hold = 3600
+pub const max_rest = 900
+pub const min_interval = 5
+pub const max_interval = 900
+pub const max_rung = 60
 
 pub type Id = Int
 pub type Rounds = Int where 0 <= it <= max_rounds, "Use 0 to 30 rounds."
-pub type Reps = Int where 1 <= it <= 200, "Use 1 to 200 reps."
-pub type Hold = Int where 1 <= it <= 3600, "Use 1 to 3,600 seconds."
-pub type Rest = Int where 0 <= it <= 900, "Use 0 to 900 seconds."
-pub type Interval = Int where 5 <= it <= 900, "Use 5 to 900 whole seconds, or leave it blank."
-pub type Rung = Int where -60 <= it <= 60, "Use a whole number from -60 to 60."
+pub type Reps = Int where min_amount <= it <= max_reps, "Use 1 to 200 reps."
+pub type Hold = Int where min_amount <= it <= max_hold, "Use 1 to 3,600 seconds."
+pub type Rest = Int where 0 <= it <= max_rest, "Use 0 to 900 seconds."
+
+pub type Interval = Int
+  where min_interval <= it <= max_interval, "Use 5 to 900 whole seconds, or leave it blank."
+
+pub type Rung = Int where -max_rung <= it <= max_rung, "Use a whole number from -60 to 60."
 
 // The time that one repetition takes, in tenths of a second.
 pub type Pace = Int where 1 <= it <= 300

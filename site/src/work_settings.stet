@@ -1,33 +1,28 @@
 // The settings that say what work a block is: its rounds, amounts, ladder, muscles and equipment.
-import ./controls { Field, Switch }
+import ./controls { NumberField, Switch }
 import ./editing { editor }
 import ./inheritance
 import ./outline { Amount, Block, Equipment, Exercise, Muscle, SideChoice }
 
 view RoundsField(editor: editor, label: Str) {
-  <Field label={label}>
-    <input
-      type="number"
-      min="0"
-      max="30"
-      value={editor.selected.rounds}
-      on.change={editor.change_selected(it => it.rounds = value)}
-    />
-  </Field>
+  <NumberField
+    label={label}
+    max={outline.max_rounds}
+    value={editor.selected.rounds}
+    on.change={editor.change_selected(it => it.rounds = value)}
+  />
 }
 
 view IntervalField(editor: editor, label: Str) {
-  <Field label={label} unit="s">
-    <input
-      type="number"
-      min="5"
-      max="900"
-      aria-label={label}
-      placeholder="None"
-      value={editor.selected.interval}
-      on.change={editor.change_selected(it => it.interval = value)}
-    />
-  </Field>
+  <NumberField
+    label={label}
+    unit="s"
+    min={outline.min_interval}
+    max={outline.max_interval}
+    placeholder="None"
+    value={editor.selected.interval}
+    on.change={editor.change_selected(it => it.interval = value)}
+  />
 }
 
 // `noun` is "round" or "set".
@@ -70,16 +65,13 @@ pub view GroupRounds(editor: editor, around: [Block]) {
 }
 
 view RoundRest(editor: editor, label: Str) {
-  <Field label={label} unit="s">
-    <input
-      type="number"
-      min="0"
-      max="900"
-      aria-label={label}
-      value={editor.selected.round_rest}
-      on.change={editor.change_selected(it => it.round_rest = value)}
-    />
-  </Field>
+  <NumberField
+    label={label}
+    unit="s"
+    max={outline.max_rest}
+    value={editor.selected.round_rest}
+    on.change={editor.change_selected(it => it.round_rest = value)}
+  />
 }
 
 pub view ExerciseAmount(editor: editor, around: [Block], exercise: Exercise) {
@@ -88,18 +80,20 @@ pub view ExerciseAmount(editor: editor, around: [Block], exercise: Exercise) {
   <div class="fields">
     <RoundsField editor={editor} label="Sets"/>
     match exercise.amount {
-      :reps(count) => <Field label="Reps">
-        <input type="number" min="1" max="200" value={count} on.change={set_amount(:reps(value))}/>
-      </Field>
-      :seconds(count) => <Field label="Seconds">
-        <input
-          type="number"
-          min="1"
-          max="3600"
-          value={count}
-          on.change={set_amount(:seconds(value))}
-        />
-      </Field>
+      :reps(count) => <NumberField
+        label="Reps"
+        min={outline.min_amount}
+        max={outline.max_reps}
+        value={count}
+        on.change={set_amount(:reps(value))}
+      />
+      :seconds(count) => <NumberField
+        label="Seconds"
+        min={outline.min_amount}
+        max={outline.max_hold}
+        value={count}
+        on.change={set_amount(:seconds(value))}
+      />
     }
     <IntervalField editor={editor} label="Start a set every"/>
     <SideSwitches editor={editor} around={around} noun="set"/>
@@ -133,24 +127,20 @@ pub view LadderFields(editor: editor) {
 
   <fieldset class="fields">
     <legend>"Ladder"</legend>
-    <Field label="Reps to add each time">
-      <input
-        type="number"
-        min="-60"
-        max="60"
-        value={@ladder.reps}
-        on.change={editor.change_selected(it => it.ladder.reps = value)}
-      />
-    </Field>
-    <Field label="Seconds to add">
-      <input
-        type="number"
-        min="-60"
-        max="60"
-        value={@ladder.seconds}
-        on.change={editor.change_selected(it => it.ladder.seconds = value)}
-      />
-    </Field>
+    <NumberField
+      label="Reps to add each time"
+      min={-outline.max_rung}
+      max={outline.max_rung}
+      value={@ladder.reps}
+      on.change={editor.change_selected(it => it.ladder.reps = value)}
+    />
+    <NumberField
+      label="Seconds to add"
+      min={-outline.max_rung}
+      max={outline.max_rung}
+      value={@ladder.seconds}
+      on.change={editor.change_selected(it => it.ladder.seconds = value)}
+    />
     <Switch
       label="Turn back halfway, as a pyramid"
       is_on={@ladder.is_pyramid}
