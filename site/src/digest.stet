@@ -37,29 +37,36 @@ pub fn amounts(timeline: Timeline, id: Id, sides: SideChoice) -> Text? {
   (shown + [words.amount(last)]).join(", ")
 }
 
-// A few words on a block, such as "4 rounds", "every 1:00", "+2 reps" and "each side".
+// A few words on a block, such as "4 rounds", "every 1:00", "+2 reps" and "each side". The interval
+// comes second, whichever of the others is first.
 pub fn tags(block: Block, side: Side, timeline: Timeline) -> List<Text> {
-  var found = work_tags(block, block.rounds_done(side), timeline)
-  if block.interval is some(seconds) { found.insert(min(found.size, 1), words.interval(seconds)) }
-  found
-}
-
-fn work_tags(block: Block, rounds: Int, timeline: Timeline) -> List<Text> {
-  if rounds == 0 { return ["left out"] }
-  var found = List<Text>()
+  rounds = block.rounds_done(side)
+  interval = interval_tags(block)
+  sides = side_tags(block.sides)
+  if rounds == 0 { return ["left out"] + interval }
   if block.is_exercise() {
-    amount = amount_range(work_of(timeline, block.id)) else return ["not reached"]
-    found.push(if rounds > 1 { "{rounds} × {amount}" } else { amount })
-  } else {
-    if block.children.is_empty() { return ["empty"] }
-    if rounds > 1 { found.push(words.rounds(rounds)) }
-    if block.rounds > 1 { found.append(ladder_tags(block.ladder)) }
-    if block.kind == :rotation { found.push("alternating") }
+    amount = amount_range(work_of(timeline, block.id)) else return ["not reached"] + interval
+    return [if rounds > 1 { "{rounds} × {amount}" } else { amount }] + interval + sides
   }
 
-  if block.sides == :paired { found.push("each side") }
-  if block.sides == :switching { found.push(words.switching) }
-  found
+  if block.children.is_empty() { return ["empty"] + interval }
+  turns: List<Text> = if block.kind == :rotation { ["alternating"] } else { [] }
+  if rounds == 1 {
+    return if turns.is_empty() { sides + interval } else { turns + interval + sides }
+  }
+
+  ladder = if block.rounds > 1 { ladder_tags(block.ladder) } else { [] }
+  [words.rounds(rounds)] + interval + ladder + turns + sides
+}
+
+fn interval_tags(block: Block) -> List<Text> {
+  if block.interval is some(seconds) { [words.interval(seconds)] } else { [] }
+}
+
+table side_tags(sides: SideChoice) -> List<Text> {
+  :together  => []
+  :paired    => ["each side"]
+  :switching => [words.switching]
 }
 
 // What a card says of a top-level block, such as "× 4". It's done if it has a set in the sequence.
