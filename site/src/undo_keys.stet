@@ -48,18 +48,31 @@ view FieldHistory() {
     @steps_undone = 0
   }
 
-  fn allows(field: HTMLInputElement, input_type: Str) -> Bool {
-    if not field.matches(":focus") { return not input_type.starts_with("history") }
-    if field.value != @latest_text { start_over(field.value) }
+  fn allows(input_type: Str) -> Bool {
     match input_type {
-      "historyUndo" if field.value == @first_text => return false
+      "historyUndo" => @latest_text != @first_text
+      "historyRedo" => @steps_undone > 0
+      else => true
+    }
+  }
+
+  fn count_step(input_type: Str) {
+    match input_type {
       "historyUndo" => @steps_undone += 1
-      "historyRedo" if @steps_undone == 0 => return false
       "historyRedo" => @steps_undone -= 1
       else => @steps_undone = 0
     }
+  }
 
-    true
+  fn admit_or_stop(event: InputEvent, field: HTMLInputElement) {
+    if not field.matches(":focus") {
+      if event.input_type.starts_with("history") { event.prevent_default() }
+      return
+    }
+
+    has_been_rewritten = field.value != @latest_text
+    if has_been_rewritten { start_over(field.value) }
+    if allows(event.input_type) { count_step(event.input_type) } else { event.prevent_default() }
   }
 
   task keep_to_the_field {
@@ -69,7 +82,7 @@ view FieldHistory() {
       capture: true,
     )
     document.on_beforeinput(event => if field_of(event) is some(field) {
-      if not allows(field, event.input_type) { event.prevent_default() }
+      admit_or_stop(event, field)
     })
   }
 }
