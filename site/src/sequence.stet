@@ -43,20 +43,35 @@ fn row_at(root: Block, timeline: Timeline, position: Size) -> Row {
   }
 }
 
-// The pixels that a time of this many characters needs, with its cell's padding.
-fn width_for(size: Size) -> Int { 9 * size + 19 }
+// Widths are in pixels. The two columns of times are never narrower than this, so they stay put
+// in any workout of under an hour.
+const least_start_width = 64
+const least_time_width = 76
+
+// A name can wrap and a time can't, so long times take their room from the names. The three columns
+// always add up to the same width, and so leave the notes as much room as ever.
+const usual_name_width = 250
+const shared_width = least_start_width + usual_name_width + least_time_width
+
+// This holds an amount such as "200 reps".
+const amount_width = 88
+
+const digit_width = 9
+const cell_padding = 19
+
+// What a time of this many characters needs.
+fn width_for(size: Size) -> Int { digit_width * size + cell_padding }
 
 pub view Sequence(root: Block, timeline: Timeline) {
   live rows = List.filled_by(timeline.steps.size, position => row_at(root, timeline, position))
   live start_size = @rows.last()?.start.size else 0
-  live start_width = max(64, width_for(@start_size))
-  live time_width = max(76, width_for(@rows.map(row => row.time.size).max() else 0))
-
-  // A name can wrap and a time can't, so long times take their room from the names.
+  live start_width = max(least_start_width, width_for(@start_size))
+  live time_width = max(least_time_width, width_for(@rows.map(row => row.time.size).max() else 0))
+  live name_width = shared_width - @start_width - @time_width
   live columns = [
     data_table.column("start", "Start", sortable: false, width: @start_width, numeric: true),
-    data_table.column("step", "Step", sortable: false, width: 390 - @start_width - @time_width),
-    data_table.column("amount", "Amount", sortable: false, width: 88, numeric: true),
+    data_table.column("step", "Step", sortable: false, width: @name_width),
+    data_table.column("amount", "Amount", sortable: false, width: amount_width, numeric: true),
     data_table.column("time", "Time", sortable: false, width: @time_width, numeric: true),
     data_table.column("note", "Where and why", sortable: false),
   ]
