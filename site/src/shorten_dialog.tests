@@ -14,6 +14,24 @@ fn preview(tab: BrowserTab) -> List<Text> {
 
 fn losses(tab: BrowserTab) -> List<Text> { tab.texts(css(".shorten .lost")) }
 
+test "the README's example works as it's shown" {
+  tab = open_tab("/")
+  tab.click("Kettlebell Ladders")
+  expect duration(tab) == "31:52"
+  times = tab.texts(css(".block .time"))
+  expect [times[0], times[4], times[13]] == ["5:30", "21:22", "5:00"]
+  tab.click("Shorten")
+  expect tab.value("Minutes") == "20" and preview(tab) == ["19:24", "keeps 3 of 4", "left out"]
+  expect tab.is_visible("Protected work stays: 4:20")
+  expect tab.texts(css(".shorten .sides")) == ["Left 2:39, right 2:39"]
+  expect losses(tab) == ["No longer done: Jump rope, Plank"]
+  tab.click("Add to catalog")
+  expect tab.texts(css(".workout-card h2"))[..2]
+    == ["Kettlebell Ladders", "Kettlebell Ladders in 20"]
+  expect tab.texts(css(".workout-card .hub strong"))[..2] == ["31:52", "19:24"]
+  expect tab.texts(css(".source")) == ["Shortened from Kettlebell Ladders, 31:52"]
+}
+
 test "the preview follows the length, and trims the lowest priority first" {
   tab = ask_for("8")
   expect preview(tab) == ["7:22", "keeps 2 of 2", "keeps 2 of 3"]
