@@ -7,7 +7,7 @@ import ./timeline { Timeline }
 import ./trim
 
 pub data Knob {
-  key id: Id,
+  id: Id,
   name: Text,
   priority: Priority,
 
